@@ -1,0 +1,78 @@
+// What the player knows and thinks: the fragments collected, and the order that the pits are in.
+// A notebook holds nothing about what's still buried, or about the true dates.
+import ./pit { Pit, pit_count }
+import ./style { Mix, Style, style_count }
+
+// Row 0 is at the top of the chart, where the youngest pit belongs.
+pub type Row = Int where 0 <= it < pit_count
+
+pub type Notebook {
+  // The fragments from each pit, in the order that they were found.
+  pub readonly finds: [List<Style>; pit_count],
+  pub readonly order: List<Pit>,
+  // The styles, as the chart has them from left to right.
+  pub readonly columns: List<Style>,
+}
+  claim is_permutation(@order, Pit.all) and is_permutation(@columns, Style.all)
+
+pub fn Notebook.new(take finds: [List<Style>; pit_count]) -> Notebook {
+  claim result.finds == finds
+
+  Notebook { finds, order: Pit.all.list(), columns: Style.all.list() }
+}
+
+pub fn Notebook.record(edit self, pit: Pit, found: [Style]) {
+  claim @finds[Int(pit)] == found and @order == old @order
+  claim every other in 0..pit_count { other == Int(pit) or @finds[other] == old @finds[other] }
+
+  @finds[Int(pit)] = found
+}
+
+pub fn Notebook.sample_size(self, pit: Pit) -> Size { @finds[Int(pit)].size }
+
+pub fn Notebook.count(self, pit: Pit, style: Style) -> Size {
+  @finds[Int(pit)].count(found => found == style)
+}
+
+// A style's part of a pit's sample, in thousandths.
+pub fn Notebook.share(self, pit: Pit, style: Style) -> Int {
+  1000 * @count(pit, style) / max(@sample_size(pit), 1)
+}
+
+pub fn Notebook.row_of(self, pit: Pit) -> Row {
+  claim @order[result] == pit
+
+  @order.find(pit) else panic("every pit is in the order")
+}
+
+pub fn Notebook.place(edit self, pit: Pit, row: Row) {
+  claim @order[row] == pit and @finds == old @finds
+
+  from = @row_of(pit)
+  _ = @order.remove(from)
+  @order.insert(row, pit)
+}
+
+pub fn Notebook.flip(edit self) {
+  claim @order == (old @order).reversed() and @finds == old @finds
+
+  @order.reverse()
+}
+
+// Sorts the columns so that the swells climb from the bottom left to the top right.
+pub fn Notebook.line_up_columns(edit self) {
+  claim @order == old @order and @finds == old @finds
+
+  @columns = Style.all.sorted_by(style => -@middle_row(style))
+}
+
+// The average row of a style's bars, in thousandths. A style that hasn't turned up goes at the top.
+fn Notebook.middle_row(self, style: Style) -> Int {
+  var moment = 0, total = 0
+  for row, pit in @order {
+    moment += row * @share(pit, style)
+    total += @share(pit, style)
+  }
+
+  1000 * moment / max(total, 1)
+}

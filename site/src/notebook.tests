@@ -1,0 +1,23 @@
+import ./helpers { notebook_of, steady_change }
+
+test "a pit that's placed leaves the others in order" (pit: Pit, row: Row) {
+  var notebook = notebook_of(steady_change)
+  notebook.place(pit, row)
+  expect notebook.row_of(pit) == row
+  expect notebook.order.filter(it => it != pit) == Pit.all.filter(it => it != pit)
+}
+
+test "a share is out of that pit's own sample" {
+  notebook = notebook_of(index => [index, 1, 0, 0, 0, 0, 0])
+  expect notebook.share(:alder, :cord) == 1000 and notebook.share(:dock, :cord) == 250
+  expect notebook.share(:dock, :zigzag) == 750 and notebook.share(:dock, :comb) == 0
+}
+
+test "the style that's lowest in the chart lines up on the left" {
+  var notebook = notebook_of(steady_change)
+  notebook.line_up_columns()
+  expect notebook.columns[..2] == [:cord, :zigzag]
+  notebook.flip()
+  notebook.line_up_columns()
+  expect notebook.columns[..2] == [:zigzag, :cord]
+}
