@@ -6,10 +6,10 @@ import ./pit { Pit, pit_count }
 import ./style { Style }
 import ./village { Village }
 
-pub const season_days = 30
-pub const test_days = 5
+pub const season_days = 24
+pub const test_days = 4
 pub const surface_finds = 4
-pub const finds_a_day = 8
+pub const finds_a_day = 6
 
 pub type Move = dig(Pit) | date(Pit, Pit) | place(Pit, Row) | flip | line_up_columns | publish
 

@@ -1,8 +1,8 @@
 fn digs(pit: Pit, days: Size) -> List<Move> { List.filled(days, Move.dig(pit)) }
 
-test "twelve days empty a pit, and a thirteenth isn't spent" {
-  season = replay(Village(1), digs(:crow, 13))
-  expect season.days_left() == 18 and not season.can_dig(:crow) and season.can_dig(:dock)
+test "sixteen days empty a pit, and a seventeenth isn't spent" {
+  season = replay(Village(1), digs(:crow, 17))
+  expect season.days_left() == 8 and not season.can_dig(:crow) and season.can_dig(:dock)
   for style in Style.all {
     expect season.notebook.count(:crow, style) == Village(1).inventory(:crow)[Int(style)]
   }
@@ -10,7 +10,7 @@ test "twelve days empty a pit, and a thirteenth isn't spent" {
 
 test "digging stops when the days run out" {
   season = replay(Village(1), digs(:alder, 11) + digs(:badger, 11) + digs(:crow, 11))
-  expect season.days_left() == 0 and season.notebook.sample_size(:crow) == 4 + 8 * 8
+  expect season.days_left() == 0 and season.notebook.sample_size(:crow) == 4 + 2 * 6
 }
 
 test "the test names the older pit, whichever is sent first" (number: village.VillageNumber) {
@@ -18,20 +18,20 @@ test "the test names the older pit, whichever is sent first" (number: village.Vi
   for move in [Move.date(order[3], order[4]), Move.date(order[4], order[3])] {
     season = replay(Village(number), [move])
     expect season.verdict == Verdict { older: order[4], younger: order[3] }
-    expect season.days_left() == 25
+    expect season.days_left() == 20
   }
 }
 
-test "the test needs two pits and five days" {
+test "the test needs two pits and four days" {
   expect replay(Village(1), [:date(:elm, :elm)]).verdict is none
-  early = digs(:alder, 12) + digs(:badger, 12) + digs(:crow, 1)
+  early = digs(:alder, 12) + digs(:badger, 8)
   expect replay(Village(1), early + [:date(:elm, :fox)]).verdict is not none
   expect replay(Village(1), early + [:dig(:crow), :date(:elm, :fox)]).verdict is none
 }
 
 test "every fragment was paid for" (moves: List<Move>) {
   season = replay(Village(1), moves)
-  expect season.notebook.finds.sum(found => found.size) == 48 + 8 * season.days_dug
+  expect season.notebook.finds.sum(found => found.size) == 48 + 6 * season.days_dug
 }
 
 test "what a pit gives doesn't depend on where else one has dug" {
