@@ -1,0 +1,66 @@
+// Estimates where each pit lies along the change in fashion, from its fragments alone.
+//
+// The method is the one that archaeologists use, reciprocal averaging. A style lies at the average
+// of the pits that it was found in, and a pit lies at the average of its fragments' styles. Going
+// back and forth settles on one line, though nothing says which end of it is the older.
+import math
+import ./deposit { fragments_in_a_pit }
+import ./pit { pit_count }
+import ./style { Style, style_count }
+
+const rounds = 40
+
+// A small sample may be all of one style by luck, so its spread is taken to be at least this much.
+const least_spread = 1.0
+
+// The variance says how far off the position may be, because only a part of the pit has been seen.
+pub data Estimate { position: F64, variance: F64 }
+
+// Every sample has to have a fragment in it.
+pub fn estimates(finds: [List<Style>]) -> List<Estimate> {
+  var positions = List.filled_by(pit_count, pit => F64(pit))
+  var styles = [0.0; style_count]
+  for _ in 0..rounds {
+    styles = style_positions(finds, standardized(positions))
+    positions = finds.map(found => mean(found.map(style => styles[Int(style)])))
+  }
+
+  finds.map(found => estimate(found.map(style => styles[Int(style)])))
+}
+
+fn style_positions(finds: [List<Style>], positions: [F64]) -> [F64; style_count] {
+  var totals = [0.0; style_count], counts = [0; style_count]
+  for pit, found in finds {
+    for style in found {
+      totals[Int(style)] += positions[pit]
+      counts[Int(style)] += 1
+    }
+  }
+
+  for style, count in counts { totals[style] /= F64(max(count, 1)) }
+
+  totals
+}
+
+fn estimate(fragments: [F64]) -> Estimate {
+  size = F64(fragments.size)
+  spread = (squared_deviations(fragments) + least_spread) / size
+
+  // Fragments aren't put back, so the doubt shrinks to nothing as a pit is emptied.
+  unseen = F64(fragments_in_a_pit - fragments.size) / F64(fragments_in_a_pit - 1)
+  Estimate { position: mean(fragments), variance: spread / size * unseen }
+}
+
+// Averaging draws the positions together, so each round stretches them out again.
+fn standardized(values: [F64]) -> List<F64> {
+  middle = mean(values)
+  deviation = (squared_deviations(values) / F64(values.size)).sqrt()
+  values.map(value => if deviation > 1e-9 { (value - middle) / deviation } else { 0.0 })
+}
+
+fn mean(values: [F64]) -> F64 { math.sum(values) / F64(values.size) }
+
+fn squared_deviations(values: [F64]) -> F64 {
+  middle = mean(values)
+  math.sum_of(values, value => (value - middle) * (value - middle))
+}

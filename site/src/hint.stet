@@ -1,0 +1,46 @@
+// Advice on where to dig. It's worked out from a notebook, which has only collected fragments.
+import ./gradient { Estimate }
+import ./notebook { Notebook }
+import ./pit { Pit, pit_count }
+
+// The pit in `row` and the one below it, and how certain their order is.
+pub data Hint { row: Int, upper: Pit, lower: Pit, certainty: Int }
+
+pub fn hint(notebook: Notebook) -> Hint {
+  spec estimates = gradient.estimates(notebook.finds)
+  claim 0 <= result.row < pit_count - 1
+  claim result.upper == notebook.order[result.row]
+    and result.lower == notebook.order[result.row + 1]
+  claim result.certainty == certainty(estimates[Int(result.upper)], estimates[Int(result.lower)])
+  claim every row in 1..pit_count {
+    result.certainty
+      <= certainty(estimates[Int(notebook.order[row - 1])], estimates[Int(notebook.order[row])])
+  }
+
+  placed = gradient.estimates(notebook.finds)
+  neighbors = List.filled_by(pit_count - 1, row => {
+    (upper, lower) = (notebook.order[row], notebook.order[row + 1])
+    Hint { row, upper, lower, certainty: certainty(placed[Int(upper)], placed[Int(lower)]) }
+  })
+
+  neighbors.min_by(pair => pair.certainty) else panic("a dozen pits have neighbors")
+}
+
+// How far apart two pits seem to be, in hundredths of a standard error. At 0 their order is a coin
+// toss, and from about 200 it's seldom wrong.
+fn certainty(first: Estimate, second: Estimate) -> Int {
+  // Two pits that are dug out have no error left, and this keeps the division defined.
+  error = max((first.variance + second.variance).sqrt(), 1e-6)
+  (100.0 * (first.position - second.position).abs() / error).to_int_clamped(0, 1_000_000)
+}
+
+// A day teaches more at the pit that has the smaller sample.
+pub fn Hint.pit_to_dig(self, notebook: Notebook) -> Pit {
+  if notebook.sample_size(@lower) < notebook.sample_size(@upper) { @lower } else { @upper }
+}
+
+// Two digs that have turned up the same fragments get the same advice, whatever is still buried.
+pub proof fn rests_on_the_finds(first: Notebook, second: Notebook) {
+  require identical(first.finds, second.finds) and identical(first.order, second.order)
+  claim hint(first) == hint(second)
+}
