@@ -1,0 +1,115 @@
+// The working chart, which has a row of bars for each pit. The player drags the rows into order.
+import icons { Icon }
+import extra/sortable
+import ../game
+import ../rules/pit { Pit, pit_count }
+import ../rules/style { Style }
+import ../rules/swell
+import ./columns { ColumnHeads, left_edge }
+import ./spindle { Girth, spindle }
+
+pub view Chart() {
+  live board = sortable.board(
+    [game.notebook.order],
+    pit => Int(pit),
+    pit => pit.title,
+    on.move: game.play(:place(Pit.all[value.id], value.to.index)),
+  )
+
+  // During a drag, the swells follow the order that a drop would make.
+  live order = order_after(@board.planned)
+  live outlines = Style.all.map(style => swell.outline(swell.bars_of(game.notebook, @order, style)))
+
+  <section class="sheet chart" aria-label="Your order">
+    <div class="chart-row chart-head">
+      <p class="end-label"><Icon name={icons.arrow_up}/>"Youngest"</p>
+      <ColumnHeads columns={game.notebook.columns}/>
+    </div>
+    <div class="rows">
+      <div class="chart-row backdrop">
+        <div class="plot">
+          for style in Style.all { <Swell style={style} outline={@outlines[Int(style)]}/> }
+        </div>
+      </div>
+      <sortable.Column board={@board} index={0} label="Pits, from youngest to oldest" class="pits">
+        view row(pit) {
+          <PitRow pit={pit} outline={@outlines.map(widths => widths[@order.find(pit) else 0])}/>
+        }
+      </sortable.Column>
+    </div>
+    <div class="chart-row chart-foot">
+      <p class="end-label"><Icon name={icons.arrow_down}/>"Oldest"</p>
+      <Smoothness percent={swell.smoothness(game.notebook, @order)}/>
+    </div>
+  </section>
+}
+
+fn order_after(move: sortable.Move<Int>?) -> List<Pit> {
+  var order = game.notebook.order
+  if move is some(planned) { planned.apply(edit order, pit => Int(pit)) }
+  order
+}
+
+// Each row is 100 high, and a column is 1,000 wide.
+view Swell(style: Style, outline: [Int]) {
+  live girths = [Girth { y: 0.0, width: F64(outline[0]) }]
+    + List.filled_by(pit_count, row => Girth {
+      y: 100.0 * F64(row) + 50.0,
+      width: F64(outline[row]),
+    })
+    + [Girth { y: 100.0 * F64(pit_count), width: F64(outline[pit_count - 1]) }]
+
+  <div class="column ware-{style.name}" style.left="{left_edge(game.notebook.columns, style)}%">
+    <svg
+      class="swell"
+      viewBox="-500 0 1000 {100 * pit_count}"
+      preserveAspectRatio="none"
+      aria-hidden="true"
+    >
+      <path d={spindle(@girths)}/>
+    </svg>
+  </div>
+}
+
+// `outline` has the width of each style's swell at this row.
+view PitRow(pit: Pit, outline: [Int]) {
+  <div class="pit-row" id="row-{pit.name}">
+    <span class="pit-name">{pit.title}</span>
+    <div class="plot">
+      for style in Style.all {
+        <Bar pit={pit} style={style} swell_width={outline[Int(style)]}/>
+      }
+    </div>
+  </div>
+}
+
+view Bar(pit: Pit, style: Style, swell_width: Int) {
+  live count = game.notebook.count(pit, style)
+  live share = game.notebook.share(pit, style)
+
+  <div
+    class="column cell ware-{style.name}"
+    style.left="{left_edge(game.notebook.columns, style)}%"
+  >
+    if swell_width > @share {
+      <span class="dent" style.width="{F64(swell_width) / 10.0}%"></span>
+    }
+    if @count > 0 {
+      <span
+        class="bar"
+        style.width="{F64(@share) / 10.0}%"
+        role="img"
+        aria-label="{@count} {style.title}"
+        data-tip="{style.title}: {@count} of {game.notebook.sample_size(pit)}"
+      ></span>
+    }
+  </div>
+}
+
+view Smoothness(percent: Int) {
+  <div class="smoothness">
+    <span class="key"><span class="dent"></span>"Dents"</span>
+    <progress aria-label="Smoothness" max="100" value={percent}></progress>
+    <output>"{percent}% smooth"</output>
+  </div>
+}
