@@ -51,6 +51,10 @@ html, body { background: var(--paper); }
   padding: 0.75rem 1rem;
 }
 
+.margin { display: grid; gap: 0.6rem; font-size: 0.875rem; line-height: 1.4; }
+.margin .sheet { display: grid; gap: 0.45rem; }
+.margin h2 { display: flex; align-items: center; gap: 0.4rem; font-size: 1.1rem; }
+
 /* Both charts put a style's things in a column that can slide sideways. */
 .plot { position: relative; align-self: stretch; }
 .column { position: absolute; inset-block: 0; width: calc(100% / 7); transition: left 0.6s ease-in-out; }

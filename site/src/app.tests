@@ -1,5 +1,5 @@
 import test_tabs { BrowserTab, css, open_tab, wait }
-import ./playing { arrange, order, place, style_of, true_order }
+import ./playing { arrange, days_left, dig, order, place, style_of, true_order }
 
 with test_tabs
 
@@ -62,4 +62,55 @@ fn drag_to_row(tab: BrowserTab, pit: Str, row: Int) {
     tab.point_at(css(".rows"), 50.0, height * (F64(row) + 0.5) + nudge)
     wait(300ms)
   }
+}
+
+test "Flip turns the order over, and the styles line up with it" {
+  tab = open_tab("/")
+  arrange(tab, true_order)
+  tab.click("Line up styles")
+  expect style_of(tab, ".column-head:has(.ware-ringed)") == "left: 0%;"
+  expect style_of(tab, "#row-ivy .ware-ringed") == "left: 0%;"
+  tab.click("Flip")
+  tab.click("Line up styles")
+  expect order(tab) == true_order.reversed()
+  expect style_of(tab, ".backdrop .ware-lattice") == "left: 0%;"
+}
+
+test "a day's digging fills the sieve and adds to the bars" {
+  tab = open_tab("/")
+  expect days_left(tab) == "24 days left" and tab.count(css(".sherd")) == 0
+
+  // Elm's surface had three Wave and one Lattice.
+  dig(tab, "Elm")
+  expect days_left(tab) == "23 days left" and tab.count(css(".day.dug")) == 1
+  expect tab.texts(css("#latest-finds")) == ["Elm: 3 Wave, 2 Dotted, 1 Lattice"]
+  expect tab.count(css(".sherd")) == 6 and tab.count(css(".sherd .ware-dotted")) == 2
+  expect tab.texts(css("#row-elm .sample-size")) == ["10"]
+  expect style_of(tab, "#row-elm .ware-wave .bar") == "width: 60%;"
+
+  dig(tab, "Elm")
+  expect tab.texts(css("#latest-finds")) == ["Elm: 5 Wave, 1 Lattice"]
+  expect tab.name_of(css("#row-elm .ware-wave .bar")) == "11 Wave"
+}
+
+test "a pit that's dug out can't be dug again" {
+  tab = open_tab("/")
+  dig(tab, "Fox", days: 16)
+  expect tab.texts(css("#row-fox .sample-size")) == ["100"]
+  expect tab.is_disabled("Dig Fox") and tab.is_enabled("Dig Elm")
+}
+
+test "the page asks before the test's days are dug away" {
+  tab = open_tab("/")
+  dig(tab, "Fox", days: 10)
+  dig(tab, "Elm", days: 11)
+  tab.click("Save the days")
+  expect days_left(tab) == "4 days left"
+
+  dig(tab, "Elm")
+  tab.click("Dig anyway")
+  dig(tab, "Elm", days: 2)
+  expect days_left(tab) == "1 day left"
+  dig(tab, "Elm")
+  expect days_left(tab) == "0 days left" and tab.is_disabled("Dig Alder")
 }

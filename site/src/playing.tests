@@ -26,3 +26,9 @@ pub fn arrange(tab: BrowserTab, names: [Text]) {
 pub fn style_of(tab: BrowserTab, selector: Str) -> Text {
   tab.attribute(css(selector), "style") else panic("{selector} has no style")
 }
+
+pub fn dig(tab: BrowserTab, name: Str, days: Int = 1) {
+  for _ in 0..days { tab.click("Dig {name}") }
+}
+
+pub fn days_left(tab: BrowserTab) -> Text { tab.texts(css("#days-left")).join("") }

@@ -22,6 +22,7 @@ pub type Season {
   deposits: List<Deposit>,
   pub readonly notebook: Notebook,
   pub readonly days_dug: Size = 0,
+  pub readonly last_dug: Pit? = none,
   pub readonly verdict: Verdict? = none,
   pub readonly is_published: Bool = false,
 }
@@ -69,6 +70,16 @@ pub fn Season.can_date(self) -> Bool {
   not @is_published and @verdict is none and @days_left() >= test_days
 }
 
+// Whether one more day of digging would leave too few for the test.
+pub fn Season.is_last_chance_to_date(self) -> Bool { @can_date() and @days_left() == test_days }
+
+// What the latest day of digging turned up.
+pub fn Season.latest_finds(self) -> List<Style> {
+  pit = @last_dug else return []
+  found = @notebook.finds[Int(pit)]
+  found[found.size - finds_a_day..].list()
+}
+
 // The truth is only given out once the player's order can no longer change.
 pub fn Season.revealed(self) -> read Village? {
   claim (result is none) == not @is_published
@@ -113,6 +124,7 @@ fn Season.dig(edit self, pit: Pit) {
   @deposits[Int(pit)].dig(finds_a_day)
   @notebook.record(pit, @deposits[Int(pit)].found)
   @days_dug += 1
+  @last_dug = pit
 }
 
 fn Season.date(edit self, first: Pit, second: Pit) {

@@ -1,4 +1,4 @@
-.chart { --handle: 1.75rem; --name: 4.5rem; --action: 7.5rem; --row: 2.25rem; }
+.chart { --handle: 1.75rem; --name: 4.5rem; --action: 6.75rem; --row: 2.25rem; }
 
 /* The heads, the swells and the rows share these widths, so that their columns line up. */
 .chart-row { display: grid; grid-template-columns: calc(var(--handle) + var(--name)) 1fr var(--action); }
@@ -25,6 +25,9 @@
 
 .pit-name { font: 600 1.05rem var(--font-heading); }
 
+.pit-action { display: flex; align-items: center; justify-content: end; gap: 0.6rem; padding-right: 0.2rem; }
+.sample-size { font-size: 0.85rem; font-variant-numeric: tabular-nums; color: var(--muted-foreground); }
+
 .swell { position: absolute; inset: 0 2%; width: 96%; height: 100%; }
 .swell path { fill: var(--ware); opacity: 0.2; transition: d 0.3s; }
 
@@ -43,7 +46,9 @@
   color: var(--muted-foreground);
 }
 
-.chart-foot { padding-top: 0.4rem; align-items: center; }
+.finds-label { padding-left: 0.2rem; }
+
+.chart-foot { grid-template-columns: calc(var(--handle) + var(--name)) 1fr auto; padding-top: 0.4rem; align-items: center; }
 .chart-foot .end-label { align-self: start; }
 
 .smoothness { display: flex; align-items: center; gap: 0.75rem; font-size: 0.85rem; padding-inline: 0.5rem; }
@@ -51,3 +56,14 @@
 .smoothness output { font-weight: 600; font-variant-numeric: tabular-nums; white-space: nowrap; }
 .key { display: flex; align-items: center; gap: 0.35rem; color: var(--muted-foreground); }
 .key .dent { width: 1.4rem; height: 0.9rem; opacity: 0.9; }
+.tools { display: flex; gap: 0.25rem; }
+
+@media (max-width: 40rem) {
+  .chart { --handle: 1.1rem; --name: 2.9rem; --action: 3.6rem; --row: 2.4rem; }
+  .pit-name { font-size: 0.85rem; }
+  .pit-action { gap: 0.2rem; padding: 0; }
+  .pit-action button { width: 2.1rem; min-width: 0; height: 2.1rem; min-height: 0; padding: 0; }
+  .sample-size, .end-label { font-size: 0.68rem; gap: 0.1rem; }
+  .dig-word { display: none; }
+  .tools { grid-column: 1 / -1; justify-content: center; }
+}

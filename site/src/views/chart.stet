@@ -2,6 +2,7 @@
 import icons { Icon }
 import extra/sortable
 import ../game
+import ../rules/deposit { fragments_in_a_pit }
 import ../rules/pit { Pit, pit_count }
 import ../rules/style { Style }
 import ../rules/swell
@@ -24,6 +25,7 @@ pub view Chart() {
     <div class="chart-row chart-head">
       <p class="end-label"><Icon name={icons.arrow_up}/>"Youngest"</p>
       <ColumnHeads columns={game.notebook.columns}/>
+      <p class="end-label finds-label">"Finds"</p>
     </div>
     <div class="rows">
       <div class="chart-row backdrop">
@@ -40,6 +42,7 @@ pub view Chart() {
     <div class="chart-row chart-foot">
       <p class="end-label"><Icon name={icons.arrow_down}/>"Oldest"</p>
       <Smoothness percent={swell.smoothness(game.notebook, @order)}/>
+      <Tools/>
     </div>
   </section>
 }
@@ -80,6 +83,12 @@ view PitRow(pit: Pit, outline: [Int]) {
         <Bar pit={pit} style={style} swell_width={outline[Int(style)]}/>
       }
     </div>
+    <div class="pit-action">
+      <span class="sample-size" data-tip="Fragments collected, out of {fragments_in_a_pit}">{game.notebook.sample_size(pit)}</span>
+      <button class="small" aria-label="Dig {pit.title}" disabled={not game.season.can_dig(pit)} on.click={game.dig(pit)}>
+        <Icon name={icons.shovel}/><span class="dig-word">"Dig"</span>
+      </button>
+    </div>
   </div>
 }
 
@@ -111,5 +120,16 @@ view Smoothness(percent: Int) {
     <span class="key"><span class="dent"></span>"Dents"</span>
     <progress aria-label="Smoothness" max="100" value={percent}></progress>
     <output>"{percent}% smooth"</output>
+  </div>
+}
+
+view Tools() {
+  <div class="tools">
+    <button class="small ghost" data-tip="Turn the whole order upside down" on.click={game.play(:flip)}>
+      <Icon name={icons.arrow_up_down}/>"Flip"
+    </button>
+    <button class="small ghost" data-tip="Sort the styles so that their swells climb from left to right" on.click={game.play(:line_up_columns)}>
+      <Icon name={icons.chart_no_axes_gantt}/>"Line up styles"
+    </button>
   </div>
 }

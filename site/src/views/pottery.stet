@@ -53,6 +53,23 @@ pub view Jar(style: Style) {
   </svg>
 }
 
+const breaks: List<Text> = [
+  "M-15 29L-2 23L15 28L12 45L-3 52L-13 44Z",
+  "M-16 34L-6 24L13 25L16 39L4 52L-9 47Z",
+  "M-13 25L6 27L17 36L8 50L-16 48L-11 38Z",
+  "M-2 22L14 31L15 48L-1 47L-16 51L-12 32Z",
+  "M-16 27L15 25L11 39L13 47L-5 52L-10 41Z",
+]
+
+// A fragment. Its `number` picks the way that it broke and the angle at which it lies.
+pub view Sherd(style: Style, number: Size) {
+  <svg class="jar ware-{style.name}" viewBox="-19 19 38 38" aria-hidden="true">
+    <g transform="rotate({number * 47 % 70 - 35} 0 38)">
+      <Clay shape={breaks[number % breaks.size]}/>
+    </g>
+  </svg>
+}
+
 // The style's color and motif come from the `ware-` class on the svg round it.
 view Clay(shape: Str) {
   <path class="clay" d={shape}/>

@@ -1,0 +1,27 @@
+.days { display: grid; grid-auto-flow: column; grid-auto-columns: 1fr; gap: 3px; }
+.day { height: 0.8rem; border-radius: 2px; transition: background 0.3s; }
+.free { background: #d9a441; }
+.kept_for_test { background: var(--lab); }
+.dug, .tested { background: var(--rule); }
+
+.sieve {
+  --mesh: light-dark(#0000001a, #ffffff14);
+  display: flex;
+  align-items: center;
+  justify-content: space-evenly;
+  height: 4rem;
+  padding-inline: 0.4rem;
+  border: 4px solid light-dark(#b78d5c, #6b4f30);
+  border-radius: 2rem;
+  background:
+    linear-gradient(var(--mesh) 1px, transparent 0) 0 0 / 5px 5px,
+    linear-gradient(90deg, var(--mesh) 1px, transparent 0) 0 0 / 5px 5px,
+    var(--paper);
+}
+
+.sieve:has(.sherd) { animation: shake 0.4s; }
+.sherd { width: 2.7rem; height: 2.7rem; filter: drop-shadow(0 1px 1px #0005); animation: land 0.35s backwards; }
+.empty-sieve { padding: 0.1rem 0.6rem; border-radius: 1rem; background: var(--paper); color: var(--muted-foreground); }
+
+@keyframes shake { 20%, 60% { translate: -3px; } 40%, 80% { translate: 3px; } }
+@keyframes land { from { opacity: 0; translate: 0 -1rem; scale: 1.4; } }

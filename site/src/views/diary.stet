@@ -1,0 +1,53 @@
+// The days that are left, and what the latest one turned up.
+import ../game
+import ../rules/season { finds_a_day, season_days, test_days }
+import ../rules/style { Style }
+import ./pottery { Sherd }
+
+type Day = dug | tested | free | kept_for_test
+
+fn day_kind(day: Int) -> Day {
+  season = game.season
+  if day < season.days_dug { return :dug }
+  if day < season_days - season.days_left() { return :tested }
+  if season.can_date() and day >= season_days - test_days { :kept_for_test } else { :free }
+}
+
+pub view Days() {
+  <h2 id="days-left">"{game.season.days_left().with_noun("day", "days")} left"</h2>
+  <div class="days" aria-hidden="true">
+    for day in 0..season_days { <span class="day {day_kind(day).name}"></span> }
+  </div>
+}
+
+pub view Sieve() {
+  live finds = game.season.latest_finds()
+
+  <div class="sieve" key={game.season.days_dug}>
+    for index, style in @finds key index {
+      <span class="sherd" style.animation-delay="{index * 60}ms">
+        <Sherd style={style} number={game.season.days_dug * finds_a_day + index}/>
+      </span>
+    }
+    if @finds.is_empty() { <span class="empty-sieve">"The sieve is empty"</span> }
+  </div>
+  <p id="latest-finds" role="status">
+    if game.season.last_dug is some(pit) {
+      <strong>"{pit.title}:"</strong> " {tally(@finds)}"
+    } else {
+      "A day at a pit brings up {finds_a_day} more fragments."
+    }
+  </p>
+}
+
+// Lists the commonest style first, as in "4 Cord, 2 Comb".
+fn tally(finds: [Style]) -> Text {
+  counts = Style.all.map(style => (finds.count(found => found == style), style))
+  counts
+    .filter(((count, _)) => count > 0)
+    .sorted_by(((count, _)) => -count)
+    .map(((count, style)) => "{count} {style.title}")
+    .join(", ")
+}
+
+expect tally([:comb, :cord, :comb, :wave]) == "2 Comb, 1 Cord, 1 Wave"
