@@ -9,6 +9,7 @@
   --sheet: light-dark(#fffbf2, #29221c);
   --rule: light-dark(#e2d5bd, #453a2f);
   --dent: light-dark(#b3202c, #ff8a8a);
+  --doubt: light-dark(#94650a, #e3b455);
   --lab: light-dark(#2d6485, #86bddd);
 }
 
@@ -54,6 +55,17 @@ html, body { background: var(--paper); }
 .margin { display: grid; gap: 0.6rem; font-size: 0.875rem; line-height: 1.4; }
 .margin .sheet { display: grid; gap: 0.45rem; }
 .margin h2 { display: flex; align-items: center; gap: 0.4rem; font-size: 1.1rem; }
+
+.doubt-mark {
+  display: grid;
+  place-items: center;
+  width: 1.15rem;
+  height: 1.15rem;
+  border-radius: 50%;
+  background: var(--doubt);
+  color: var(--sheet);
+  font: 700 0.75rem/1 var(--font-sans);
+}
 
 /* Both charts put a style's things in a column that can slide sideways. */
 .plot { position: relative; align-self: stretch; }

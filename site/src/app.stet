@@ -1,6 +1,7 @@
 // Jars Go Out of Fashion: a game of putting rubbish pits in time order by their pottery.
 import widgets/dialog
 import widgets/tooltips
+import ./views/advice { Advice }
 import ./views/chart { Chart }
 import ./views/diary { Days, Sieve }
 import ./views/pottery { Paints }
@@ -13,6 +14,7 @@ view Page() {
       <Chart/>
       <aside class="margin">
         <section class="sheet diary" aria-label="The season"><Days/><Sieve/></section>
+        <Advice/>
       </aside>
     </main>
     <dialog.ConfirmDialog/>

@@ -114,3 +114,18 @@ test "the page asks before the test's days are dug away" {
   dig(tab, "Elm")
   expect days_left(tab) == "0 days left" and tab.is_disabled("Dig Alder")
 }
+
+test "the hint follows the order, and its button digs the smaller sample" {
+  tab = open_tab("/")
+
+  // Alder and Crow have the same finds, and so do Elm and Fox, but only those two are neighbors.
+  expect tab.texts(css("#hint"))
+    == ["Elm and Fox. From the fragments so far, their order is a coin toss."]
+  place(tab, "Elm", 11)
+  place(tab, "Alder", 1)
+  expect tab.texts(css("#hint strong")) == ["Alder and Crow."]
+  expect tab.bounding_box(css(".doubt")).y.is_near(tab.bounding_box(css("#row-alder")).y, 1.0)
+
+  tab.click("Take the hint and dig Alder")
+  expect tab.texts(css("#row-alder .sample-size")) == ["10"] and days_left(tab) == "23 days left"
+}

@@ -1,5 +1,6 @@
 // The state of the page. The season is always worked out afresh from the moves that were made.
 import widgets/dialog
+import ./rules/hint { least_certain }
 import ./rules/pit { Pit }
 import ./rules/season { Move, replay, test_days }
 import ./rules/village { Village }
@@ -9,6 +10,7 @@ var moves: List<Move> = []
 live village = Village(1)
 pub live season = replay(@village, @moves)
 pub live notebook = @season.notebook
+pub live hint = least_certain(@notebook)
 
 pub fn play(move: Move) { @moves.push(move) }
 

@@ -6,7 +6,7 @@ import ./pit { Pit, pit_count }
 // The pit in `row` and the one below it, and how certain their order is.
 pub data Hint { row: Int, upper: Pit, lower: Pit, certainty: Int }
 
-pub fn hint(notebook: Notebook) -> Hint {
+pub fn least_certain(notebook: Notebook) -> Hint {
   spec estimates = gradient.estimates(notebook.finds)
   claim 0 <= result.row < pit_count - 1
   claim result.upper == notebook.order[result.row]
@@ -42,5 +42,5 @@ pub fn Hint.pit_to_dig(self, notebook: Notebook) -> Pit {
 // Two digs that have turned up the same fragments get the same advice, whatever is still buried.
 pub proof fn rests_on_the_finds(first: Notebook, second: Notebook) {
   require identical(first.finds, second.finds) and identical(first.order, second.order)
-  claim hint(first) == hint(second)
+  claim least_certain(first) == least_certain(second)
 }

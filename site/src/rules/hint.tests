@@ -8,14 +8,14 @@ fn cord_counts(size: Int, cord: [Int]) -> Notebook {
 }
 
 test "the hint is for the neighbors that are most alike" {
-  found = hint(cord_counts(60, [0, 5, 10, 15, 20, 25, 30, 31, 40, 45, 50, 55]))
+  found = least_certain(cord_counts(60, [0, 5, 10, 15, 20, 25, 30, 31, 40, 45, 50, 55]))
   expect (found.row, found.upper, found.lower) == (6, :gorse, :heron)
 }
 
 test "pits that are alike don't count unless they're neighbors" {
   var notebook = cord_counts(60, [0, 5, 10, 13, 20, 25, 30, 31, 40, 45, 50, 55])
   notebook.place(:heron, 11)
-  expect (hint(notebook).upper, hint(notebook).lower) == (:crow, :dock)
+  expect (least_certain(notebook).upper, least_certain(notebook).lower) == (:crow, :dock)
 }
 
 test "with the same steps in the mixture, small samples are less certain than large ones" {
@@ -24,8 +24,8 @@ test "with the same steps in the mixture, small samples are less certain than la
     [(12 - index) * scale, (index + 1) * scale, 0, 0, 0, 0, 0]
   })
 
-  expect (hint(notebook).upper, hint(notebook).lower) == (:heron, :ivy)
-  expect hint(notebook).pit_to_dig(notebook) == :ivy
+  expect (least_certain(notebook).upper, least_certain(notebook).lower) == (:heron, :ivy)
+  expect least_certain(notebook).pit_to_dig(notebook) == :ivy
 }
 
 test "pits that are dug out leave no doubt, however alike they are" {
@@ -37,11 +37,11 @@ test "pits that are dug out leave no doubt, however alike they are" {
     }
   })
 
-  expect hint(notebook).row >= 2
+  expect least_certain(notebook).row >= 2
 }
 
 test "identical samples are a coin toss" {
-  expect hint(notebook_of(_ => [4, 0, 0, 0, 0, 0, 0])).certainty == 0
+  expect least_certain(notebook_of(_ => [4, 0, 0, 0, 0, 0, 0])).certainty == 0
 }
 
 // Puts the pits in the order of their estimates, as a careful player would.
@@ -59,7 +59,7 @@ fn mistakes(number: VillageNumber, follows_hint: Bool) -> Int {
 
   for day in 0..8 {
     tidy(edit season)
-    advised = hint(season.notebook).pit_to_dig(season.notebook)
+    advised = least_certain(season.notebook).pit_to_dig(season.notebook)
     season.play(:dig(if follows_hint { advised } else { Pit.all[day] }))
   }
 

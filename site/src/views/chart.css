@@ -23,6 +23,9 @@
   padding: calc((var(--row) - 15px) / 2) calc((var(--handle) - 10px) / 2);
 }
 
+.doubt { position: absolute; inset-inline: -0.2rem; height: calc(2 * var(--row)); border: 1.5px dashed var(--doubt); border-radius: 0.5rem; transition: top 0.3s; }
+.doubt .doubt-mark { position: absolute; top: 50%; left: 0; translate: -55% -50%; }
+
 .pit-name { font: 600 1.05rem var(--font-heading); }
 
 .pit-action { display: flex; align-items: center; justify-content: end; gap: 0.6rem; padding-right: 0.2rem; }

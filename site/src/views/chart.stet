@@ -33,6 +33,7 @@ pub view Chart() {
           for style in Style.all { <Swell style={style} outline={@outlines[Int(style)]}/> }
         </div>
       </div>
+      if @board.planned is none { <Doubt/> }
       <sortable.Column board={@board} index={0} label="Pits, from youngest to oldest" class="pits">
         view row(pit) {
           <PitRow pit={pit} outline={@outlines.map(widths => widths[@order.find(pit) else 0])}/>
@@ -74,6 +75,13 @@ view Swell(style: Style, outline: [Int]) {
   </div>
 }
 
+// Frames the two rows that the hint is about.
+view Doubt() {
+  <div class="doubt" style.top="{100.0 * F64(game.hint.row) / F64(pit_count)}%" aria-hidden="true">
+    <span class="doubt-mark">"?"</span>
+  </div>
+}
+
 // `outline` has the width of each style's swell at this row.
 view PitRow(pit: Pit, outline: [Int]) {
   <div class="pit-row" id="row-{pit.name}">
@@ -84,8 +92,15 @@ view PitRow(pit: Pit, outline: [Int]) {
       }
     </div>
     <div class="pit-action">
-      <span class="sample-size" data-tip="Fragments collected, out of {fragments_in_a_pit}">{game.notebook.sample_size(pit)}</span>
-      <button class="small" aria-label="Dig {pit.title}" disabled={not game.season.can_dig(pit)} on.click={game.dig(pit)}>
+      <span class="sample-size" data-tip="Fragments collected, out of {fragments_in_a_pit}">
+        {game.notebook.sample_size(pit)}
+      </span>
+      <button
+        class="small"
+        aria-label="Dig {pit.title}"
+        disabled={not game.season.can_dig(pit)}
+        on.click={game.dig(pit)}
+      >
         <Icon name={icons.shovel}/><span class="dig-word">"Dig"</span>
       </button>
     </div>
@@ -125,10 +140,18 @@ view Smoothness(percent: Int) {
 
 view Tools() {
   <div class="tools">
-    <button class="small ghost" data-tip="Turn the whole order upside down" on.click={game.play(:flip)}>
+    <button
+      class="small ghost"
+      data-tip="Turn the whole order upside down"
+      on.click={game.play(:flip)}
+    >
       <Icon name={icons.arrow_up_down}/>"Flip"
     </button>
-    <button class="small ghost" data-tip="Sort the styles so that their swells climb from left to right" on.click={game.play(:line_up_columns)}>
+    <button
+      class="small ghost"
+      data-tip="Sort the styles so that their swells climb from left to right"
+      on.click={game.play(:line_up_columns)}
+    >
       <Icon name={icons.chart_no_axes_gantt}/>"Line up styles"
     </button>
   </div>
