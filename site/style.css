@@ -8,6 +8,8 @@
   --paper: light-dark(#f6eedf, #1d1814);
   --sheet: light-dark(#fffbf2, #29221c);
   --rule: light-dark(#e2d5bd, #453a2f);
+  --secondary: light-dark(#f3e8d3, #3a3026);
+  --accent: light-dark(#ecdfc5, #463a2d);
   --dent: light-dark(#b3202c, #ff8a8a);
   --doubt: light-dark(#94650a, #e3b455);
   --lab: light-dark(#2d6485, #86bddd);
@@ -21,6 +23,7 @@
 .ware-ringed { --ware: #9d5c92; --motif: url(#motif-ringed); }
 .ware-comb { --ware: #8d6b52; --motif: url(#motif-comb); }
 
+h1, h2, p { margin: 0; }
 html, body { background: var(--paper); }
 
 .masthead {
@@ -54,7 +57,7 @@ html, body { background: var(--paper); }
 
 .margin { display: grid; gap: 0.6rem; font-size: 0.875rem; line-height: 1.4; }
 .margin .sheet { display: grid; gap: 0.45rem; }
-.margin h2 { display: flex; align-items: center; gap: 0.4rem; font-size: 1.1rem; }
+.margin h2 { display: flex; align-items: center; gap: 0.4rem; font: 700 1.15rem/1.2 var(--font-heading); }
 
 .doubt-mark {
   display: grid;

@@ -4,6 +4,7 @@ import widgets/tooltips
 import ./views/advice { Advice }
 import ./views/chart { Chart }
 import ./views/diary { Days, Sieve }
+import ./views/laboratory { Laboratory }
 import ./views/pottery { Paints }
 
 view Page() {
@@ -15,6 +16,7 @@ view Page() {
       <aside class="margin">
         <section class="sheet diary" aria-label="The season"><Days/><Sieve/></section>
         <Advice/>
+        <Laboratory/>
       </aside>
     </main>
     <dialog.ConfirmDialog/>

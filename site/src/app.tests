@@ -113,6 +113,7 @@ test "the page asks before the test's days are dug away" {
   expect days_left(tab) == "1 day left"
   dig(tab, "Elm")
   expect days_left(tab) == "0 days left" and tab.is_disabled("Dig Alder")
+  expect tab.has_text(css("#laboratory"), "There aren't 4 days left for it.")
 }
 
 test "the hint follows the order, and its button digs the smaller sample" {
@@ -128,4 +129,33 @@ test "the hint follows the order, and its button digs the smaller sample" {
 
   tab.click("Take the hint and dig Alder")
   expect tab.texts(css("#row-alder .sample-size")) == ["10"] and days_left(tab) == "23 days left"
+}
+
+test "the test offers the two ends of the order, until a pit is chosen" {
+  tab = open_tab("/")
+  expect (tab.value("First pit"), tab.value("Second pit")) == ("alder", "lark")
+  tab.type("Second pit", "Jay")
+  place(tab, "Crow", 0)
+  place(tab, "Elm", 11)
+  expect (tab.value("First pit"), tab.value("Second pit")) == ("crow", "jay")
+}
+
+test "a pit can't be tested against itself" {
+  tab = open_tab("/")
+  tab.type("Second pit", "Alder")
+  expect tab.is_disabled("Test: 4 days") and tab.has_text(css("#laboratory"), "two different")
+}
+
+test "the test costs four days, is only offered once, and is checked against the order" {
+  tab = open_tab("/")
+  tab.type("First pit", "Badger")
+  tab.type("Second pit", "Heron")
+  tab.click("Test: 4 days")
+  expect days_left(tab) == "20 days left" and tab.count(css("#laboratory form")) == 0
+  expect tab.texts(css(".report p"))
+    == ["Badger is older than Heron.", "Your order has them the other way round."]
+  expect tab.texts(css("#row-badger .dated")) == ["older"]
+
+  tab.click("Flip the whole order")
+  expect tab.is_visible("Your order agrees.") and order(tab)[0] == "Lark"
 }

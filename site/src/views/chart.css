@@ -20,13 +20,15 @@
   min-width: 0;
   min-height: 0;
   margin: 0;
-  padding: calc((var(--row) - 15px) / 2) calc((var(--handle) - 10px) / 2);
+  padding: calc((var(--row) - 18px) / 2) calc((var(--handle) - 12px) / 2);
 }
 
 .doubt { position: absolute; inset-inline: -0.2rem; height: calc(2 * var(--row)); border: 1.5px dashed var(--doubt); border-radius: 0.5rem; transition: top 0.3s; }
 .doubt .doubt-mark { position: absolute; top: 50%; left: 0; translate: -55% -50%; }
 
-.pit-name { font: 600 1.05rem var(--font-heading); }
+.pit-label { display: grid; }
+.pit-name { font: 600 1.05rem/1.1 var(--font-heading); }
+.dated { font-size: 0.68rem; font-weight: 600; line-height: 1; color: var(--lab); }
 
 .pit-action { display: flex; align-items: center; justify-content: end; gap: 0.6rem; padding-right: 0.2rem; }
 .sample-size { font-size: 0.85rem; font-variant-numeric: tabular-nums; color: var(--muted-foreground); }

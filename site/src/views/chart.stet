@@ -85,7 +85,13 @@ view Doubt() {
 // `outline` has the width of each style's swell at this row.
 view PitRow(pit: Pit, outline: [Int]) {
   <div class="pit-row" id="row-{pit.name}">
-    <span class="pit-name">{pit.title}</span>
+    <div class="pit-label">
+      <span class="pit-name">{pit.title}</span>
+      if game.season.verdict is some(verdict) {
+        if pit == verdict.older { <small class="dated">"older"</small> }
+        if pit == verdict.younger { <small class="dated">"younger"</small> }
+      }
+    </div>
     <div class="plot">
       for style in Style.all {
         <Bar pit={pit} style={style} swell_width={outline[Int(style)]}/>

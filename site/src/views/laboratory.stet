@@ -1,0 +1,63 @@
+// The season's one dating test.
+import icons { Icon }
+import ../game
+import ../rules/pit { Pit, pit_count }
+import ../rules/season { Verdict, test_days }
+
+pub view Laboratory() {
+  <section class="sheet laboratory" id="laboratory" aria-label="Dating test" tabindex="-1">
+    <h2><Icon name={icons.flask_conical}/>"One dating test"</h2>
+    if game.season.verdict is some(verdict) {
+      <Report verdict={verdict}/>
+    } else if game.season.can_date() {
+      <Request/>
+    } else {
+      <p>
+        "There aren't {test_days} days left for it. You'll have to guess which end is the older."
+      </p>
+    }
+  </section>
+}
+
+view Request() {
+  // Until the player picks a pit, its field follows one end of the order.
+  var chosen_first: Pit? = none
+  var chosen_second: Pit? = none
+  live first = @chosen_first else game.notebook.order[0]
+  live second = @chosen_second else game.notebook.order[pit_count - 1]
+
+  <p>
+    if @first == @second {
+      <span class="danger">"A pit can't be older than itself. Choose two different ones."</span>
+    } else {
+      "Swells look as smooth upside down. Only charcoal can tell you which of two pits is older."
+    }
+  </p>
+  <form on.submit={game.play(:date(@first, @second))}>
+    <PitField label="First pit" pit={@first} on.pick={@chosen_first = value}/>
+    <PitField label="Second pit" pit={@second} on.pick={@chosen_second = value}/>
+    <button class="small" disabled={@first == @second}>"Test: {test_days} days"</button>
+  </form>
+}
+
+view PitField(label: Str, pit: Pit, on.pick: Pit) {
+  <select aria-label={label} value={pit} on.change={on.pick(value)}>
+    for choice in Pit.all { <option value={choice.name}>{choice.title}</option> }
+  </select>
+}
+
+view Report(verdict: Verdict) {
+  <div class="report" role="status">
+    <p class="verdict">"{verdict.older.title} is older than {verdict.younger.title}."</p>
+    if verdict.agrees_with(game.notebook) {
+      <p class="success">"Your order agrees."</p>
+    } else {
+      <p class="danger">"Your order has them the other way round."</p>
+    }
+  </div>
+  if not verdict.agrees_with(game.notebook) {
+    <button class="small" on.click={game.play(:flip)}>
+      <Icon name={icons.arrow_up_down}/>"Flip the whole order"
+    </button>
+  }
+}
