@@ -8,8 +8,8 @@
   --paper: light-dark(#f6eedf, #1d1814);
   --sheet: light-dark(#fffbf2, #29221c);
   --rule: light-dark(#e2d5bd, #453a2f);
-  --secondary: light-dark(#f3e8d3, #3a3026);
-  --accent: light-dark(#ecdfc5, #463a2d);
+  --secondary: light-dark(#f3e8d3, #342b22);
+  --accent: light-dark(#f0e4cc, #463a2d);
   --dent: light-dark(#b3202c, #ff8a8a);
   --doubt: light-dark(#94650a, #e3b455);
   --lab: light-dark(#2d6485, #86bddd);

@@ -1,25 +1,44 @@
 // Jars Go Out of Fashion: a game of putting rubbish pits in time order by their pottery.
 import widgets/dialog
 import widgets/tooltips
+import ./game
+import ./rules/village { Village }
 import ./views/advice { Advice }
 import ./views/chart { Chart }
 import ./views/diary { Days, Sieve }
 import ./views/laboratory { Laboratory }
 import ./views/pottery { Paints }
+import ./views/publish { Publish }
+import ./views/result { Result }
+import ./views/truth { Truth }
 
 view Page() {
   <div class="page">
     <Paints/>
     <header class="masthead"><h1>"Jars Go Out of Fashion"</h1></header>
     <main class="desk">
-      <Chart/>
-      <aside class="margin">
-        <section class="sheet diary" aria-label="The season"><Days/><Sieve/></section>
-        <Advice/>
-        <Laboratory/>
-      </aside>
+      if game.season.revealed() is some(village) {
+        <Reveal village={village}/>
+      } else {
+        <Fieldwork/>
+      }
     </main>
     <dialog.ConfirmDialog/>
     <tooltips.Tooltips/>
   </div>
+}
+
+view Fieldwork() {
+  <Chart/>
+  <aside class="margin">
+    <section class="sheet diary" aria-label="The season"><Days/><Sieve/></section>
+    <Advice/>
+    <Laboratory/>
+    <Publish/>
+  </aside>
+}
+
+view Reveal(village: Village) {
+  <Truth village={village}/>
+  <aside class="margin"><Result village={village}/></aside>
 }

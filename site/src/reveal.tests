@@ -1,0 +1,93 @@
+import test_tabs { BrowserTab, css, open_tab }
+import ./playing { arrange, dig, place, publish_early, style_of, true_order }
+
+with test_tabs
+
+fn result(tab: BrowserTab) -> List<Text> { tab.texts(css("#result > :is(h2, p)")) }
+
+test "the true order is flawless" {
+  tab = open_tab("/")
+  arrange(tab, true_order)
+  dig(tab, "Elm", days: 2)
+  publish_early(tab)
+  expect result(tab) == [
+    "Six centuries, all in order",
+    "66 of 66 pairs of pits in the right order",
+    "You read it all from 60 of the 1,200 fragments in the ground.",
+  ]
+  expect tab.count(css(".misplaced")) == 0 and tab.count(css(".pit-row")) == 0
+  expect tab.is_focused(css("#result"))
+}
+
+test "a swap that the samples couldn't show is marked, and put down to them" {
+  tab = open_tab("/")
+  arrange(tab, true_order)
+  place(tab, "Fox", 1)
+  publish_early(tab)
+  expect result(tab)[..2] == ["Very nearly right", "65 of 66 pairs of pits in the right order"]
+  expect tab.has_text(css("#lesson"), "too small")
+  expect tab.texts(css("#your-order .misplaced")) == ["Fox", "Elm"]
+  expect tab.texts(css("#true-order .misplaced")) == ["Elm 2670", "Fox 2730"]
+
+  // Fox was in the second of twelve rows, and was filled 13 of 60 decades before the end.
+  expect tab.attribute(css("#thread-fox"), "d") == "M0 12.5C5 12.5 5 21.7 10 21.7"
+}
+
+test "an order that's upside down is marked as it stands" {
+  tab = open_tab("/")
+  arrange(tab, true_order.reversed())
+  publish_early(tab)
+  expect result(tab)[..2] == ["History, upside down", "0 of 66 pairs of pits in the right order"]
+  expect tab.has_text(css("#lesson"), "Flipped, it would have had 66 right.")
+}
+
+test "the true chart has the dates, the peaks and the player's samples" {
+  tab = open_tab("/")
+  publish_early(tab)
+
+  // From A to L, the pits have 5, 8, 5, 3, 1, 1, 3, 0, 3, 0, 0 and 0 younger ones below them.
+  expect result(tab)[1] == "37 of 66 pairs of pits in the right order"
+  expect tab.texts(css("#lesson"))
+    == ["Your order was 45% smooth. The true one would have been 100%, so the clues were there."]
+  expect tab.texts(css("#true-order li")).map(text => text.cut(' ').0[..].text()) == true_order
+  for column, style in ["ringed", "zigzag", "comb", "cord", "dotted", "wave", "lattice"] {
+    edge = "left: {column * 100 / 7}"
+    expect style_of(tab, ".column-head:has(.ware-{style})").starts_with(edge)
+    expect style_of(tab, ".centuries .ware-{style}").starts_with(edge)
+  }
+
+  expect tab.texts(css(".year")).first() == "3200 BC"
+    and tab.texts(css(".year")).last() == "2600 BC"
+  expect tab.name_of(css(".centuries .ware-zigzag svg")) == "Zigzag peaked in 3100 BC, at 67%"
+
+  // Lattice had 71 jars in the last decade, which is at the top.
+  expect (tab.attribute(css(".ware-lattice .popularity"), "d") else "").starts_with("M35.5,0.0C")
+  sample = ".ware-ringed .sample[data-pit=ivy]"
+  expect style_of(tab, sample) == "top: 95%; width: 75%;"
+  expect tab.attribute(css(sample), "data-tip") == "Ivy was 51% Ringed. You found 3 of 4."
+}
+
+test "publishing asks about a loose end, and goes straight through without one" {
+  tab = open_tab("/")
+  expect declined_warning(tab).contains("You haven't used your dating test")
+
+  tab.type("Second pit", "Heron")
+  tab.click("Test: 4 days")
+  expect declined_warning(tab).contains("Alder is older than Heron, but your order has it above")
+
+  tab.click("Flip")
+  expect declined_warning(tab).contains("You still have 20 days to dig.")
+
+  dig(tab, "Elm", days: 10)
+  dig(tab, "Fox", days: 10)
+  tab.click("Publish and see the truth")
+  expect tab.count(css("#result")) == 1
+}
+
+fn declined_warning(tab: BrowserTab) -> Text {
+  tab.click("Publish and see the truth")
+  warning = tab.texts(css("dialog")).join("")
+  tab.click("Keep working")
+  expect tab.count(css("#result")) == 0
+  warning
+}

@@ -1,0 +1,3 @@
+.result:focus { outline: none; }
+.score { display: flex; align-items: center; gap: 0.6rem; }
+.score strong { font: 700 3rem/1 var(--font-heading); color: var(--primary-text); }

@@ -1,0 +1,107 @@
+// The true chart: each style's popularity through the centuries, with the pits at their real dates.
+import ../game
+import ../rules/history { Decade, last_decade }
+import ../rules/pit { Pit, pit_count }
+import ../rules/style { Style }
+import ../rules/village { Village }
+import ./columns { ColumnHeads, left_edge }
+import ./spindle { Girth, spindle }
+
+// How far down the chart a decade is, as a percentage. The founding is at the bottom.
+fn depth(decade: Decade) -> F64 { 100.0 * F64(last_decade - decade) / F64(last_decade) }
+
+// The same for the middle of a row of the player's order.
+fn row_depth(row: Int) -> F64 { 100.0 * (F64(row) + 0.5) / F64(pit_count) }
+
+pub view Truth(village: Village) {
+  live succession = village.history.succession()
+
+  <section class="sheet truth" aria-label="The true history">
+    <div class="truth-row heads">
+      <p>"Your order"</p>
+      <span></span>
+      <p>"True order"</p>
+      <ColumnHeads columns={@succession}/>
+    </div>
+    <div class="truth-row centuries">
+      <Comparison village={village}/>
+      <div class="plot">
+        for style in @succession {
+          <div class="column ware-{style.name}" style.left="{left_edge(@succession, style)}%">
+            <Popularity village={village} style={style}/>
+          </div>
+        }
+      </div>
+      <div class="plot" aria-hidden="true">
+        for decade in 0..=last_decade by 10 {
+          <span class="year" style.top="{depth(decade)}%">"{village.year_bc(decade)} BC"</span>
+        }
+      </div>
+    </div>
+    <p class="legend">
+      <span><i class="swatch"></i>"How popular each style really was"</span>
+      <span><i class="sample"></i>"Its share of your sample"</span>
+    </p>
+  </section>
+}
+
+// A thread joins each pit's published row to its true date, so that mistakes cross.
+view Comparison(village: Village) {
+  live truth = village.true_order()
+  live misplaced = Pit.all.filter(pit => @truth[game.notebook.row_of(pit)] != pit)
+
+  <ol class="plot names" id="your-order" aria-label="Your order">
+    for row, pit in game.notebook.order key pit {
+      <li class.misplaced={@misplaced.has(pit)} style.top="{row_depth(row)}%">{pit.title}</li>
+    }
+  </ol>
+  <div class="plot">
+    <svg viewBox="0 0 10 100" preserveAspectRatio="none" aria-hidden="true">
+      for row, pit in game.notebook.order key pit {
+        (from, to) = (row_depth(row).to_fixed(1), depth(village.date(pit)).to_fixed(1))
+        <path
+          class="thread"
+          class.misplaced={@misplaced.has(pit)}
+          id="thread-{pit.name}"
+          d="M0 {from}C5 {from} 5 {to} 10 {to}"
+        />
+      }
+    </svg>
+  </div>
+  <ol class="plot names" id="true-order" aria-label="True order">
+    for pit in @truth {
+      <li class.misplaced={@misplaced.has(pit)} style.top="{depth(village.date(pit))}%">
+        {pit.title} <small>" {village.year_bc(village.date(pit))}"</small>
+      </li>
+    }
+  </ol>
+}
+
+view Popularity(village: Village, style: Style) {
+  live history = village.history
+  live peak = @history.peak(style)
+  live girths = List.filled_by(last_decade + 1, decade => Girth {
+    y: depth(decade),
+    width: F64(@history.popularity(style, decade)),
+  })
+
+  <svg
+    viewBox="-50 0 100 100"
+    preserveAspectRatio="none"
+    role="img"
+    aria-label="{style.title} peaked in {village.year_bc(@peak)} BC, at {@history.popularity(style, @peak)}%"
+  >
+    <path class="popularity" d={spindle(@girths.reversed())}/>
+  </svg>
+  for pit in Pit.all {
+    share = game.notebook.share(pit, style)
+    if share == 0 { continue }
+    <i
+      class="sample"
+      data-pit={pit.name}
+      style.top="{depth(village.date(pit))}%"
+      style.width="{F64(share) / 10.0}%"
+      data-tip="{pit.title} was {village.inventory(pit)[Int(style)]}% {style.title}. You found {game.notebook.count(pit, style)} of {game.notebook.sample_size(pit)}."
+    ></i>
+  }
+}
