@@ -8,8 +8,8 @@
   --paper: light-dark(#f6eedf, #1d1814);
   --sheet: light-dark(#fffbf2, #29221c);
   --rule: light-dark(#e2d5bd, #453a2f);
-  --secondary: light-dark(#f3e8d3, #342b22);
-  --accent: light-dark(#f0e4cc, #463a2d);
+  --secondary: light-dark(#f5ebd8, #342b22);
+  --accent: light-dark(#f2e7d1, #463a2d);
   --dent: light-dark(#b3202c, #ff8a8a);
   --doubt: light-dark(#94650a, #e3b455);
   --lab: light-dark(#2d6485, #86bddd);
@@ -27,16 +27,19 @@ h1, h2, p { margin: 0; }
 html, body { background: var(--paper); }
 
 .masthead {
+  position: relative;
   display: flex;
   flex-wrap: wrap;
   align-items: center;
   gap: 0.25rem 1rem;
   max-width: 78rem;
   margin-inline: auto;
-  padding: 0.6rem 1.25rem;
+  padding: 0.6rem 1.25rem 0;
 }
 
-.masthead h1 { font-size: 1.65rem; }
+.masthead hgroup { flex: 1 1 20rem; gap: 0; margin: 0; }
+.masthead h1 { font-size: 1.75rem; line-height: 1.15; }
+.masthead p { margin: 0; font-size: 0.9rem; color: var(--foreground); }
 
 .desk {
   display: grid;

@@ -7,6 +7,7 @@ import ./views/advice { Advice }
 import ./views/chart { Chart }
 import ./views/diary { Days, Sieve }
 import ./views/laboratory { Laboratory }
+import ./views/landscape { Landscape }
 import ./views/pottery { Paints }
 import ./views/publish { Publish }
 import ./views/result { Result }
@@ -15,7 +16,16 @@ import ./views/truth { Truth }
 view Page() {
   <div class="page">
     <Paints/>
-    <header class="masthead"><h1>"Jars Go Out of Fashion"</h1></header>
+    <Landscape>
+      <header class="masthead">
+        <hgroup>
+          <h1>"Jars Go Out of Fashion"</h1>
+          <p>
+            "Marlmere left twelve rubbish pits and no dates. Dig them, and drag them into order until every style swells and fades just once."
+          </p>
+        </hgroup>
+      </header>
+    </Landscape>
     <main class="desk">
       if game.season.revealed() is some(village) {
         <Reveal village={village}/>

@@ -159,3 +159,12 @@ test "the test costs four days, is only offered once, and is checked against the
   tab.click("Flip the whole order")
   expect tab.is_visible("Your order agrees.") and order(tab)[0] == "Lark"
 }
+
+test "a pit can be dug on the site, where it empties from the top" {
+  tab = open_tab("/")
+  tab.click("Dig Jay on the site")
+  expect tab.texts(css("#row-jay .sample-size")) == ["10"]
+    and tab.count(css("#site-jay .spade")) == 1
+  expect style_of(tab, "#site-jay .fill").contains("inset(10% ")
+  expect style_of(tab, "#site-ivy .fill").contains("inset(4% ")
+}
