@@ -11,6 +11,7 @@ import ./views/landscape { Landscape }
 import ./views/pottery { Paints }
 import ./views/publish { Publish }
 import ./views/result { Result }
+import ./views/story { Fashions }
 import ./views/truth { Truth }
 
 view Page() {
@@ -50,5 +51,8 @@ view Fieldwork() {
 
 view Reveal(village: Village) {
   <Truth village={village}/>
-  <aside class="margin"><Result village={village}/></aside>
+  <aside class="margin">
+    <Result village={village}/>
+    <Fashions village={village}/>
+  </aside>
 }

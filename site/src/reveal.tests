@@ -1,4 +1,4 @@
-import test_tabs { BrowserTab, css, open_tab }
+import test_tabs { BrowserTab, css, open_tab, wait }
 import ./playing { arrange, dig, place, publish_early, style_of, true_order }
 
 with test_tabs
@@ -90,4 +90,42 @@ fn declined_warning(tab: BrowserTab) -> Text {
   tab.click("Keep working")
   expect tab.count(css("#result")) == 0
   warning
+}
+
+fn year(tab: BrowserTab) -> Text { tab.texts(css("#year")).join("") }
+
+test "the centuries play by themselves, and can be paused and replayed" {
+  tab = open_tab("/")
+  wait(5s)
+  publish_early(tab)
+  expect year(tab) == "3200 BC"
+  wait(3100ms)
+  tab.click("Pause")
+  wait(5s)
+  expect year(tab) == "3100 BC"
+
+  tab.click("Play")
+  wait(20s)
+  expect year(tab) == "2600 BC" and style_of(tab, ".future") == "height: 0%;"
+  tab.click("Replay")
+  wait(400ms)
+  expect year(tab) == "3190 BC"
+}
+
+test "the slider stops the clock, and shows that decade's fashions" {
+  tab = open_tab("/")
+  publish_early(tab)
+  tab.type("Year", "30")
+  wait(2s)
+  expect year(tab) == "2900 BC" and style_of(tab, ".future") == "height: 50%;"
+  expect tab.texts(css(".trend small")) == ["Going out", "All the rage", "Coming in"]
+  expect tab.texts(css(".trend strong")) == ["Comb 28%", "Cord 47%", "Dotted 20%"]
+  expect tab.is_visible("“My daughter won't coil anything but Cord.”")
+}
+
+test "with reduced motion, the reveal opens at its end and stays still" {
+  tab = open_tab("/")
+  tab.set_reduced_motion(true)
+  publish_early(tab)
+  expect year(tab) == "2600 BC" and tab.is_visible("Replay")
 }

@@ -15,7 +15,9 @@ pub view Landscape(children: view()) {
       <div class="surface"><Camp/></div>
     </div>
     <div class="soil">
-      <div class="site">for pit in Pit.all { <Trench pit={pit}/> }</div>
+      <div class="site">
+        for pit in Pit.all { <Trench pit={pit}/> }
+      </div>
     </div>
   </div>
 }
@@ -33,7 +35,13 @@ const bowl = "M6 0C7 28 18 44 40 44S73 28 74 0Z"
 view Trench(pit: Pit) {
   live percent_dug = 100 * game.notebook.sample_size(pit) / fragments_in_a_pit
 
-  <button class="plain pit" id="site-{pit.name}" aria-label="Dig {pit.title} on the site" disabled={not game.season.can_dig(pit)} on.click={game.dig(pit)}>
+  <button
+    class="plain pit"
+    id="site-{pit.name}"
+    aria-label="Dig {pit.title} on the site"
+    disabled={not game.season.can_dig(pit)}
+    on.click={game.dig(pit)}
+  >
     <span class="spoil" style.scale={(F64(@percent_dug) / 100.0).sqrt().round_to(2)}></span>
     if game.season.last_dug == pit {
       <span class="spade" key={game.season.days_dug}><Icon name={icons.shovel}/></span>
@@ -60,7 +68,7 @@ view Speck(index: Int, ...path) {
   live x = (40.0 + 29.0 * @reach * @angle.cos()).round()
   live y = (5.0 + 35.0 * @reach * @angle.sin()).round()
 
-  <path d="M-3.5-2L2-3L4 1.5L-2 3Z" transform="translate({@x} {@y}) rotate({index * 67})" ... />
+  <path d="M-3.5-2L2-3L4 1.5L-2 3Z" transform="translate({@x} {@y}) rotate({index * 67})" .../>
 }
 
 // A phone only has room for the initial.

@@ -2,7 +2,7 @@
 .heads p { align-self: end; padding-bottom: 0.2rem; font-size: 0.75rem; font-weight: 600; color: var(--muted-foreground); white-space: nowrap; }
 .heads p:first-child { justify-self: end; }
 
-.centuries { position: relative; height: 25.5rem; border-block: 1px solid var(--rule); }
+.centuries { position: relative; height: 25rem; border-block: 1px solid var(--rule); }
 .centuries svg { position: absolute; inset: 0; width: 100%; height: 100%; overflow: visible; }
 
 .names { margin: 0; padding: 0; list-style: none; font: 600 1rem/1 var(--font-heading); }
@@ -15,6 +15,15 @@ li.misplaced { color: var(--dent); }
 .thread.misplaced { stroke: var(--dent); stroke-width: 2; }
 
 .popularity { fill: var(--ware); }
+.future {
+  position: absolute;
+  inset: 0 0 auto;
+  border-bottom: 1.5px solid var(--primary-text);
+  background: color-mix(in oklab, var(--sheet), transparent 22%);
+  pointer-events: none;
+  transition: height 0.3s linear;
+}
+
 .year { position: absolute; right: 0; translate: 0 -50%; padding-left: 0.3rem; background: var(--sheet); font-size: 0.72rem; color: var(--muted-foreground); white-space: nowrap; }
 
 /* The line is thin, and the box round it is tall enough to point at. */

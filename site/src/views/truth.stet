@@ -1,11 +1,13 @@
 // The true chart: each style's popularity through the centuries, with the pits at their real dates.
 import ../game
+import ../playback
 import ../rules/history { Decade, last_decade }
 import ../rules/pit { Pit, pit_count }
 import ../rules/style { Style }
 import ../rules/village { Village }
 import ./columns { ColumnHeads, left_edge }
 import ./spindle { Girth, spindle }
+import ./story { Timeline }
 
 // How far down the chart a decade is, as a percentage. The founding is at the bottom.
 fn depth(decade: Decade) -> F64 { 100.0 * F64(last_decade - decade) / F64(last_decade) }
@@ -17,6 +19,7 @@ pub view Truth(village: Village) {
   live succession = village.history.succession()
 
   <section class="sheet truth" aria-label="The true history">
+    <Timeline village={village}/>
     <div class="truth-row heads">
       <p>"Your order"</p>
       <span></span>
@@ -31,6 +34,7 @@ pub view Truth(village: Village) {
             <Popularity village={village} style={style}/>
           </div>
         }
+        <div class="future" style.height="{depth(playback.decade)}%"></div>
       </div>
       <div class="plot" aria-hidden="true">
         for decade in 0..=last_decade by 10 {

@@ -1,0 +1,26 @@
+// What a visitor would have seen of the village's pottery in one decade.
+import ./history { Decade, History }
+import ./style { Style }
+
+// Twenty jars that stand for the hundred in use, with the oldest style first.
+pub fn twenty_jars(history: History, decade: Decade) -> List<Style> {
+  hundred =
+    history.succession().flat_map(style => List.filled(history.popularity(style, decade), style))
+  List.filled_by(20, jar => hundred[5 * jar + 2])
+}
+
+// The commonest style, and the commonest of the others that are past their peak and short of it.
+pub data Trends { fading: Style?, favorite: Style, rising: Style? }
+
+pub fn trends(history: History, decade: Decade) -> Trends {
+  favorite =
+    Style.all.max_by(style => history.popularity(style, decade)) else panic("there are no styles")
+  others = Style.all
+    .filter(style => style != favorite and history.popularity(style, decade) > 0)
+    .sorted_by(style => -history.popularity(style, decade))
+  Trends {
+    fading: others.first_where(style => history.peak(style) < decade),
+    favorite,
+    rising: others.first_where(style => history.peak(style) > decade),
+  }
+}
