@@ -34,7 +34,7 @@ html, body { background: var(--paper); }
   gap: 0.25rem 1rem;
   max-width: 78rem;
   margin-inline: auto;
-  padding: 0.6rem 1.25rem 0;
+  padding: 0.6rem 1.25rem;
 }
 
 .masthead hgroup { flex: 1 1 20rem; gap: 0; margin: 0; }

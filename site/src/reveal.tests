@@ -129,3 +129,23 @@ test "with reduced motion, the reveal opens at its end and stays still" {
   publish_early(tab)
   expect year(tab) == "2600 BC" and tab.is_visible("Replay")
 }
+
+test "the village's jars change with the years, and its pits appear as they're filled" {
+  tab = open_tab("/")
+  publish_early(tab)
+  tab.type("Year", "0")
+  expect jars(tab, ["ringed", "zigzag", "cord"]) == [13, 7, 0]
+  expect tab.texts(css(".site .name")).is_empty()
+
+  tab.type("Year", "30")
+  expect jars(tab, ["ringed", "zigzag", "comb", "cord", "dotted"]) == [0, 1, 5, 10, 4]
+  expect tab.texts(css(".site .name")) == ["Badger", "Crow", "Gorse", "Ivy", "Kite", "Lark"]
+  expect tab.count(css("#site-badger .ware-zigzag")) == 13
+
+  tab.type("Year", "31")
+  expect tab.texts(css(".site .name")).first() == "Alder"
+}
+
+fn jars(tab: BrowserTab, styles: [Str]) -> List<Int> {
+  styles.map(style => tab.count(css(".wares .ware-{style}")))
+}

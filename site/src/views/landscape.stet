@@ -1,10 +1,12 @@
-// The site, cut open to show its twelve pits.
-import icons { Icon }
-import math
+// The site, cut open to show its twelve pits. Once the order is published, the village comes back.
 import ../game
-import ../rules/deposit { fragments_in_a_pit }
+import ../playback
+import ../rules/chronicle
 import ../rules/pit { Pit }
-import ./scenery { Barrow, Hills, Tent, Tree }
+import ../rules/village { Village }
+import ./pits { Midden, Trench }
+import ./pottery { Jar }
+import ./scenery { Barrow, Hills, Hut, Tent, Tree }
 
 // `children` are drawn in the sky.
 pub view Landscape(children: view()) {
@@ -12,11 +14,19 @@ pub view Landscape(children: view()) {
     <div class="sky">
       <Hills/>
       children()
-      <div class="surface"><Camp/></div>
+      <div class="surface">
+        if game.season.revealed() is some(village) { <Settlement village={village}/> } else { <Camp/> }
+      </div>
     </div>
     <div class="soil">
       <div class="site">
-        for pit in Pit.all { <Trench pit={pit}/> }
+        for pit in Pit.all {
+          if game.season.revealed() is some(village) {
+            <Midden pit={pit} village={village} decade={playback.decade}/>
+          } else {
+            <Trench pit={pit}/>
+          }
+        }
       </div>
     </div>
   </div>
@@ -28,50 +38,17 @@ view Camp() {
   <Barrow at={17}/>
 }
 
-// A pit is 80 wide and 44 deep.
-const bowl = "M6 0C7 28 18 44 40 44S73 28 74 0Z"
+// Each century clears a tree and builds another hut.
+const plots = [50, 12, 88, 31, 69, 96]
 
-// A pit as it is today. Its fragments have no color, since nobody knows yet what they are.
-view Trench(pit: Pit) {
-  live percent_dug = 100 * game.notebook.sample_size(pit) / fragments_in_a_pit
-
-  <button
-    class="plain pit"
-    id="site-{pit.name}"
-    aria-label="Dig {pit.title} on the site"
-    disabled={not game.season.can_dig(pit)}
-    on.click={game.dig(pit)}
-  >
-    <span class="spoil" style.scale={(F64(@percent_dug) / 100.0).sqrt().round_to(2)}></span>
-    if game.season.last_dug == pit {
-      <span class="spade" key={game.season.days_dug}><Icon name={icons.shovel}/></span>
-    } else {
-      <span class="flag"></span>
+view Settlement(village: Village) {
+  <Tree at={2}/>
+  for century, at in plots key century {
+    if playback.decade >= 10 * century { <Hut at={at}/> } else { <Tree at={at}/> }
+  }
+  <div class="wares" role="img" aria-label="Twenty of the village's jars">
+    for place, style in chronicle.twenty_jars(village.history, playback.decade) key place {
+      <div class="ware" key={style}><Jar style={style}/></div>
     }
-    <svg viewBox="0 0 80 44" preserveAspectRatio="none" aria-hidden="true">
-      <path class="hollow" d={bowl}/>
-      <g class="fill" style.clip-path="inset({@percent_dug}% 0 0)">
-        <path class="rubbish" d={bowl}/>
-        for index in 0..speck_count { <Speck index={index} class="unknown"/> }
-      </g>
-    </svg>
-    <PitName pit={pit}/>
-  </button>
-}
-
-const speck_count = 20
-
-// The specks lie on a sunflower's spiral, which scatters them evenly and never in rows.
-view Speck(index: Int, ...path) {
-  live reach = ((F64(index) + 0.5) / F64(speck_count)).sqrt()
-  live angle = (F64(index) * 0.618).floor_mod(1.0) * math.pi
-  live x = (40.0 + 29.0 * @reach * @angle.cos()).round()
-  live y = (5.0 + 35.0 * @reach * @angle.sin()).round()
-
-  <path d="M-3.5-2L2-3L4 1.5L-2 3Z" transform="translate({@x} {@y}) rotate({index * 67})" .../>
-}
-
-// A phone only has room for the initial.
-view PitName(pit: Pit) {
-  <span class="name">{pit.title[..1]}<span class="rest">{pit.title[1..]}</span></span>
+  </div>
 }

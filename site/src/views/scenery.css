@@ -14,3 +14,7 @@
 .doorway { fill: #46342a; }
 .earth { fill: #7a5638; }
 .tin { fill: #6d7f86; }
+.daub { fill: light-dark(#e8d5ae, #85745a); }
+.thatch { fill: light-dark(#bf9f62, #6e5833); }
+.straw { stroke: #0002; }
+.smoke { fill: none; stroke: light-dark(#8b8578, #b8b0a4); stroke-width: 3; stroke-linecap: round; opacity: 0.3; }

@@ -37,3 +37,13 @@ pub view Barrow(at: Int) {
     <circle class="doorway" cx="14" cy="-4.5" r="4.5"/>
   </Prop>
 }
+
+pub view Hut(at: Int) {
+  <Prop at={at}>
+    <path class="smoke" d="M0-62q7-5 2-10t6-9"/>
+    <path class="daub" d="M-38 0V-28H38V0Z"/>
+    <path class="doorway" d="M-8 0V-17Q0-26 8-17V0Z"/>
+    <path class="thatch" d="M-48-23L0-64L48-23Q0-31-48-23Z"/>
+    <path class="straw" d="M0-62L-30-27M0-62L-11-28M0-62L11-28M0-62L30-27"/>
+  </Prop>
+}
