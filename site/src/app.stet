@@ -22,12 +22,12 @@ view Page() {
         <hgroup>
           <h1>"Jars Go Out of Fashion"</h1>
           <p>
-            "Marlmere left twelve rubbish pits and no dates. Dig them, and drag them into order until every style swells and fades just once."
+            "{game.name} left twelve rubbish pits and no dates. Dig them, and drag them into order until every style swells and fades just once."
           </p>
         </hgroup>
       </header>
     </Landscape>
-    <main class="desk">
+    <main class="desk" key={game.number}>
       if game.season.revealed() is some(village) {
         <Reveal village={village}/>
       } else {

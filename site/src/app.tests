@@ -1,5 +1,5 @@
 import test_tabs { BrowserTab, css, open_tab, wait }
-import ./playing { arrange, days_left, dig, order, place, style_of, true_order }
+import ./playing { days_left, dig, open_arranged, order, place, style_of, true_order }
 
 with test_tabs
 
@@ -23,12 +23,14 @@ test "a dent shows where a bar is shorter than one above it and one below it" {
 }
 
 test "the smoothness follows the order" {
+  set_time_limit(120s)
   tab = open_tab("/")
 
   // The 48 fragments lie in outlines that have room for 106. In the true order they happen to
   // leave no dent at all.
   expect tab.is_visible("45% smooth")
-  arrange(tab, true_order)
+  for row, name in true_order { place(tab, name, row) }
+
   expect order(tab) == true_order
   expect tab.is_visible("100% smooth")
 }
@@ -65,8 +67,7 @@ fn drag_to_row(tab: BrowserTab, pit: Str, row: Int) {
 }
 
 test "Flip turns the order over, and the styles line up with it" {
-  tab = open_tab("/")
-  arrange(tab, true_order)
+  tab = open_arranged(true_order)
   tab.click("Line up styles")
   expect style_of(tab, ".column-head:has(.ware-ringed)") == "left: 0%;"
   expect style_of(tab, "#row-ivy .ware-ringed") == "left: 0%;"

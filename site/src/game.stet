@@ -1,18 +1,41 @@
 // The state of the page. The season is always worked out afresh from the moves that were made.
+import router
+import storage
 import widgets/dialog
 import ./rules/hint { least_certain }
+import ./rules/journal { Journal }
 import ./rules/pit { Pit }
 import ./rules/season { Move, replay, test_days }
-import ./rules/village { Village }
+import ./rules/village { Village, VillageNumber, village_name }
 
-var moves: List<Move> = []
+const first_village = 1
 
-live village = Village(1)
-pub live season = replay(@village, @moves)
+live saved = storage.slot("journal", Journal {})
+pub live journal = @saved.value
+
+live linked_number = VillageNumber.of(router.query("village")?.to_int() else 0)
+
+pub live number: VillageNumber =
+  @linked_number else @journal.entries.first()?.village else first_village
+
+pub live name = village_name(@number)
+
+live village = Village(@number)
+pub live season = replay(@village, @journal.moves_at(@number))
 pub live notebook = @season.notebook
 pub live hint = least_certain(@notebook)
 
-pub fn play(move: Move) { @moves.push(move) }
+// With the village in its address, a tab stays put when another tab moves on to a new one.
+task name_village_in_address {
+  run while @linked_number is none
+
+  router.replace("?village={@number}")
+}
+
+pub fn play(move: Move) {
+  here = @number
+  @saved.change(it => it.record(here, move))
+}
 
 pub action dig(pit: Pit) {
   skip if running

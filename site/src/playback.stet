@@ -10,6 +10,7 @@ pub var is_playing = false
 // The story starts by itself, except for someone who has asked for less motion.
 task begin {
   run while game.season.is_published
+  restart on game.number
 
   @is_playing = not Window.matches_media("(prefers-reduced-motion: reduce)")
   @decade = if @is_playing { 0 } else { last_decade }

@@ -1,5 +1,9 @@
 // What the page tests share. They play village 1, Marlmere, whose pits are in this order.
-import test_tabs { BrowserTab, css }
+import json
+import test_tabs { BrowserTab, css, open_blank_tab }
+import ./rules/journal { Entry, Journal }
+import ./rules/pit { Pit }
+import ./rules/season { Move }
 
 pub const true_order: List<Text> = [
   "Heron", "Elm", "Fox", "Dock", "Jay", "Alder", "Crow", "Kite", "Gorse", "Badger", "Lark", "Ivy",
@@ -19,8 +23,17 @@ pub fn place(tab: BrowserTab, name: Str, row: Int) {
   tab.press("space")
 }
 
-pub fn arrange(tab: BrowserTab, names: [Text]) {
-  for row, name in names { place(tab, name, row) }
+// Opens a saved season whose pits are already in this order, which is quicker than moving each one.
+pub fn open_arranged(names: [Text]) -> BrowserTab {
+  var moves = List<Move>()
+  for row, name in names {
+    moves.push(:place(Pit.from_name(name.lower_ascii()) else panic("{name} isn't a pit"), row))
+  }
+
+  tab = open_blank_tab()
+  tab.store(:local, "journal", json.encode(Journal { entries: [Entry { village: 1, moves }] }))
+  tab.visit("/")
+  tab
 }
 
 pub fn style_of(tab: BrowserTab, selector: Str) -> Text {

@@ -1,13 +1,12 @@
 import test_tabs { BrowserTab, css, open_tab, wait }
-import ./playing { arrange, dig, place, publish_early, style_of, true_order }
+import ./playing { dig, open_arranged, place, publish_early, style_of, true_order }
 
 with test_tabs
 
 fn result(tab: BrowserTab) -> List<Text> { tab.texts(css("#result > :is(h2, p)")) }
 
 test "the true order is flawless" {
-  tab = open_tab("/")
-  arrange(tab, true_order)
+  tab = open_arranged(true_order)
   dig(tab, "Elm", days: 2)
   publish_early(tab)
   expect result(tab) == [
@@ -20,8 +19,7 @@ test "the true order is flawless" {
 }
 
 test "a swap that the samples couldn't show is marked, and put down to them" {
-  tab = open_tab("/")
-  arrange(tab, true_order)
+  tab = open_arranged(true_order)
   place(tab, "Fox", 1)
   publish_early(tab)
   expect result(tab)[..2] == ["Very nearly right", "65 of 66 pairs of pits in the right order"]
@@ -34,8 +32,7 @@ test "a swap that the samples couldn't show is marked, and put down to them" {
 }
 
 test "an order that's upside down is marked as it stands" {
-  tab = open_tab("/")
-  arrange(tab, true_order.reversed())
+  tab = open_arranged(true_order.reversed())
   publish_early(tab)
   expect result(tab)[..2] == ["History, upside down", "0 of 66 pairs of pits in the right order"]
   expect tab.has_text(css("#lesson"), "Flipped, it would have had 66 right.")

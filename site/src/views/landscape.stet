@@ -15,7 +15,11 @@ pub view Landscape(children: view()) {
       <Hills/>
       children()
       <div class="surface">
-        if game.season.revealed() is some(village) { <Settlement village={village}/> } else { <Camp/> }
+        if game.season.revealed() is some(village) {
+          <Settlement village={village}/>
+        } else {
+          <Camp/>
+        }
       </div>
     </div>
     <div class="soil">

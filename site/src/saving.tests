@@ -1,0 +1,63 @@
+import test_tabs { css, open_blank_tab, open_tab }
+import ./playing { days_left, dig, order, publish_early }
+
+with test_tabs
+
+test "a reload gives back neither days nor the test" {
+  tab = open_tab("/")
+  dig(tab, "Elm")
+  tab.click("Test: 4 days")
+  tab.click("Flip")
+  before = tab.screen()
+  tab.reload()
+  expect tab.screen() == before and days_left(tab) == "19 days left"
+
+  publish_early(tab)
+  tab.reload()
+  expect tab.count(css("#result")) == 1
+}
+
+test "two tabs at one village spend the same days" {
+  (first, second) = (open_tab("/"), open_tab("/"))
+  dig(first, "Elm")
+  dig(second, "Fox")
+  dig(first, "Elm")
+  expect days_left(first) == "21 days left" and days_left(second) == "21 days left"
+}
+
+test "a dig that's confirmed after another tab has used the days does nothing" {
+  (first, second) = (open_tab("/"), open_tab("/"))
+  dig(first, "Elm", days: 10)
+  dig(first, "Fox", days: 11)
+  second.click("Test: 4 days")
+  first.click("Dig anyway")
+  expect days_left(first) == "0 days left" and first.texts(css("#row-fox .sample-size")) == ["64"]
+}
+
+test "a tab stays at its village while another digs elsewhere" {
+  (first, second) = (open_tab("/"), open_tab("/?village=2"))
+  dig(second, "Elm")
+  expect first.address() == "/?village=1" and days_left(first) == "24 days left"
+  expect open_tab("/").address() == "/?village=2"
+}
+
+test "a link with a bad number opens the first village" {
+  for number in ["0", "100000", "pots", ""] {
+    expect open_tab("/?village={number}").address() == "/?village=1"
+  }
+}
+
+test "a damaged save starts a fresh season" {
+  tab = open_blank_tab()
+  tab.store(:local, "journal", `{"entries":[{"village":1,"moves":[{"place":["elm",12]}]}]}`)
+  tab.visit("/")
+  dig(tab, "Elm")
+  expect days_left(tab) == "23 days left" and order(tab)[4] == "Elm"
+}
+
+test "the game goes on when nothing can be saved" {
+  tab = open_tab("/")
+  tab.set_storage_full(true)
+  dig(tab, "Elm", days: 2)
+  expect days_left(tab) == "22 days left"
+}
