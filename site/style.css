@@ -31,15 +31,16 @@ html, body { background: var(--paper); }
   display: flex;
   flex-wrap: wrap;
   align-items: center;
-  gap: 0.25rem 1rem;
+  gap: 0.1rem 1rem;
   max-width: 78rem;
   margin-inline: auto;
   padding: 0.6rem 1.25rem;
 }
 
-.masthead hgroup { flex: 1 1 20rem; gap: 0; margin: 0; }
-.masthead h1 { font-size: 1.75rem; line-height: 1.15; }
-.masthead p { margin: 0; font-size: 0.9rem; color: var(--foreground); }
+.masthead h1 { font-size: 1.75rem; line-height: 1.15; flex: 1 0 auto; }
+.masthead p { flex-basis: 100%; font-size: 0.9rem; }
+.masthead .row { --gap: 0.4rem; }
+.masthead .row > button { background: var(--sheet); }
 
 .desk {
   display: grid;
@@ -80,7 +81,7 @@ html, body { background: var(--paper); }
 @media (max-width: 60rem) {
   .desk { grid-template-columns: minmax(0, 1fr); padding-inline: 0.5rem; gap: 0.5rem; }
   .sheet { padding: 0.6rem; }
-  .masthead { padding-inline: 0.75rem; }
+  .masthead { padding-inline: 0.75rem; row-gap: 0.4rem; }
 }
 
 @media (prefers-reduced-motion: reduce) {

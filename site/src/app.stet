@@ -1,5 +1,6 @@
 // Jars Go Out of Fashion: a game of putting rubbish pits in time order by their pottery.
 import widgets/dialog
+import widgets/toasts
 import widgets/tooltips
 import ./game
 import ./rules/village { Village }
@@ -13,20 +14,12 @@ import ./views/publish { Publish }
 import ./views/result { Result }
 import ./views/story { Fashions }
 import ./views/truth { Truth }
+import ./views/villages { Onward, VillageMenu }
 
 view Page() {
   <div class="page">
     <Paints/>
-    <Landscape>
-      <header class="masthead">
-        <hgroup>
-          <h1>"Jars Go Out of Fashion"</h1>
-          <p>
-            "{game.name} left twelve rubbish pits and no dates. Dig them, and drag them into order until every style swells and fades just once."
-          </p>
-        </hgroup>
-      </header>
-    </Landscape>
+    <Landscape><Masthead/></Landscape>
     <main class="desk" key={game.number}>
       if game.season.revealed() is some(village) {
         <Reveal village={village}/>
@@ -35,8 +28,23 @@ view Page() {
       }
     </main>
     <dialog.ConfirmDialog/>
+    <toasts.ToastList/>
     <tooltips.Tooltips/>
   </div>
+}
+
+view Masthead() {
+  <header class="masthead">
+    <h1>"Jars Go Out of Fashion"</h1>
+    <div class="row"><VillageMenu/></div>
+    <p>
+      if game.season.is_published {
+        "This is {game.name} as it really was, through six centuries of jars."
+      } else {
+        "{game.name} left twelve rubbish pits and no dates. Dig them, and drag them into order until each style swells and fades just once."
+      }
+    </p>
+  </header>
 }
 
 view Fieldwork() {
@@ -54,5 +62,6 @@ view Reveal(village: Village) {
   <aside class="margin">
     <Result village={village}/>
     <Fashions village={village}/>
+    <Onward/>
   </aside>
 }

@@ -61,3 +61,40 @@ test "the game goes on when nothing can be saved" {
   dig(tab, "Elm", days: 2)
   expect days_left(tab) == "22 days left"
 }
+
+test "a new village starts afresh, and the menu leads back to the old one" {
+  tab = open_tab("/")
+  dig(tab, "Elm", days: 2)
+  tab.type("Second pit", "Jay")
+  tab.click("Marlmere, and other villages")
+  tab.click("New village")
+  expect tab.address() != "/?village=1" and days_left(tab) == "24 days left"
+  expect tab.value("Second pit") == "lark"
+
+  tab.click(css(".masthead [aria-haspopup]"))
+  tab.click("Marlmere 22 days left")
+  expect tab.address() == "/?village=1" and days_left(tab) == "22 days left"
+}
+
+test "a published village keeps its score, and Back returns to its reveal" {
+  tab = open_tab("/")
+  publish_early(tab)
+  tab.type("Year", "40")
+  tab.click("Dig a new village")
+  expect days_left(tab) == "24 days left"
+  tab.click(css(".masthead [aria-haspopup]"))
+  expect tab.texts(css("a[role=menuitem]")) == ["Marlmere 37 of 66 right"]
+  tab.press("escape")
+  tab.back()
+  expect tab.texts(css("#year")) == ["3200 BC"]
+}
+
+test "a friend's link opens the same pits, undug" {
+  tab = open_tab("/?village=2")
+  undug = tab.screen()
+  dig(tab, "Elm")
+  publish_early(tab)
+  tab.click("Challenge a friend to Ochrestead")
+  expect (tab.copied() else "").ends_with("/?village=2")
+  expect open_tab("/?village=2", browser: "friend").screen() == undug
+}

@@ -5,8 +5,10 @@ import ./history { Decade, History, is_whole }
 import ./pit { Pit, pit_count }
 import ./style { Mix }
 
+pub const last_village = 99_999
+
 // A village's number decides everything about it, so the number is all that a link needs.
-pub type VillageNumber = Int where 1 <= it <= 99_999
+pub type VillageNumber = Int where 1 <= it <= last_village
 
 pub type Village {
   pub readonly number: VillageNumber,

@@ -1,0 +1,72 @@
+// Moving between villages, and passing one on to a friend.
+import browser
+import icons { Icon }
+import router
+import widgets/menus
+import widgets/toasts
+import ../game
+import ../rules/journal { Entry }
+import ../rules/score { pair_count }
+import ../rules/season { replay }
+import ../rules/village { Village, last_village, village_name }
+
+const villages_listed = 8
+
+pub view VillageMenu() {
+  live others = game.journal.entries.filter(entry => entry.village != game.number)
+
+  <menus.Menu class="small" aria-label="{game.name}, and other villages">
+    view label() {
+      <Icon name={icons.map_pin}/>{game.name}<Icon name={icons.chevron_down}/>
+    }
+    <menus.MenuItem on.click={go_to_new_village()}>
+      <Icon name={icons.shovel}/>"New village"
+    </menus.MenuItem>
+    <menus.MenuItem on.click={copy_link()}>
+      <Icon name={icons.link}/>"Copy a link to {game.name}"
+    </menus.MenuItem>
+    if not @others.is_empty() { <hr/> }
+    for entry in @others[..min(@others.size, villages_listed)] {
+      <menus.MenuLink href="?village={entry.village}">
+        {village_name(entry.village)} <small class="muted end">" {progress(entry)}"</small>
+      </menus.MenuLink>
+    }
+  </menus.Menu>
+}
+
+// What's offered once a season is over.
+pub view Onward() {
+  <button class="primary" on.click={go_to_new_village()}>
+    <Icon name={icons.shovel}/>"Dig a new village"
+  </button>
+  <button on.click={copy_link()}>
+    <Icon name={icons.link}/>"Challenge a friend to {game.name}"
+  </button>
+}
+
+fn progress(entry: Entry) -> Text {
+  season = replay(Village(entry.village), entry.moves)
+  village = season.revealed() else return "{season.days_left().with_noun("day", "days")} left"
+  "{pair_count - score.wrong_pairs(season.notebook.order, village)} of {pair_count} right"
+}
+
+fn go_to_new_village() {
+  loop {
+    number = 1 + Random.below(last_village)
+    is_known = number == game.number or game.journal.entries.any(entry => entry.village == number)
+    if not is_known { return router.push("?village={number}") }
+  }
+}
+
+action copy_link() {
+  skip if running
+
+  if await Clipboard.write("{window.origin}{router.url}") {
+    toasts.show("Link copied. It opens the same twelve pits, undug.", kind: :success)
+  } else {
+    toasts.show(
+      "This browser wouldn't copy the link. It's the one in the address bar.",
+      kind: :warning,
+    )
+  }
+}
