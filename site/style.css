@@ -63,6 +63,8 @@ html, body { background: var(--paper); }
 .margin .sheet { display: grid; gap: 0.45rem; }
 .margin h2 { display: flex; align-items: center; gap: 0.4rem; font: 700 1.15rem/1.2 var(--font-heading); }
 
+.dent { background: repeating-linear-gradient(135deg, var(--dent) 0 1px, transparent 1px 5px); }
+
 .doubt-mark {
   display: grid;
   place-items: center;

@@ -7,6 +7,7 @@ import ./rules/village { Village }
 import ./views/advice { Advice }
 import ./views/chart { Chart }
 import ./views/diary { Days, Sieve }
+import ./views/help { Help }
 import ./views/laboratory { Laboratory }
 import ./views/landscape { Landscape }
 import ./views/pottery { Paints }
@@ -36,7 +37,7 @@ view Page() {
 view Masthead() {
   <header class="masthead">
     <h1>"Jars Go Out of Fashion"</h1>
-    <div class="row"><VillageMenu/></div>
+    <div class="row"><Help/><VillageMenu/></div>
     <p>
       if game.season.is_published {
         "This is {game.name} as it really was, through six centuries of jars."

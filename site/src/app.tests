@@ -169,3 +169,11 @@ test "a pit can be dug on the site, where it empties from the top" {
   expect style_of(tab, "#site-jay .fill").contains("inset(10% ")
   expect style_of(tab, "#site-ivy .fill").contains("inset(4% ")
 }
+
+test "the guide opens and closes without costing anything" {
+  tab = open_tab("/")
+  tab.click("How to play")
+  expect tab.has_text(css("dialog"), "You have 24 days, and each brings up 6 more.")
+  tab.click("Back to the dig")
+  expect tab.count(css("dialog")) == 0 and days_left(tab) == "24 days left"
+}

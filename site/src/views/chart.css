@@ -38,7 +38,7 @@
 
 .cell > span { position: absolute; top: 22%; height: 56%; left: 50%; translate: -50%; scale: 0.96 1; transition: width 0.3s; }
 .bar { background: var(--ware); border-radius: 2px; min-width: 2px; }
-.dent { background: repeating-linear-gradient(135deg, var(--dent) 0 1px, transparent 1px 5px); opacity: 0.55; }
+.dent { opacity: 0.55; }
 
 .end-label {
   display: flex;
