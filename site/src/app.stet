@@ -6,7 +6,7 @@ import ./game
 import ./rules/village { Village }
 import ./views/advice { Advice }
 import ./views/chart { Chart }
-import ./views/diary { Days, Sieve }
+import ./views/diary { Diary }
 import ./views/help { Help }
 import ./views/laboratory { Laboratory }
 import ./views/landscape { Landscape }
@@ -51,7 +51,7 @@ view Masthead() {
 view Fieldwork() {
   <Chart/>
   <aside class="margin">
-    <section class="sheet diary" aria-label="The season"><Days/><Sieve/></section>
+    <Diary/>
     <Advice/>
     <Laboratory/>
     <Publish/>

@@ -69,6 +69,6 @@
   .pit-action { gap: 0.2rem; padding: 0; }
   .pit-action button { width: 2.1rem; min-width: 0; height: 2.1rem; min-height: 0; padding: 0; }
   .sample-size, .end-label { font-size: 0.68rem; gap: 0.1rem; }
-  .dig-word { display: none; }
+  .dig-word, .end-label :global(svg) { display: none; }
   .tools { grid-column: 1 / -1; justify-content: center; }
 }

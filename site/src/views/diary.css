@@ -23,5 +23,24 @@
 .sherd { width: 2.7rem; height: 2.7rem; filter: drop-shadow(0 1px 1px #0005); animation: land 0.35s backwards; }
 .empty-sieve { padding: 0.1rem 0.6rem; border-radius: 1rem; background: var(--paper); color: var(--muted-foreground); }
 
+/* Under the chart, the diary sticks to the bottom of the window, so that each dig can be seen. */
+@media (max-width: 60rem) {
+  section.sheet.diary {
+    position: sticky;
+    bottom: 0.4rem;
+    z-index: 1;
+    grid-template-columns: minmax(0, 2fr) minmax(0, 3fr);
+    align-items: center;
+    gap: 0.1rem 0.6rem;
+    padding-block: 0.4rem;
+    box-shadow: 0 2px 12px #0003;
+  }
+
+  .days { gap: 1px; }
+  .sieve { grid-area: 1 / 2 / 3; height: 2.75rem; border-width: 3px; }
+  .sherd { width: 1.8rem; height: 1.8rem; }
+  #latest-finds { grid-column: 1 / -1; font-size: 0.78rem; }
+}
+
 @keyframes shake { 20%, 60% { translate: -3px; } 40%, 80% { translate: 3px; } }
 @keyframes land { from { opacity: 0; translate: 0 -1rem; scale: 1.4; } }

@@ -13,14 +13,18 @@ fn day_kind(day: Int) -> Day {
   if season.can_date() and day >= season_days - test_days { :kept_for_test } else { :free }
 }
 
-pub view Days() {
+pub view Diary() {
+  <section class="sheet diary" aria-label="The season"><Days/><Sieve/></section>
+}
+
+view Days() {
   <h2 id="days-left">"{game.season.days_left().with_noun("day", "days")} left"</h2>
   <div class="days" aria-hidden="true">
     for day in 0..season_days { <span class="day {day_kind(day).name}"></span> }
   </div>
 }
 
-pub view Sieve() {
+view Sieve() {
   live finds = game.season.latest_finds()
 
   <div class="sieve" key={game.season.days_dug}>

@@ -1,0 +1,42 @@
+import test_tabs { BrowserTab, css, open_blank_tab, wait }
+import ./playing { days_left, order, publish_early }
+
+with test_tabs
+
+fn open_phone() -> BrowserTab {
+  tab = open_blank_tab()
+  tab.add_touch_screen()
+  tab.resize(360, 740)
+  tab.visit("/")
+  tab
+}
+
+test "the dig and the reveal both fit a phone, and the days stay in sight" {
+  tab = open_phone()
+  expect not tab.overflows_horizontally(css("html"))
+  tab.tap("Dig Alder")
+  diary = tab.bounding_box(css(".diary"))
+  expect diary.y + diary.height <= 740.0 and days_left(tab) == "23 days left"
+
+  publish_early(tab)
+  expect not tab.overflows_horizontally(css("html"))
+}
+
+test "a finger moves a pit, unless the touch is interrupted" {
+  tab = open_phone()
+  slide_alder_down(tab)
+  tab.cancel_touch()
+  expect order(tab)[..3] == ["Alder", "Badger", "Crow"] and tab.is_visible("45% smooth")
+
+  slide_alder_down(tab)
+  tab.finger_up()
+  expect order(tab)[..3] == ["Badger", "Crow", "Alder"]
+}
+
+fn slide_alder_down(tab: BrowserTab) {
+  height = tab.bounding_box(css("#row-alder")).height
+  tab.finger_down(css("#row-alder"), 20.0, height / 2.0)
+  wait(1s)
+  tab.finger_move(css(".rows"), 40.0, 2.6 * height)
+  wait(300ms)
+}
