@@ -177,3 +177,8 @@ test "the guide opens and closes without costing anything" {
   tab.click("Back to the dig")
   expect tab.count(css("dialog")) == 0 and days_left(tab) == "24 days left"
 }
+
+test "random use never breaks the page" {
+  set_time_limit(180s)
+  open_tab("/").run_random_steps(80)
+}

@@ -1,5 +1,5 @@
 import test_tabs { BrowserTab, css, open_blank_tab, wait }
-import ./playing { days_left, order, publish_early }
+import ./playing { days_left, order, publish }
 
 with test_tabs
 
@@ -18,7 +18,7 @@ test "the dig and the reveal both fit a phone, and the days stay in sight" {
   diary = tab.bounding_box(css(".diary"))
   expect diary.y + diary.height <= 740.0 and days_left(tab) == "23 days left"
 
-  publish_early(tab)
+  publish(tab)
   expect not tab.overflows_horizontally(css("html"))
 }
 

@@ -46,8 +46,7 @@ pub fn dig(tab: BrowserTab, name: Str, days: Int = 1) {
 
 pub fn days_left(tab: BrowserTab) -> Text { tab.texts(css("#days-left")).join("") }
 
-// Publishes while there are still days to spare, which the page asks about.
-pub fn publish_early(tab: BrowserTab) {
+pub fn publish(tab: BrowserTab) {
   tab.click("Publish and see the truth")
   tab.click("Publish")
 }

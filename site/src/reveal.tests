@@ -1,5 +1,5 @@
 import test_tabs { BrowserTab, css, open_tab, wait }
-import ./playing { dig, open_arranged, place, publish_early, style_of, true_order }
+import ./playing { dig, open_arranged, place, publish, style_of, true_order }
 
 with test_tabs
 
@@ -8,7 +8,7 @@ fn result(tab: BrowserTab) -> List<Text> { tab.texts(css("#result > :is(h2, p)")
 test "the true order is flawless" {
   tab = open_arranged(true_order)
   dig(tab, "Elm", days: 2)
-  publish_early(tab)
+  publish(tab)
   expect result(tab) == [
     "Six centuries, all in order",
     "66 of 66 pairs of pits in the right order",
@@ -21,7 +21,7 @@ test "the true order is flawless" {
 test "a swap that the samples couldn't show is marked, and put down to them" {
   tab = open_arranged(true_order)
   place(tab, "Fox", 1)
-  publish_early(tab)
+  publish(tab)
   expect result(tab)[..2] == ["Very nearly right", "65 of 66 pairs of pits in the right order"]
   expect tab.has_text(css("#lesson"), "too small")
   expect tab.texts(css("#your-order .misplaced")) == ["Fox", "Elm"]
@@ -33,14 +33,14 @@ test "a swap that the samples couldn't show is marked, and put down to them" {
 
 test "an order that's upside down is marked as it stands" {
   tab = open_arranged(true_order.reversed())
-  publish_early(tab)
+  publish(tab)
   expect result(tab)[..2] == ["History, upside down", "0 of 66 pairs of pits in the right order"]
   expect tab.has_text(css("#lesson"), "Flipped, it would have had 66 right.")
 }
 
 test "the true chart has the dates, the peaks and the player's samples" {
   tab = open_tab("/")
-  publish_early(tab)
+  publish(tab)
 
   // From A to L, the pits have 5, 8, 5, 3, 1, 1, 3, 0, 3, 0, 0 and 0 younger ones below them.
   expect result(tab)[1] == "37 of 66 pairs of pits in the right order"
@@ -64,7 +64,7 @@ test "the true chart has the dates, the peaks and the player's samples" {
   expect tab.attribute(css(sample), "data-tip") == "Ivy was 51% Ringed. You found 3 of 4."
 }
 
-test "publishing asks about a loose end, and goes straight through without one" {
+test "publishing always asks first, and names any loose end" {
   tab = open_tab("/")
   expect declined_warning(tab).contains("You haven't used your dating test")
 
@@ -77,8 +77,16 @@ test "publishing asks about a loose end, and goes straight through without one" 
 
   dig(tab, "Elm", days: 10)
   dig(tab, "Fox", days: 10)
-  tab.click("Publish and see the truth")
-  expect tab.count(css("#result")) == 1
+  expect declined_warning(tab).contains("You won't be able to change it afterward.")
+}
+
+test "a double click on the test neither flips the order nor publishes it" {
+  for second in ["Heron", "Lark"] {
+    tab = open_tab("/", browser: second)
+    tab.type("Second pit", second)
+    tab.double_click("Test: 4 days")
+    expect tab.count(css(".verdict")) == 1 and tab.texts(css(".pit-name"))[0] == "Alder"
+  }
 }
 
 fn declined_warning(tab: BrowserTab) -> Text {
@@ -94,7 +102,7 @@ fn year(tab: BrowserTab) -> Text { tab.texts(css("#year")).join("") }
 test "the centuries play by themselves, and can be paused and replayed" {
   tab = open_tab("/")
   wait(5s)
-  publish_early(tab)
+  publish(tab)
   expect year(tab) == "3200 BC"
   wait(3100ms)
   tab.click("Pause")
@@ -111,7 +119,7 @@ test "the centuries play by themselves, and can be paused and replayed" {
 
 test "the slider stops the clock, and shows that decade's fashions" {
   tab = open_tab("/")
-  publish_early(tab)
+  publish(tab)
   tab.type("Year", "30")
   wait(2s)
   expect year(tab) == "2900 BC" and style_of(tab, ".future") == "height: 50%;"
@@ -123,13 +131,13 @@ test "the slider stops the clock, and shows that decade's fashions" {
 test "with reduced motion, the reveal opens at its end and stays still" {
   tab = open_tab("/")
   tab.set_reduced_motion(true)
-  publish_early(tab)
+  publish(tab)
   expect year(tab) == "2600 BC" and tab.is_visible("Replay")
 }
 
 test "the village's jars change with the years, and its pits appear as they're filled" {
   tab = open_tab("/")
-  publish_early(tab)
+  publish(tab)
   tab.type("Year", "0")
   expect jars(tab, ["ringed", "zigzag", "cord"]) == [13, 7, 0]
   expect tab.texts(css(".site .name")).is_empty()

@@ -1,5 +1,5 @@
 import test_tabs { css, open_blank_tab, open_tab }
-import ./playing { days_left, dig, order, publish_early }
+import ./playing { days_left, dig, order, publish }
 
 with test_tabs
 
@@ -12,7 +12,7 @@ test "a reload gives back neither days nor the test" {
   tab.reload()
   expect tab.screen() == before and days_left(tab) == "19 days left"
 
-  publish_early(tab)
+  publish(tab)
   tab.reload()
   expect tab.count(css("#result")) == 1
 }
@@ -78,7 +78,7 @@ test "a new village starts afresh, and the menu leads back to the old one" {
 
 test "a published village keeps its score, and Back returns to its reveal" {
   tab = open_tab("/")
-  publish_early(tab)
+  publish(tab)
   tab.type("Year", "40")
   tab.click("Dig a new village")
   expect days_left(tab) == "24 days left"
@@ -93,7 +93,7 @@ test "a friend's link opens the same pits, undug" {
   tab = open_tab("/?village=2")
   undug = tab.screen()
   dig(tab, "Elm")
-  publish_early(tab)
+  publish(tab)
   tab.click("Challenge a friend to Ochrestead")
   expect (tab.copied() else "").ends_with("/?village=2")
   expect open_tab("/?village=2", browser: "friend").screen() == undug

@@ -21,6 +21,7 @@
 
 .sieve:has(.sherd) { animation: shake 0.4s; }
 .sherd { width: 2.7rem; height: 2.7rem; filter: drop-shadow(0 1px 1px #0005); animation: land 0.35s backwards; }
+#latest-finds { min-height: 2lh; }
 .empty-sieve { padding: 0.1rem 0.6rem; border-radius: 1rem; background: var(--paper); color: var(--muted-foreground); }
 
 /* Under the chart, the diary sticks to the bottom of the window, so that each dig can be seen. */
@@ -39,7 +40,7 @@
   .days { gap: 1px; }
   .sieve { grid-area: 1 / 2 / 3; height: 2.75rem; border-width: 3px; }
   .sherd { width: 1.8rem; height: 1.8rem; }
-  #latest-finds { grid-column: 1 / -1; font-size: 0.78rem; }
+  #latest-finds { grid-column: 1 / -1; min-height: 0; font-size: 0.78rem; }
 }
 
 @keyframes shake { 20%, 60% { translate: -3px; } 40%, 80% { translate: 3px; } }

@@ -12,16 +12,14 @@ pub view Publish() {
 action publish() {
   skip if running
 
-  if loose_end() is some(warning) {
-    if not await dialog.confirm(
-      "Publish this order?",
-      detail: warning,
-      accept: "Publish",
-      decline: "Keep working",
-    ) {
-      return
-    }
-  }
+  detail = loose_end() else "You won't be able to change it afterward."
+  is_sure = await dialog.confirm(
+    "Publish this order?",
+    detail: detail,
+    accept: "Publish",
+    decline: "Keep working",
+  )
+  if not is_sure { return }
 
   game.play(:publish)
   Window.focus("result")
