@@ -121,8 +121,7 @@ test "the hint follows the order, and its button digs the smaller sample" {
   tab = open_tab("/")
 
   // Alder and Crow have the same finds, and so do Elm and Fox, but only those two are neighbors.
-  expect tab.texts(css("#hint"))
-    == ["Elm and Fox. From the fragments so far, their order is a coin toss."]
+  expect tab.texts(css("#hint")) == ["Elm and Fox. On these finds, their order is a coin toss."]
   place(tab, "Elm", 11)
   place(tab, "Alder", 1)
   expect tab.texts(css("#hint strong")) == ["Alder and Crow."]

@@ -34,6 +34,15 @@ fn certainty(first: Estimate, second: Estimate) -> Int {
   (100.0 * (first.position - second.position).abs() / error).to_int_clamped(0, 1_000_000)
 }
 
+pub type Confidence = coin_toss | shaky | likely | clear
+
+pub table confidence(certainty: Int) -> Confidence {
+  0..=29    => :coin_toss
+  30..=99   => :shaky
+  100..=199 => :likely
+  else      => :clear
+}
+
 // A day teaches more at the pit that has the smaller sample.
 pub fn Hint.pit_to_dig(self, notebook: Notebook) -> Pit {
   if notebook.sample_size(@lower) < notebook.sample_size(@upper) { @lower } else { @upper }

@@ -81,3 +81,32 @@ test "following the hint makes fewer mistakes than digging evenly" {
 
   expect with_hint * 100 < evenly * 85
 }
+
+// How often, as a percentage, the estimates put true neighbors the wrong way round when they have
+// this much confidence.
+fn error_rate(wanted: Confidence) -> Int {
+  var pairs = 0, wrong = 0
+  for number in 1..=300 {
+    village = Village(number)
+    digs = Pit.all.map(pit => season.Move.dig(pit))
+    placed = gradient.estimates(season.replay(village, digs).notebook.finds)
+    line = village.true_order().map(pit => placed[Int(pit)])
+    for row in 1..12 {
+      if confidence(certainty(line[row - 1], line[row])) != wanted { continue }
+      pairs += 1
+      if (line[row - 1].position < line[row].position) != (line[0].position < line[11].position) {
+        wrong += 1
+      }
+    }
+  }
+
+  100 * wrong / pairs
+}
+
+test "the hint's words match how often the fragments mislead" {
+  set_time_limit(120s)
+  expect error_rate(:coin_toss) >= 25
+  expect 5 <= error_rate(:shaky) < 25
+  expect error_rate(:likely) < 5
+  expect error_rate(:clear) == 0
+}

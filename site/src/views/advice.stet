@@ -1,12 +1,13 @@
 // The digging hint.
 import icons { Icon }
 import ../game
+import ../rules/hint { Confidence, confidence }
 
-table verdict_on(certainty: Int) -> Str {
-  0..=49    => "a coin toss"
-  50..=119  => "shaky"
-  120..=199 => "not quite settled"
-  else      => "fairly clear"
+table wording(confidence: Confidence) -> Str {
+  :coin_toss => "a coin toss"
+  :shaky     => "shaky"
+  :likely    => "nearly settled"
+  :clear     => "there to be read"
 }
 
 pub view Advice() {
@@ -17,7 +18,7 @@ pub view Advice() {
     <div class="advice-row">
       <p id="hint">
         <strong>"{game.hint.upper.title} and {game.hint.lower.title}."</strong>
-        " From the fragments so far, their order is {verdict_on(game.hint.certainty)}."
+        " On these finds, their order is {wording(confidence(game.hint.certainty))}."
       </p>
       <button
         class="small"
