@@ -9,7 +9,7 @@
   --sheet: light-dark(#fffbf2, #29221c);
   --rule: light-dark(#e2d5bd, #453a2f);
   --secondary: light-dark(#f5ebd8, #342b22);
-  --accent: light-dark(#f2e7d1, #3a3026);
+  --accent: light-dark(#f2e7d1, #352c23);
   --dent: light-dark(#b3202c, #ff8a8a);
   --doubt: light-dark(#94650a, #e3b455);
   --lab: light-dark(#2d6485, #86bddd);
@@ -62,7 +62,13 @@ html, body { background: var(--paper); }
 .margin { display: grid; gap: 0.6rem; font-size: 0.875rem; line-height: 1.4; }
 .margin > button:not(.primary) { background: var(--sheet); border: 1px solid var(--rule); }
 .margin .sheet { display: grid; gap: 0.45rem; }
-.margin h2 { display: flex; align-items: center; gap: 0.4rem; font: 700 1.15rem/1.2 var(--font-heading); }
+
+.margin h2 {
+  display: flex;
+  align-items: center;
+  gap: 0.4rem;
+  font: 700 1.15rem/1.2 var(--font-heading);
+}
 
 .dent { background: repeating-linear-gradient(135deg, var(--dent) 0 1px, transparent 1px 5px); }
 
@@ -79,10 +85,23 @@ html, body { background: var(--paper); }
 
 /* Both charts put a style's things in a column that can slide sideways. */
 .plot { position: relative; align-self: stretch; }
-.column { position: absolute; inset-block: 0; width: calc(100% / 7); transition: left 0.6s ease-in-out; }
+
+.column {
+  position: absolute;
+  inset-block: 0;
+  width: calc(100% / 7);
+  transition: left 0.6s ease-in-out;
+}
 
 @media (max-width: 60rem) {
-  .desk { display: flex; flex-direction: column; align-items: stretch; gap: 0.5rem; padding: 0.5rem 0.5rem 1.5rem; }
+  .desk {
+    display: flex;
+    flex-direction: column;
+    align-items: stretch;
+    gap: 0.5rem;
+    padding: 0.5rem 0.5rem 1.5rem;
+  }
+
   .margin { display: contents; }
   .sheet { padding: 0.6rem; }
   .masthead { padding-inline: 0.75rem; row-gap: 0.4rem; }

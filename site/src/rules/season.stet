@@ -16,7 +16,7 @@ pub type Move = dig(Pit) | date(Pit, Pit) | place(Pit, Row) | flip | line_up_col
 // What the laboratory reported.
 pub data Verdict { older: Pit, younger: Pit }
 
-// The village and its deposits are private, so a view can only show what the player has earned.
+// The village and its deposits are private, so a season only gives out what the player has earned.
 pub type Season {
   village: Village,
   deposits: List<Deposit>,

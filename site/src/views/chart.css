@@ -1,17 +1,41 @@
 .chart { --handle: 1.75rem; --name: 4.5rem; --action: 6.75rem; --row: 2.25rem; }
 
 /* The heads, the swells and the rows share these widths, so that their columns line up. */
-.chart-row { display: grid; grid-template-columns: calc(var(--handle) + var(--name)) 1fr var(--action); }
-.pit-row { display: grid; grid-template-columns: var(--name) 1fr var(--action); align-items: center; flex: 1; height: var(--row); }
+.chart-row {
+  display: grid;
+  grid-template-columns: calc(var(--handle) + var(--name)) 1fr var(--action);
+}
+
+.pit-row {
+  display: grid;
+  grid-template-columns: var(--name) 1fr var(--action);
+  align-items: center;
+  flex: 1;
+  height: var(--row);
+}
 
 .rows { position: relative; border-block: 1px solid var(--rule); }
 .backdrop { position: absolute; inset: 0; }
 .backdrop .plot { grid-column: 2; }
 
 .rows :global(.pits) { position: relative; display: grid; gap: 0; margin: 0; padding: 0; }
-.rows :global(.sortable-row) { height: var(--row); min-height: 0; gap: 0; padding: 0; border: 0; background: none; }
-.rows :global(.sortable-row:hover) { background: color-mix(in oklab, var(--rule), transparent 70%); }
-.rows :global(.sortable-row.lifted) { background: color-mix(in oklab, var(--sheet), transparent 15%); }
+
+.rows :global(.sortable-row) {
+  height: var(--row);
+  min-height: 0;
+  gap: 0;
+  padding: 0;
+  border: 0;
+  background: none;
+}
+
+.rows :global(.sortable-row:hover) {
+  background: color-mix(in oklab, var(--rule), transparent 70%);
+}
+
+.rows :global(.sortable-row.lifted) {
+  background: color-mix(in oklab, var(--sheet), transparent 15%);
+}
 
 .rows :global(.sortable-handle) {
   box-sizing: border-box;
@@ -23,20 +47,48 @@
   padding: calc((var(--row) - 18px) / 2) calc((var(--handle) - 12px) / 2);
 }
 
-.doubt { position: absolute; inset-inline: -0.2rem; height: calc(2 * var(--row)); border: 1.5px dashed var(--doubt); border-radius: 0.5rem; transition: top 0.3s; }
+.doubt {
+  position: absolute;
+  inset-inline: -0.2rem;
+  height: calc(2 * var(--row));
+  border: 1.5px dashed var(--doubt);
+  border-radius: 0.5rem;
+  transition: top 0.3s;
+}
+
 .doubt .doubt-mark { position: absolute; top: 50%; left: 0; translate: -55% -50%; }
 
 .pit-label { display: grid; }
 .pit-name { font: 600 1.05rem/1.1 var(--font-heading); }
 .dated { font-size: 0.68rem; font-weight: 600; line-height: 1; color: var(--lab); }
 
-.pit-action { display: flex; align-items: center; justify-content: end; gap: 0.6rem; padding-right: 0.2rem; }
-.sample-size { font-size: 0.85rem; font-variant-numeric: tabular-nums; color: var(--muted-foreground); }
+.pit-action {
+  display: flex;
+  align-items: center;
+  justify-content: end;
+  gap: 0.6rem;
+  padding-right: 0.2rem;
+}
+
+.sample-size {
+  font-size: 0.85rem;
+  font-variant-numeric: tabular-nums;
+  color: var(--muted-foreground);
+}
 
 .swell { position: absolute; inset: 0 2%; width: 96%; height: 100%; }
 .swell path { fill: var(--ware); opacity: 0.2; transition: d 0.3s; }
 
-.cell > span { position: absolute; top: 22%; height: 56%; left: 50%; translate: -50%; scale: 0.96 1; transition: width 0.3s; }
+.cell > span {
+  position: absolute;
+  top: 22%;
+  height: 56%;
+  left: 50%;
+  translate: -50%;
+  scale: 0.96 1;
+  transition: width 0.3s;
+}
+
 .bar { background: var(--ware); border-radius: 2px; min-width: 2px; }
 .dent { opacity: 0.55; }
 
@@ -53,10 +105,22 @@
 
 .finds-label { padding-left: 0.2rem; }
 
-.chart-foot { grid-template-columns: calc(var(--handle) + var(--name)) 1fr auto; padding-top: 0.4rem; align-items: center; }
+.chart-foot {
+  grid-template-columns: calc(var(--handle) + var(--name)) 1fr auto;
+  padding-top: 0.4rem;
+  align-items: center;
+}
+
 .chart-foot .end-label { align-self: start; }
 
-.smoothness { display: flex; align-items: center; gap: 0.75rem; font-size: 0.85rem; padding-inline: 0.5rem; }
+.smoothness {
+  display: flex;
+  align-items: center;
+  gap: 0.75rem;
+  font-size: 0.85rem;
+  padding-inline: 0.5rem;
+}
+
 .smoothness progress { flex: 1; min-width: 0; }
 .smoothness output { font-weight: 600; font-variant-numeric: tabular-nums; white-space: nowrap; }
 .key { display: flex; align-items: center; gap: 0.35rem; color: var(--muted-foreground); }

@@ -36,7 +36,8 @@ pub view Chart() {
       if @board.planned is none { <Doubt/> }
       <sortable.Column board={@board} index={0} label="Pits, from youngest to oldest" class="pits">
         view row(pit) {
-          <PitRow pit={pit} outline={@outlines.map(widths => widths[@order.find(pit) else 0])}/>
+          at = @order.find(pit) else panic("every pit is in the order")
+          <PitRow pit={pit} outline={@outlines.map(widths => widths[at])}/>
         }
       </sortable.Column>
     </div>

@@ -20,9 +20,22 @@
 }
 
 .sieve:has(.sherd) { animation: shake 0.4s; }
-.sherd { width: 2.7rem; height: 2.7rem; filter: drop-shadow(0 1px 1px #0005); animation: land 0.35s backwards; }
+
+.sherd {
+  width: 2.7rem;
+  height: 2.7rem;
+  filter: drop-shadow(0 1px 1px #0005);
+  animation: land 0.35s backwards;
+}
+
 #latest-finds { min-height: 2lh; }
-.empty-sieve { padding: 0.1rem 0.6rem; border-radius: 1rem; background: var(--paper); color: var(--muted-foreground); }
+
+.empty-sieve {
+  padding: 0.1rem 0.6rem;
+  border-radius: 1rem;
+  background: var(--paper);
+  color: var(--muted-foreground);
+}
 
 /* Under the chart, the diary sticks to the bottom of the window, so that each dig can be seen. */
 @media (max-width: 60rem) {

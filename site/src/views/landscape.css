@@ -1,5 +1,10 @@
 .landscape { overflow: clip; }
-.sky { position: relative; background: linear-gradient(light-dark(#dce8e6, #151c2b), light-dark(#f8ecd2, #4a3640)); }
+
+.sky {
+  position: relative;
+  background: linear-gradient(light-dark(#dce8e6, #151c2b), light-dark(#f8ecd2, #4a3640));
+}
+
 .surface, .site { position: relative; max-width: 78rem; margin-inline: auto; }
 .surface { height: 4rem; }
 
@@ -10,7 +15,13 @@
 
 .site { display: grid; grid-template-columns: repeat(12, minmax(0, 1fr)); padding-inline: 1.25rem; }
 
-.wares { position: absolute; inset: auto 1.25rem -2px; display: grid; grid-template-columns: repeat(20, minmax(0, 1fr)); }
+.wares {
+  position: absolute;
+  inset: auto 1.25rem -2px;
+  display: grid;
+  grid-template-columns: repeat(20, minmax(0, 1fr));
+}
+
 .ware { height: 2.6rem; transform-origin: bottom; animation: fire 0.45s; }
 
 @keyframes fire { from { scale: 0.3; opacity: 0; } 65% { scale: 1.18; } }

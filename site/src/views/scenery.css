@@ -2,7 +2,15 @@
 .far { fill: light-dark(#cdd3ae, #2c3638); }
 .near { fill: light-dark(#b3c08c, #2c3b2f); }
 
-.prop { position: absolute; bottom: 0; width: auto; height: 100%; aspect-ratio: 10 / 7; translate: -50%; overflow: visible; }
+.prop {
+  position: absolute;
+  bottom: 0;
+  width: auto;
+  height: 100%;
+  aspect-ratio: 10 / 7;
+  translate: -50%;
+  overflow: visible;
+}
 
 .wood { fill: none; stroke: #6b4b30; stroke-width: 3.5; stroke-linecap: round; }
 .wood.thin { stroke-width: 2; }
@@ -17,4 +25,11 @@
 .daub { fill: light-dark(#e8d5ae, #85745a); }
 .thatch { fill: light-dark(#bf9f62, #6e5833); }
 .straw { stroke: #0002; }
-.smoke { fill: none; stroke: light-dark(#8b8578, #b8b0a4); stroke-width: 3; stroke-linecap: round; opacity: 0.3; }
+
+.smoke {
+  fill: none;
+  stroke: light-dark(#8b8578, #b8b0a4);
+  stroke-width: 3;
+  stroke-linecap: round;
+  opacity: 0.3;
+}

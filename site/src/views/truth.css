@@ -1,17 +1,40 @@
 .truth-row { display: grid; grid-template-columns: 3.9rem 2.75rem 5.75rem 1fr 3.75rem; }
-.heads p { align-self: end; padding-bottom: 0.2rem; font-size: 0.75rem; font-weight: 600; color: var(--muted-foreground); white-space: nowrap; }
+
+.heads p {
+  align-self: end;
+  padding-bottom: 0.2rem;
+  font-size: 0.75rem;
+  font-weight: 600;
+  color: var(--muted-foreground);
+  white-space: nowrap;
+}
+
 .heads p:first-child { justify-self: end; }
 
 .centuries { position: relative; height: 25rem; border-block: 1px solid var(--rule); }
 .centuries svg { position: absolute; inset: 0; width: 100%; height: 100%; overflow: visible; }
 
 .names { margin: 0; padding: 0; list-style: none; font: 600 1rem/1 var(--font-heading); }
-.names li { position: absolute; inset-inline: 0.3rem; margin: 0; translate: 0 -50%; white-space: nowrap; }
+
+.names li {
+  position: absolute;
+  inset-inline: 0.3rem;
+  margin: 0;
+  translate: 0 -50%;
+  white-space: nowrap;
+}
+
 .names small { font: 0.7rem var(--font-sans); color: var(--muted-foreground); }
 #your-order { text-align: right; }
 li.misplaced { color: var(--dent); }
 
-.thread { fill: none; stroke: var(--success-mark); stroke-width: 1.5; vector-effect: non-scaling-stroke; }
+.thread {
+  fill: none;
+  stroke: var(--success-mark);
+  stroke-width: 1.5;
+  vector-effect: non-scaling-stroke;
+}
+
 .thread.misplaced { stroke: var(--dent); stroke-width: 2; }
 
 .popularity { fill: var(--ware); }
@@ -24,13 +47,36 @@ li.misplaced { color: var(--dent); }
   transition: height 0.3s linear;
 }
 
-.year { position: absolute; right: 0; translate: 0 -50%; padding-left: 0.3rem; background: var(--sheet); font-size: 0.72rem; color: var(--muted-foreground); white-space: nowrap; }
+.year {
+  position: absolute;
+  right: 0;
+  translate: 0 -50%;
+  padding-left: 0.3rem;
+  background: var(--sheet);
+  font-size: 0.72rem;
+  color: var(--muted-foreground);
+  white-space: nowrap;
+}
 
 /* The line is thin, and the box round it is tall enough to point at. */
-.sample { height: 12px; background: linear-gradient(var(--foreground) 0 0) center / 100% 2px no-repeat; opacity: 0.8; }
+.sample {
+  height: 12px;
+  background: linear-gradient(var(--foreground) 0 0) center / 100% 2px no-repeat;
+  opacity: 0.8;
+}
+
 .column .sample { position: absolute; left: 50%; translate: -50% -50%; }
 
-.legend { display: flex; flex-wrap: wrap; justify-content: center; gap: 0.2rem 1.5rem; padding-top: 0.6rem; font-size: 0.8rem; color: var(--muted-foreground); }
+.legend {
+  display: flex;
+  flex-wrap: wrap;
+  justify-content: center;
+  gap: 0.2rem 1.5rem;
+  padding-top: 0.6rem;
+  font-size: 0.8rem;
+  color: var(--muted-foreground);
+}
+
 .legend span { display: flex; align-items: center; gap: 0.4rem; }
 .legend i { width: 1.2rem; }
 .swatch { height: 0.8rem; border-radius: 50%; background: #cb6232; }
@@ -42,5 +88,13 @@ li.misplaced { color: var(--dent); }
   .names { font-size: 0.78rem; }
   .names li { inset-inline: 0.15rem; }
   .names small { display: none; }
-  .year { width: 2rem; padding: 0; font-size: 0.6rem; line-height: 1; text-align: right; white-space: normal; }
+
+  .year {
+    width: 2rem;
+    padding: 0;
+    font-size: 0.6rem;
+    line-height: 1;
+    text-align: right;
+    white-space: normal;
+  }
 }
