@@ -22,6 +22,16 @@ test "a dent shows where a bar is shorter than one above it and one below it" {
   expect tab.count(css(".ware-lattice .dent")) == 0
 }
 
+test "a swell passes through its own style's outline at each row" {
+  tab = open_tab("/")
+  path = lattice_swell(tab) else ""
+
+  // Down the right side, Lattice is nothing at Dock, a quarter at Elm and Gorse, and all of Heron.
+  for point in ["0.0,350.0", "125.0,450.0", "125.0,650.0", "500.0,750.0", "0.0,850.0"] {
+    expect path.contains(" {point}C")
+  }
+}
+
 test "the smoothness follows the order" {
   set_time_limit(120s)
   tab = open_tab("/")
@@ -80,6 +90,7 @@ test "Flip turns the order over, and the styles line up with it" {
 test "a day's digging fills the sieve and adds to the bars" {
   tab = open_tab("/")
   expect days_left(tab) == "24 days left" and tab.count(css(".sherd")) == 0
+  expect tab.count(css(".day.free")) == 20 and tab.count(css(".day.kept_for_test")) == 4
 
   // Elm's surface had three Wave and one Lattice.
   dig(tab, "Elm")
@@ -154,6 +165,7 @@ test "the test costs four days, is only offered once, and is checked against the
   expect days_left(tab) == "20 days left" and tab.count(css("#laboratory form")) == 0
   expect tab.texts(css(".report p"))
     == ["Badger is older than Heron.", "Your order has them the other way round."]
+  expect tab.count(css(".day.free")) == 20 and tab.count(css(".day.tested")) == 4
   expect tab.texts(css("#row-badger .dated")) == ["older"]
 
   tab.click("Flip the whole order")
@@ -180,4 +192,14 @@ test "the guide opens and closes without costing anything" {
 test "random use never breaks the page" {
   set_time_limit(180s)
   open_tab("/").run_random_steps(80)
+}
+
+test "the hint's words change as the samples grow" {
+  tab = open_arranged(true_order)
+  for name in true_order { dig(tab, name) }
+
+  expect tab.texts(css("#hint")) == ["Elm and Fox. On these finds, their order is a coin toss."]
+  tab.click("Take the hint and dig Elm")
+  expect tab.texts(css("#hint")) == ["Elm and Fox. On these finds, their order is shaky."]
+  expect tab.is_enabled("Take the hint and dig Fox")
 }

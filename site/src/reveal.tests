@@ -57,6 +57,8 @@ test "the true chart has the dates, the peaks and the player's samples" {
     and tab.texts(css(".year")).last() == "2600 BC"
   expect tab.name_of(css(".centuries .ware-zigzag svg")) == "Zigzag peaked in 3100 BC, at 67%"
 
+  expect style_of(tab, "#true-order li:last-child") == "top: 95%;"
+
   // Lattice had 71 jars in the last decade, which is at the top.
   expect (tab.attribute(css(".ware-lattice .popularity"), "d") else "").starts_with("M35.5,0.0C")
   sample = ".ware-ringed .sample[data-pit=ivy]"

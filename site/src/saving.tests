@@ -98,3 +98,14 @@ test "a friend's link opens the same pits, undug" {
   expect (tab.copied() else "").ends_with("/?village=2")
   expect open_tab("/?village=2", browser: "friend").screen() == undug
 }
+
+test "going from one reveal to another starts its story from the founding" {
+  tab = open_tab("/?village=2")
+  publish(tab)
+  tab.visit("/?village=1")
+  publish(tab)
+  tab.type("Year", "40")
+  tab.click("Marlmere, and other villages")
+  tab.click(css("a[role=menuitem]"))
+  expect tab.value("Year") == "0" and tab.is_visible("Pause")
+}
