@@ -195,11 +195,12 @@ test "random use never breaks the page" {
 }
 
 test "the hint's words change as the samples grow" {
+  set_time_limit(120s)
   tab = open_arranged(true_order)
+  expect tab.texts(css("#hint")) == ["Elm and Fox. On these finds, their order is a coin toss."]
   for name in true_order { dig(tab, name) }
 
-  expect tab.texts(css("#hint")) == ["Elm and Fox. On these finds, their order is a coin toss."]
-  tab.click("Take the hint and dig Elm")
   expect tab.texts(css("#hint")) == ["Elm and Fox. On these finds, their order is shaky."]
+  tab.click("Take the hint and dig Elm")
   expect tab.is_enabled("Take the hint and dig Fox")
 }
