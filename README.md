@@ -28,7 +28,7 @@ It's written in Stet, whose pages are experimental. This one has only been tried
 | Rule | Proved | Only tested |
 |-|-|-|
 | Fragments are drawn without replacement from fixed whole-number inventories | A pit holds 100 fragments, and its inventory never changes. For each style, those found and those still buried add up to the inventory. The notebook has exactly those found. | Every buried fragment is equally likely to come up. |
-| Each style's popularity has a single peak | In every decade, the styles share exactly 100 jars. None is ever scarcer in one decade than it is both earlier and later. | Each style really does rise and fall, at a time of its own. A pit's inventory is the popularity of its decade. |
+| Each style's popularity has a single peak | In every decade, the styles share exactly 100 jars. None is ever scarcer in one decade than it is both earlier and later. A pit's inventory is the popularity of its decade. | Each style really does rise and fall, at a time of its own. |
 | The hint uses only collected fragments, and points to the least certain neighbors | The same finds in the same order give the same hint. It names two neighboring rows, and no other neighbors have a lower certainty. | The measure of certainty: it falls for small or similar samples, its words match how often the fragments mislead, and following it late in a season beats digging evenly. |
 | One costly test tells which of two pits is older | A verdict is true, and never changes. The test costs 4 days, a dig costs 1, and no more than 24 are spent. | Each button makes the move that it names, for the pits that it names. |
 | The reveal is fair | A season only gives out its village once it's published, and nothing changes after that. No two pits are the same age. The count of wrong pairs is 0 just when the order is right. | The count for other orders. |

@@ -87,6 +87,7 @@ fn next_mix(before: Mix, wish: Wish, peaks: [Decade; style_count], decade: Decad
   styles = List.filled_by(style_count, style => style)
   var mix = before
   for _ in 0..jars_in_use {
+    // Each handover keeps the total and the single peaks, so it's safe to stop after any of them.
     invariant is_whole(mix) and follows(before, mix, peaks, decade)
 
     fading = styles.filter(style => decade > peaks[style] and mix[style] > 0)

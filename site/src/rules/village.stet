@@ -3,7 +3,7 @@ import random { Rng }
 import ./fashion
 import ./history { Decade, History, is_whole }
 import ./pit { Pit, pit_count }
-import ./style { Mix }
+import ./style { Mix, Style }
 
 pub const last_village = 99_999
 
@@ -54,6 +54,7 @@ pub fn Village.year_bc(self, decade: Decade) -> Int { @founded_bc - 10 * decade 
 // A pit holds one fragment for each of the hundred jars that were in use when it was filled.
 pub fn Village.inventory(self, pit: Pit) -> Mix {
   claim is_whole(result)
+  claim every style: Style { result[Int(style)] == @history.popularity(style, @date(pit)) }
 
   @history.mixes[@date(pit)]
 }
