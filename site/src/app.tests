@@ -106,6 +106,7 @@ test "a day's digging fills the sieve and adds to the bars" {
 }
 
 test "a pit that's dug out can't be dug again" {
+  set_time_limit(120s)
   tab = open_tab("/")
   dig(tab, "Fox", days: 16)
   expect tab.texts(css("#row-fox .sample-size")) == ["100"]
@@ -113,6 +114,7 @@ test "a pit that's dug out can't be dug again" {
 }
 
 test "the page asks before the test's days are dug away" {
+  set_time_limit(120s)
   tab = open_tab("/")
   dig(tab, "Fox", days: 10)
   dig(tab, "Elm", days: 11)

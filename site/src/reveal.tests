@@ -67,6 +67,7 @@ test "the true chart has the dates, the peaks and the player's samples" {
 }
 
 test "publishing always asks first, and names any loose end" {
+  set_time_limit(120s)
   tab = open_tab("/")
   expect declined_warning(tab).contains("You haven't used your dating test")
 

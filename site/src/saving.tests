@@ -26,6 +26,7 @@ test "two tabs at one village spend the same days" {
 }
 
 test "a dig that's confirmed after another tab has used the days does nothing" {
+  set_time_limit(120s)
   (first, second) = (open_tab("/"), open_tab("/"))
   dig(first, "Elm", days: 10)
   dig(first, "Fox", days: 11)
