@@ -110,3 +110,30 @@ test "going from one reveal to another starts its story from the founding" {
   tab.click(css("a[role=menuitem]"))
   expect tab.value("Year") == "0" and tab.is_visible("Pause")
 }
+
+// This has every kind of move, spelled as the first release saved them.
+const first_release_save = """
+  \{"entries":[\{"village":99999,"moves":[
+    \{"dig":"elm"},\{"dig":"kite"},\{"date":["kite","elm"]},\{"place":["kite",11]},
+    "flip","line_up_columns",\{"dig":"elm"}
+  ]},\{"village":1,"moves":["publish"]}]}
+  """
+
+test "a save from the first release opens the same season in a browser" {
+  tab = open_blank_tab()
+  tab.store(:local, "journal", first_release_save)
+  tab.visit("/")
+  expect tab.address() == "/?village=99999" and days_left(tab) == "17 days left"
+  expect order(tab)[..4] == ["Kite", "Lark", "Jay", "Ivy"]
+  expect tab.texts(css(".verdict")) == ["Elm is older than Kite."]
+  expect tab.texts(css("#latest-finds")) == ["Elm: 4 Cord, 2 Dotted"]
+  expect tab.name_of(css("#row-elm .ware-cord .bar")) == "9 Cord"
+  expect tab.name_of(css("#row-kite .ware-comb .bar")) == "6 Comb"
+
+  // From the top, the pits have 11, 4, 1, 0, 2, 2, 2, 1, 0, 2, 0 and 0 older ones below them.
+  publish(tab)
+  expect tab.texts(css(".score")) == ["25 of 66 pairs of pits in the right order"]
+  expect tab.texts(css("#true-order li"))[..3] == ["Kite 2030", "Crow 2070", "Alder 2120"]
+  tab.click("Reedcombe, and other villages")
+  expect tab.texts(css("a[role=menuitem]")) == ["Marlmere 37 of 66 right"]
+}
