@@ -45,8 +45,14 @@ pub fn Notebook.row_of(self, pit: Pit) -> Row {
   @order.find(pit) else panic("every pit is in the order")
 }
 
+// The pit has moved to the row, and the others have kept their order.
+pub spec fn is_placed(before: [Pit], pit: Pit, row: Row, after: [Pit]) -> Bool {
+  from = before.find(pit) else return false
+  after.get(row) == pit and after.without(row) == before.without(from)
+}
+
 pub fn Notebook.place(edit self, pit: Pit, row: Row) {
-  claim @order[row] == pit and @finds == old @finds
+  claim is_placed(old @order, pit, row, @order) and @finds == old @finds
 
   from = @row_of(pit)
   _ = @order.remove(from)

@@ -1,7 +1,7 @@
 // One season at the dig. Everything that a player can do is a Move, and goes through `play`.
 import random
 import ./deposit { Deposit, fragments_in_a_pit }
-import ./notebook { Notebook, Row }
+import ./notebook { Notebook, Row, is_placed }
 import ./pit { Pit, pit_count }
 import ./style { Style }
 import ./village { Village }
@@ -31,14 +31,22 @@ pub type Season {
   // The notebook has just the fragments that have come out of the ground.
   claim every pit in 0..pit_count { @notebook.finds[pit] == @deposits[pit].found }
   claim @days_dug + (if @verdict is none { 0 } else { test_days }) <= season_days
+  // Every fragment but the 48 from the surface was paid for, at six to a day.
+  claim every found in @notebook.finds { found.size % 6 == 4 }
+  claim @deposits.sum(deposit => deposit.found.size) == 48 + 6 * @days_dug
+  claim if @last_dug is some(pit) { @notebook.sample_size(pit) >= 10 }
   claim if @verdict is some(verdict) {
     @village.date(verdict.older) < @village.date(verdict.younger)
   }
 
 // A season begins with a few fragments from the surface of each pit.
 pub fn Season.new(take village: Village) -> Season {
-  claim result.days_left() == season_days and result.verdict is none and not result.is_published
-  claim every pit: Pit { result.notebook.sample_size(pit) == surface_finds }
+  claim identical(result.village, village)
+  claim result.days_left() == 24 and result.verdict is none and not result.is_published
+  claim every pit: Pit { result.notebook.sample_size(pit) == 4 }
+
+  // The chart starts the same at every village, so it gives nothing away.
+  claim result.notebook.order == Pit.all and result.notebook.columns == Style.all
 
   deposits = Pit.all.map(pit => surveyed(village, pit))
   var notebook = Notebook([List<Style>(); pit_count])
@@ -63,10 +71,18 @@ pub fn Season.days_left(self) -> Int {
 }
 
 pub fn Season.can_dig(self, pit: Pit) -> Bool {
+  claim result == allows(self, :dig(pit))
+
   not @is_published and @days_left() >= 1 and @notebook.sample_size(pit) < fragments_in_a_pit
 }
 
 pub fn Season.can_date(self) -> Bool {
+  claim every first: Pit {
+    every second: Pit {
+      first == second or result == allows(self, :date(first, second))
+    }
+  }
+
   not @is_published and @verdict is none and @days_left() >= test_days
 }
 
@@ -75,6 +91,8 @@ pub fn Season.is_last_chance_to_date(self) -> Bool { @can_date() and @days_left(
 
 // What the latest day of digging turned up.
 pub fn Season.latest_finds(self) -> List<Style> {
+  claim never panics
+
   pit = @last_dug else return []
   found = @notebook.finds[Int(pit)]
   found[found.size - finds_a_day..].list()
@@ -83,17 +101,70 @@ pub fn Season.latest_finds(self) -> List<Style> {
 // The truth is only given out once the player's order can no longer change.
 pub fn Season.revealed(self) -> read Village? {
   claim (result is none) == not @is_published
+  claim if result is some(village) { identical(village, @village) }
 
   if @is_published { @village } else { none }
 }
 
-// A move that isn't allowed does nothing.
+// The claims give their numbers as README.md does, so that a slip in a constant is refused too.
+spec fn days_for(move: Move) -> Int {
+  match move {
+    :dig(_) => 1
+    :date(_, _) => 4
+    else => 0
+  }
+}
+
+spec fn allows(season: Season, move: Move) -> Bool {
+  if season.is_published or season.days_left() < days_for(move) { return false }
+  match move {
+    :dig(pit) => season.notebook.sample_size(pit) < 100
+    :date(first, second) => first != second and season.verdict is none
+    else => true
+  }
+}
+
+// Whether a move leaves the pits in the order that it should.
+spec fn is_rearranged(before: [Pit], move: Move, after: [Pit]) -> Bool {
+  match move {
+    :place(pit, row) => is_placed(before, pit, row, after)
+    :flip => after == before.reversed()
+    else => after == before
+  }
+}
+
+// A move that isn't allowed does nothing. Any other does what it names, and no more.
 pub fn Season.play(edit self, move: Move) {
+  spec is_allowed = allows(old self, move)
+  claim if not is_allowed { identical(self, old self) }
+  claim if is_allowed { @days_left() == old @days_left() - days_for(move) }
+  claim if is_allowed { is_rearranged(old @notebook.order, move, @notebook.order) }
+  claim move == :line_up_columns or @notebook.columns == old @notebook.columns
+
+  // A dig adds six fragments from its own pit. Nothing else touches a pit, or what it'll give next.
+  claim every pit: Pit {
+    if is_allowed and move == :dig(pit) {
+      @notebook.sample_size(pit) == old @notebook.sample_size(pit) + 6
+        and (old @notebook.finds[Int(pit)]).is_prefix_of(@notebook.finds[Int(pit)])
+    } else {
+      @notebook.finds[Int(pit)] == old @notebook.finds[Int(pit)]
+        and identical(@deposits[Int(pit)], old @deposits[Int(pit)])
+    }
+  }
+
+  claim if is_allowed and move is :dig(pit) { @last_dug == pit } else { @last_dug == old @last_dug }
+  claim if is_allowed and move is :date(first, second) {
+    @verdict == Verdict { older: first, younger: second }
+      or @verdict == Verdict { older: second, younger: first }
+  } else {
+    @verdict == old @verdict
+  }
+
+  // Whatever is allowed, nobody gets a second verdict, sees the truth early, or acts on it after.
   claim identical(@village, old @village)
-  claim if old @is_published { identical(self, old self) }
   claim if old @verdict is not none { @verdict == old @verdict }
-  claim if move is not :dig(_) { @notebook.finds == old @notebook.finds }
-  claim if move is not (:dig(_) | :date(_, _)) { @days_left() == old @days_left() }
+  claim @is_published == (old @is_published or move == :publish)
+  claim if old @is_published { identical(self, old self) }
 
   if @is_published { return }
   match move {
@@ -107,19 +178,6 @@ pub fn Season.play(edit self, move: Move) {
 }
 
 fn Season.dig(edit self, pit: Pit) {
-  spec had = old @notebook.finds[Int(pit)]
-  spec is_allowed = old @days_left() > 0 and had.size < fragments_in_a_pit and not old @is_published
-  claim if not is_allowed { identical(self, old self) }
-  claim if is_allowed { @days_left() == old @days_left() - 1 }
-  claim if is_allowed {
-    @notebook.sample_size(pit) == min(had.size + finds_a_day, fragments_in_a_pit)
-  }
-
-  claim @notebook.finds[Int(pit)][..had.size] == had
-  claim every other: Pit {
-    other == pit or @notebook.finds[Int(other)] == old @notebook.finds[Int(other)]
-  }
-
   if not @can_dig(pit) { return }
   @deposits[Int(pit)].dig(finds_a_day)
   @notebook.record(pit, @deposits[Int(pit)].found)
@@ -128,17 +186,6 @@ fn Season.dig(edit self, pit: Pit) {
 }
 
 fn Season.date(edit self, first: Pit, second: Pit) {
-  spec is_allowed = old @verdict is none
-    and old @days_left() >= test_days
-    and first != second
-    and not old @is_published
-  claim if not is_allowed { identical(self, old self) }
-  claim if is_allowed { @days_left() == old @days_left() - test_days }
-  claim if is_allowed {
-    @verdict == Verdict { older: first, younger: second }
-      or @verdict == Verdict { older: second, younger: first }
-  }
-
   if not @can_date() or first == second { return }
   @verdict = if @village.date(first) < @village.date(second) {
     Verdict { older: first, younger: second }
