@@ -14,7 +14,8 @@ put the pits in order.
   the right order, and then watch the village's pottery change through six centuries.
 
 The address names the village, so a link gives a friend the same pits. The browser keeps your moves
-at the 50 villages that you worked on last. A published village stays published.
+at the 50 villages that you worked on last. A published village stays published until you've made a
+move at 50 others, however often you look at it. Then it's forgotten, and opens undug.
 
     stet run --watch    # serves it at http://127.0.0.1:8080
     stet test           # needs Node 22.15 or later, and Chromium

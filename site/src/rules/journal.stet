@@ -13,11 +13,29 @@ pub data Journal { entries: List<Entry> = [] }
 pub Journal is Json
 
 pub fn Journal.moves_at(self, village: VillageNumber) -> List<Move> {
+  claim match @entries.find_where(entry => entry.village == village) {
+    some(at) => result == @entries[at].moves
+    none => result.is_empty()
+  }
+
   entry = @entries.first_where(it => it.village == village) else return []
   entry.moves
 }
 
 pub fn Journal.record(edit self, village: VillageNumber, move: Move) {
+  spec others = (old @entries).filter(entry => entry.village != village)
+  claim @entries[0].village == village and @moves_at(village) == old @moves_at(village) + [move]
+  claim @entries[1..] == others[..min(others.size, 49)]
+
+  // Another village's moves are never changed, and are only forgotten once fifty are ahead of it.
+  claim every other: VillageNumber {
+    other == village
+      or @moves_at(other) == old @moves_at(other)
+      or (@moves_at(other).is_empty()
+        and others.size >= 50
+        and every entry in others[..49] { entry.village != other })
+  }
+
   moves = @moves_at(village) + [move]
   @entries.retain(entry => entry.village != village)
   @entries.insert(0, Entry { village, moves })

@@ -17,3 +17,13 @@ test "the village that was left longest ago is the one that's forgotten" {
   expect journal.entries.size == 50 and journal.moves_at(2).is_empty()
   expect journal.moves_at(1).size == 2
 }
+
+test "a published village is remembered through 49 others, and forgotten at the fiftieth" {
+  var journal = Journal {}
+  journal.record(1, :publish)
+  for village in 2..=50 { journal.record(village, :flip) }
+
+  expect journal.moves_at(1) == [:publish]
+  journal.record(51, :flip)
+  expect journal.moves_at(1).is_empty()
+}

@@ -33,7 +33,7 @@ pub type Season {
   claim @days_dug + (if @verdict is none { 0 } else { test_days }) <= season_days
   // Every fragment but the 48 from the surface was paid for, at six to a day.
   claim every found in @notebook.finds { found.size % 6 == 4 }
-  claim @deposits.sum(deposit => deposit.found.size) == 48 + 6 * @days_dug
+  claim @notebook.finds.sum(found => found.size) == 48 + 6 * @days_dug
   claim if @last_dug is some(pit) { @notebook.sample_size(pit) >= 10 }
   claim if @verdict is some(verdict) {
     @village.date(verdict.older) < @village.date(verdict.younger)
@@ -194,9 +194,33 @@ fn Season.date(edit self, first: Pit, second: Pit) {
   }
 }
 
+// A claim can't call a method that edits, so claims play a move through this.
+fn after(take season: Season, move: Move) -> Season {
+  season.play(move)
+  season
+}
+
+spec fn after_all(start: Season, moves: [Move]) -> Season {
+  last = moves.last() else return start
+  after(after_all(start, moves[..moves.size - 1]), last)
+}
+
+// The moves may be any at all, since they come from a save.
 pub fn replay(take village: Village, moves: [Move]) -> Season {
+  claim identical(result, after_all(Season(village), moves))
+
+  // No list of moves changes the truth, or shows it without publishing.
+  claim identical(result.village, village)
+  claim (result.revealed() is not none) == moves.has(:publish)
+
   var season = Season(village)
-  for move in moves { season.play(move) }
+  spec start = season
+  for played, move in moves {
+    invariant identical(season, after_all(start, moves[..played]))
+    invariant season.is_published == moves[..played].has(:publish)
+
+    season.play(move)
+  }
 
   season
 }
@@ -209,4 +233,11 @@ pub fn Verdict.agrees_with(self, notebook: Notebook) -> Bool {
 // However a season goes, the notebook never lists more of a style than the pit held.
 pub proof fn nothing_is_found_twice(season: Season, pit: Pit, style: Style) {
   claim season.notebook.count(pit, style) <= season.village.inventory(pit)[Int(style)]
+}
+
+// However a season goes, it never runs over its days, and the test costs four days' fragments.
+pub proof fn nothing_is_free(season: Season) {
+  claim 0 <= season.days_left() <= 24
+  claim season.notebook.finds.sum(found => found.size)
+    <= 48 + 6 * (if season.verdict is none { 24 } else { 20 })
 }

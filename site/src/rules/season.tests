@@ -39,3 +39,10 @@ test "what a pit gives doesn't depend on where else one has dug" {
   roundabout = replay(Village(1), [:dig(:ivy), :dig(:jay), :dig(:kite), :dig(:jay)])
   expect direct.notebook.finds[Int(Pit.jay)] == roundabout.notebook.finds[Int(Pit.jay)]
 }
+
+test "a save can't add a second test, or anything after publishing" {
+  fair: List<Move> = [:dig(:elm), :date(:elm, :fox), :flip]
+  season = replay(Village(1), fair + [:date(:ivy, :jay), :publish, :dig(:fox), :place(:ivy, 11)])
+  expect season.verdict == Verdict { older: :fox, younger: :elm } and season.days_left() == 19
+  expect season.notebook.order == Pit.all.reversed() and season.notebook.sample_size(:fox) == 4
+}
