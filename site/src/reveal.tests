@@ -38,6 +38,23 @@ test "an order that's upside down is marked as it stands" {
   expect tab.has_text(css("#lesson"), "Flipped, it would have had 66 right.")
 }
 
+test "a pit that has strayed seven rows costs seven pairs, whichever way up the order is" {
+  var names = true_order
+  stray = names.remove(2)
+  names.insert(9, stray)
+  upright = open_arranged(names)
+  publish(upright)
+  expect result(upright)[..2]
+    == ["The broad story is there", "59 of 66 pairs of pits in the right order"]
+  upright.close()
+
+  flipped = open_arranged(names.reversed())
+  publish(flipped)
+  expect result(flipped)[..2]
+    == ["History, upside down", "7 of 66 pairs of pits in the right order"]
+  expect flipped.has_text(css("#lesson"), "Flipped, it would have had 59 right.")
+}
+
 test "the true chart has the dates, the peaks and the player's samples" {
   tab = open_tab("/")
   publish(tab)

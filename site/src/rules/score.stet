@@ -1,12 +1,29 @@
 // Marks an order against the true dates. Counting pairs means that one stray pit costs only as much
 // as it has strayed, though it shifts every pit that it passes.
+import ./notebook { Notebook }
 import ./pit { Pit, pit_count }
 import ./village { Village }
 
 pub const pair_count = pit_count * (pit_count - 1) / 2
 
-// How many pairs of pits have the older one above the younger.
+// How many pairs of pits have the younger one above the older.
+spec fn in_order(order: [Pit], village: Village) -> Int {
+  claim result >= 0
+
+  bottom = order.last() else return 0
+  above = order[..order.size - 1]
+  in_order(above, village) + above.count(pit => village.date(pit) > village.date(bottom))
+}
+
+// How many have the older one above the younger.
+spec fn out_of_order(order: [Pit], village: Village) -> Int {
+  bottom = order.last() else return 0
+  above = order[..order.size - 1]
+  out_of_order(above, village) + above.count(pit => village.date(pit) < village.date(bottom))
+}
+
 pub fn wrong_pairs(order: [Pit], village: Village) -> Int {
+  claim result == out_of_order(order, village)
   claim result >= 0
   claim (result == 0) == every row in 0..order.size {
     every above in 0..row { village.date(order[above]) >= village.date(order[row]) }
@@ -20,6 +37,18 @@ pub fn wrong_pairs(order: [Pit], village: Village) -> Int {
   wrong
 }
 
+// The score, as the result and the menu of villages show it.
+pub fn right_pairs(notebook: Notebook, village: Village) -> Int {
+  claim result == in_order(notebook.order, village)
+  claim 0 <= result <= 66
+  claim (result == 66) == (notebook.order == village.true_order())
+
+  proof permutation_distinct(notebook.order, Pit.all, pit => village.date(pit))
+  proof every_pair_is_right_or_wrong(notebook.order, village)
+  proof only_one_order_is_right(notebook.order, village)
+  pair_count - wrong_pairs(notebook.order, village)
+}
+
 pub type Grade = flawless | close | fair | muddled | upside_down
 
 pub table grade(wrong: Int) -> Grade {
@@ -28,4 +57,50 @@ pub table grade(wrong: Int) -> Grade {
   4..=12  => :fair
   13..=53 => :muddled
   else    => :upside_down
+}
+
+// The result tells a player whose order is upside down what it would have scored if flipped.
+pub proof fn flipping_rights_the_wrong_pairs(order: [Pit], village: Village) {
+  claim in_order(order.reversed(), village) == out_of_order(order, village)
+
+  if order.last() is some(bottom) {
+    above = order[..order.size - 1]
+    flipping_rights_the_wrong_pairs(above, village)
+    prove order.reversed() == [bottom] + above.reversed()
+    pairs_with_the_top(bottom, above.reversed(), village)
+  }
+}
+
+proof fn pairs_with_the_top(top: Pit, below: [Pit], village: Village) {
+  claim in_order([top] + below, village)
+    == in_order(below, village) + below.count(pit => village.date(pit) < village.date(top))
+
+  if below.size > 0 { pairs_with_the_top(top, below[..below.size - 1], village) }
+}
+
+proof fn every_pair_is_right_or_wrong(order: [Pit], village: Village) {
+  require order.all_distinct(pit => village.date(pit))
+  claim 2 * (in_order(order, village) + out_of_order(order, village))
+    == order.size * (order.size - 1)
+
+  if order.last() is some(bottom) {
+    above = order[..order.size - 1]
+    every_pair_is_right_or_wrong(above, village)
+    prove above.count(pit => village.date(pit) > village.date(bottom))
+        + above.count(pit => village.date(pit) < village.date(bottom))
+      == above.size
+  }
+}
+
+proof fn only_one_order_is_right(order: [Pit], village: Village) {
+  require is_permutation(order, Pit.all)
+  claim if every row in 1..order.size { village.date(order[row - 1]) >= village.date(order[row]) } {
+    order == village.true_order()
+  } by {
+    permutation_sorted(
+      order,
+      village.true_order(),
+      (upper, lower) => village.date(upper) > village.date(lower),
+    )
+  }
 }

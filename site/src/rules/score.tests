@@ -13,3 +13,12 @@ test "an order is upside down just when it would be at least fair the other way 
     expect (grade(wrong) == :upside_down) == (grade(66 - wrong) is :flawless | :close | :fair)
   }
 }
+
+test grade {
+  0  => :flawless
+  1  => :close
+  3  => :close
+  4  => :fair
+  12 => :fair
+  13 => :muddled
+}

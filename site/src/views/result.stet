@@ -13,12 +13,13 @@ table headline(grade: Grade) -> Str {
 }
 
 pub view Result(village: Village) {
+  live right = score.right_pairs(game.notebook, village)
   live wrong = score.wrong_pairs(game.notebook.order, village)
 
   <section class="sheet result" id="result" aria-label="Result" tabindex="-1">
     <h2>{headline(score.grade(@wrong))}</h2>
     <p class="score">
-      <strong>{pair_count - @wrong}</strong> " of {pair_count} pairs of pits in the right order"
+      <strong>{@right}</strong> " of {pair_count} pairs of pits in the right order"
     </p>
     <p id="lesson">{lesson(village, @wrong)}</p>
   </section>

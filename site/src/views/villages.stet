@@ -47,7 +47,7 @@ pub view Onward() {
 fn progress(entry: Entry) -> Text {
   season = replay(Village(entry.village), entry.moves)
   village = season.revealed() else return "{season.days_left().with_noun("day", "days")} left"
-  "{pair_count - score.wrong_pairs(season.notebook.order, village)} of {pair_count} right"
+  "{score.right_pairs(season.notebook, village)} of {pair_count} right"
 }
 
 fn go_to_new_village() {
