@@ -42,7 +42,10 @@ test "the smoothness follows the order" {
   for row, name in true_order { place(tab, name, row) }
 
   expect order(tab) == true_order
-  expect tab.is_visible("100% smooth")
+  expect tab.is_visible("100% smooth") and tab.count(css(".pit-row .dent")) == 0
+
+  place(tab, "Heron", 1)
+  expect not tab.is_visible("100% smooth") and tab.count(css(".pit-row .dent")) == 1
 }
 
 test "the swells follow a drag, and Escape puts everything back" {

@@ -34,8 +34,16 @@ pub fn Notebook.count(self, pit: Pit, style: Style) -> Size {
   @finds[Int(pit)].count(found => found == style)
 }
 
+pub spec fn thousandths(sample: [Style], style: Style) -> Int {
+  claim 0 <= result <= 1000
+
+  if sample.is_empty() { 0 } else { 1000 * sample.count_of(style) / sample.size }
+}
+
 // A style's part of a pit's sample, in thousandths.
 pub fn Notebook.share(self, pit: Pit, style: Style) -> Int {
+  claim result == thousandths(@finds[Int(pit)], style)
+
   1000 * @count(pit, style) / max(@sample_size(pit), 1)
 }
 

@@ -16,3 +16,9 @@ test "a pit that's out of place makes a dent" {
     notebook_of(index => if index == 2 { [0, 5, 0, 0, 0, 0, 0] } else { [9, 0, 0, 0, 0, 0, 0] })
   expect smoothness(notebook, Pit.all) == 92
 }
+
+test "a dent of one fragment in a hundred isn't rounded away" {
+  notebook =
+    notebook_of(index => if index == 2 { [99, 1, 0, 0, 0, 0, 0] } else { [9, 0, 0, 0, 0, 0, 0] })
+  expect smoothness(notebook, Pit.all) == 99
+}
