@@ -18,6 +18,12 @@ pub data Estimate { position: F64, variance: F64 }
 
 // Every sample has to have a fragment in it.
 pub fn estimates(finds: [List<Style>]) -> List<Estimate> {
+  claim every a in 0..finds.size {
+    every b in 0..finds.size {
+      if finds[a] == finds[b] { identical(result[a], result[b]) }
+    }
+  }
+
   var positions = List.filled_by(pit_count, pit => F64(pit))
   var styles = [0.0; style_count]
   for _ in 0..rounds {

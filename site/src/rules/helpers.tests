@@ -14,3 +14,15 @@ pub fn notebook_of(counts: fn(Int) -> Mix) -> Notebook {
 
 // From each pit to the next, Zigzag loses one of eleven fragments to Cord.
 pub fn steady_change(index: Int) -> Mix { [11 - index, index, 0, 0, 0, 0, 0] }
+
+// The pits take turns at having eight Zigzag and two Cord, and two Zigzag and eight Cord.
+pub fn two_camps(index: Int) -> Mix {
+  if index % 2 == 0 { [8, 2, 0, 0, 0, 0, 0] } else { [2, 8, 0, 0, 0, 0, 0] }
+}
+
+// What twenty days of even digging turn up at Marlmere.
+pub const marlmere_finds: List<Mix> = [
+  [0, 8, 1, 0, 0, 0, 7], [12, 0, 0, 0, 0, 2, 2], [2, 8, 1, 0, 0, 0, 5], [0, 2, 8, 5, 0, 0, 1],
+  [0, 0, 2, 11, 3, 0, 0], [0, 1, 2, 11, 2, 0, 0], [7, 0, 0, 0, 0, 0, 9], [0, 0, 0, 7, 9, 0, 0],
+  [2, 0, 0, 0, 0, 8, 0], [0, 2, 6, 2, 0, 0, 0], [1, 2, 0, 0, 0, 0, 7], [6, 0, 0, 0, 0, 4, 0],
+]

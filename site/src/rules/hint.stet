@@ -29,6 +29,9 @@ pub fn least_certain(notebook: Notebook) -> Hint {
 // How far apart two pits seem to be, in hundredths of a standard error. At 0 their order is a coin
 // toss, and from about 200 it's seldom wrong.
 fn certainty(first: Estimate, second: Estimate) -> Int {
+  claim result >= 0
+  claim if identical(first, second) { result == 0 }
+
   // Two pits that are dug out have no error left, and this keeps the division defined.
   error = max((first.variance + second.variance).sqrt(), 1e-6)
   (100.0 * (first.position - second.position).abs() / error).to_int_clamped(0, 1_000_000)
@@ -45,6 +48,10 @@ pub table confidence(certainty: Int) -> Confidence {
 
 // A day teaches more at the pit that has the smaller sample.
 pub fn Hint.pit_to_dig(self, notebook: Notebook) -> Pit {
+  claim result == @upper or result == @lower
+  claim notebook.sample_size(result)
+    == min(notebook.sample_size(@upper), notebook.sample_size(@lower))
+
   if notebook.sample_size(@lower) < notebook.sample_size(@upper) { @lower } else { @upper }
 }
 
@@ -52,4 +59,14 @@ pub fn Hint.pit_to_dig(self, notebook: Notebook) -> Pit {
 pub proof fn rests_on_the_finds(first: Notebook, second: Notebook) {
   require identical(first.finds, second.finds) and identical(first.order, second.order)
   claim least_certain(first) == least_certain(second)
+}
+
+// The hint never calls an order settled while two neighbors have given the very same fragments.
+pub proof fn twins_are_a_coin_toss(notebook: Notebook, row: Int) {
+  require 1 <= row < pit_count
+  require notebook.finds[Int(notebook.order[row - 1])] == notebook.finds[Int(notebook.order[row])]
+  claim confidence(least_certain(notebook).certainty) == :coin_toss
+
+  placed = gradient.estimates(notebook.finds)
+  prove certainty(placed[Int(notebook.order[row - 1])], placed[Int(notebook.order[row])]) == 0
 }

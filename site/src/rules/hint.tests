@@ -1,4 +1,4 @@
-import ./helpers { notebook_of }
+import ./helpers { marlmere_finds, notebook_of, two_camps }
 import ./season { Season }
 import ./village { Village, VillageNumber }
 
@@ -42,6 +42,46 @@ test "pits that are dug out leave no doubt, however alike they are" {
 
 test "identical samples are a coin toss" {
   expect least_certain(notebook_of(_ => [4, 0, 0, 0, 0, 0, 0])).certainty == 0
+}
+
+test "certainty is the gap between two pits, in hundredths of its standard error" {
+  // The error is the root of 0.09 + 0.16, which is 0.5, and the gap is 1.506 times that.
+  first = Estimate { position: -0.253, variance: 0.09 }
+  second = Estimate { position: 0.5, variance: 0.16 }
+  expect certainty(first, second) == 150 and certainty(second, first) == 150
+}
+
+test "when all the neighbors are equally certain, the hint is for the top two" {
+  // gradient.tests works out a gap of 0.72 and variances of 0.03004, and 0.72 / √0.06007 is 2.938.
+  expect least_certain(notebook_of(two_camps))
+    == Hint { row: 0, upper: :alder, lower: :badger, certainty: 293 }
+}
+
+test "a real season's certainties are those of an exact analysis" {
+  var notebook = notebook_of(index => marlmere_finds[index])
+  for row, pit in Village(1).true_order() { notebook.place(pit, row) }
+
+  // These come from the same eigenvector as the values in gradient.tests. Forty rounds of averaging
+  // get within 0.1 of each, and a certainty is then rounded down.
+  exact = [125.27, 73.55, 228.0, 14.07, 482.76, 44.9, 120.2, 181.03, 240.19, 117.47, 85.94]
+  placed = gradient.estimates(notebook.finds)
+  line = notebook.order.map(pit => placed[Int(pit)])
+  for row, value in exact {
+    found = F64(certainty(line[row], line[row + 1]))
+    expect (value - 0.1).floor() <= found <= (value + 0.1).floor()
+  }
+
+  expect least_certain(notebook) == Hint { row: 3, upper: :dock, lower: :jay, certainty: 14 }
+}
+
+test confidence {
+  0   => :coin_toss
+  29  => :coin_toss
+  30  => :shaky
+  99  => :shaky
+  100 => :likely
+  199 => :likely
+  200 => :clear
 }
 
 // Puts the pits in the order of their estimates, as a careful player would.
