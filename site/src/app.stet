@@ -3,6 +3,7 @@ import widgets/dialog
 import widgets/toasts
 import widgets/tooltips
 import ./game
+import ./rules/journal { Journal }
 import ./rules/village { Village }
 import ./views/advice { Advice }
 import ./views/chart { Chart }
@@ -16,6 +17,14 @@ import ./views/result { Result }
 import ./views/story { Fashions }
 import ./views/truth { Truth }
 import ./views/villages { Onward, VillageMenu }
+
+// Publishing can't be undone, so no handler does it without asking.
+claim before game.play(move) { move != :publish or dialog.confirm returned true }
+claim never uses Journal.record except [game.play]
+
+// A view could work out the truth from the village's number, so only these two may invent one.
+// Both hand it straight to `replay`.
+claim never uses Village.new except [game.hidden_village, villages.progress]
 
 view Page() {
   <div class="page">

@@ -20,7 +20,10 @@ pub live number: VillageNumber =
 
 pub live name = village_name(@number)
 
-live village = Village(@number)
+// This is private, and app.stet claims that no view of the dig can invent a village for itself.
+fn hidden_village(of: VillageNumber) -> Village { Village(of) }
+
+live village = hidden_village(@number)
 pub live season = replay(@village, @journal.moves_at(@number))
 pub live notebook = @season.notebook
 pub live hint = least_certain(@notebook)

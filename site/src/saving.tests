@@ -137,3 +137,25 @@ test "a save from the first release opens the same season in a browser" {
   tab.click("Reedcombe, and other villages")
   expect tab.texts(css("a[role=menuitem]")) == ["Marlmere 37 of 66 right"]
 }
+
+test "going Back from the question publishes neither village" {
+  tab = open_tab("/")
+  tab.click("Marlmere, and other villages")
+  tab.click("New village")
+  tab.click("Publish and see the truth")
+  expect tab.count(css("dialog")) == 1
+  tab.back()
+  expect tab.count(css("dialog")) == 0 and days_left(tab) == "24 days left"
+  tab.forward()
+  expect days_left(tab) == "24 days left"
+}
+
+test "publishing in one tab ends the season in the other" {
+  (first, second) = (open_tab("/"), open_tab("/"))
+  second.click("Flip")
+  publish(first)
+  for tab in [first, second] {
+    expect tab.texts(css(".score")) == ["29 of 66 pairs of pits in the right order"]
+    expect order(tab).is_empty()
+  }
+}

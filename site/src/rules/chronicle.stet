@@ -13,6 +13,13 @@ pub fn twenty_jars(history: History, decade: Decade) -> List<Style> {
 pub data Trends { fading: Style?, favorite: Style, rising: Style? }
 
 pub fn trends(history: History, decade: Decade) -> Trends {
+  claim every style: Style {
+    history.popularity(style, decade) <= history.popularity(result.favorite, decade)
+  }
+
+  claim if result.fading is some(style) { history.peak(style) < decade }
+  claim if result.rising is some(style) { history.peak(style) > decade }
+
   favorite =
     Style.all.max_by(style => history.popularity(style, decade)) else panic("there are no styles")
   others = Style.all

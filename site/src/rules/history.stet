@@ -129,3 +129,19 @@ pub proof fn no_style_comes_back(
     }
   }
 }
+
+// The reveal says when each style peaked, and it was never more popular than then.
+pub proof fn a_peak_is_the_height_of_fashion(history: History, style: Style, decade: Decade) {
+  claim history.popularity(style, decade) <= history.popularity(style, history.peak(style))
+
+  (column, peak) = (Int(style), history.peak(style))
+  if decade <= peak {
+    prove every later in decade..peak + 1 {
+      history.mixes[decade][column] <= history.mixes[later][column]
+    }
+  } else {
+    prove every later in peak..decade + 1 {
+      history.mixes[peak][column] >= history.mixes[later][column]
+    }
+  }
+}

@@ -84,6 +84,8 @@ pub fn Notebook.line_up_columns(edit self) {
 fn Notebook.middle_row(self, style: Style) -> Int {
   var moment = 0, total = 0
   for row, pit in @order {
+    invariant 0 <= moment <= 12_000 * row and 0 <= total <= 1000 * row
+
     moment += row * @share(pit, style)
     total += @share(pit, style)
   }

@@ -208,6 +208,7 @@ spec fn after_all(start: Season, moves: [Move]) -> Season {
 // The moves may be any at all, since they come from a save.
 pub fn replay(take village: Village, moves: [Move]) -> Season {
   claim identical(result, after_all(Season(village), moves))
+  claim never panics
 
   // No list of moves changes the truth, or shows it without publishing.
   claim identical(result.village, village)

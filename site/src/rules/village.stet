@@ -23,6 +23,8 @@ pub type Village {
   }
 
 pub fn Village.new(number: VillageNumber) -> Village {
+  claim never panics
+
   var rng = random.new(number)
   history = fashion.invent_history(edit rng)
   Village { number, history, founded_bc: 100 * rng.between(16, 34), dates: invent_dates(edit rng) }
