@@ -186,6 +186,19 @@ test "a pit can be dug on the site, where it empties from the top" {
   expect style_of(tab, "#site-ivy .fill").contains("inset(4% ")
 }
 
+test "each pit's two buttons dig that pit and no other" {
+  set_time_limit(120s)
+  for where_it_is in ["", " on the site"] {
+    tab = open_tab("/", browser: "digger{where_it_is}")
+    tab.click("Flip")
+    for dug, name in order(tab) {
+      tab.click("Dig {name}{where_it_is}")
+      expect tab.texts(css(".sample-size"))
+        == List.filled_by(12, row => "{if row <= dug { 10 } else { 4 }}")
+    }
+  }
+}
+
 test "the guide opens and closes without costing anything" {
   tab = open_tab("/")
   tab.click("How to play")
