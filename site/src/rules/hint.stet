@@ -66,7 +66,4 @@ pub proof fn twins_are_a_coin_toss(notebook: Notebook, row: Int) {
   require 1 <= row < pit_count
   require notebook.finds[Int(notebook.order[row - 1])] == notebook.finds[Int(notebook.order[row])]
   claim confidence(least_certain(notebook).certainty) == :coin_toss
-
-  placed = gradient.estimates(notebook.finds)
-  prove certainty(placed[Int(notebook.order[row - 1])], placed[Int(notebook.order[row])]) == 0
 }

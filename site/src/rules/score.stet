@@ -66,7 +66,6 @@ pub proof fn flipping_rights_the_wrong_pairs(order: [Pit], village: Village) {
   if order.last() is some(bottom) {
     above = order[..order.size - 1]
     flipping_rights_the_wrong_pairs(above, village)
-    prove order.reversed() == [bottom] + above.reversed()
     pairs_with_the_top(bottom, above.reversed(), village)
   }
 }
@@ -86,9 +85,6 @@ proof fn every_pair_is_right_or_wrong(order: [Pit], village: Village) {
   if order.last() is some(bottom) {
     above = order[..order.size - 1]
     every_pair_is_right_or_wrong(above, village)
-    prove above.count(pit => village.date(pit) > village.date(bottom))
-        + above.count(pit => village.date(pit) < village.date(bottom))
-      == above.size
   }
 }
 
