@@ -29,17 +29,26 @@ It's written in Stet, whose pages are experimental. This one has only been tried
 | Rule | Proved | Only tested |
 |-|-|-|
 | Fragments are drawn without replacement from fixed whole-number inventories | A pit holds 100 fragments, and its inventory never changes. For each style, those found and those still buried add up to the inventory. The notebook has exactly those found. | Every buried fragment is equally likely to come up. |
-| Each style's popularity has a single peak | In every decade, the styles share exactly 100 jars. None is ever scarcer in one decade than it is both earlier and later. A pit's inventory is the popularity of its decade. | Each style really does rise and fall, at a time of its own. |
-| The hint uses only collected fragments, and points to the least certain neighbors | The same finds in the same order give the same hint. It names two neighboring rows, and no other neighbors have a lower certainty. | The measure of certainty: it falls for small or similar samples, its words match how often the fragments mislead, and following it late in a season beats digging evenly. |
-| One costly test tells which of two pits is older | A verdict is true, and never changes. The test costs 4 days, a dig costs 1, and no more than 24 are spent. | Each button makes the move that it names, for the pits that it names. |
-| The reveal is fair | A season only gives out its village once it's published, and nothing changes after that. No two pits are the same age. The count of wrong pairs is 0 just when the order is right. | The count for other orders. |
+| Each style's popularity has a single peak | In every decade, the styles share exactly 100 jars. None is ever scarcer in one decade than it is both earlier and later, or commoner than at its peak. A pit's inventory is the popularity of its decade. | Each style really does rise and fall, at a time of its own. |
+| The hint uses only collected fragments, and points to the least certain neighbors | The same finds in the same order give the same hint. It names two neighboring rows, no other neighbors have a lower certainty, and it offers to dig the smaller of their samples. If any neighbors have given the same fragments in the same sequence, it reports a coin toss. | The measure of certainty. It matches a case worked by hand, and an exact analysis of a real season. Its words match how often the fragments mislead, and following it late in a season beats digging evenly. |
+| A move does what it names, and no more | A dig costs 1 day, and adds 6 fragments from its own pit. Arranging is free, and nothing else changes the order, which always has each pit once. A pit that's moved leaves the others in order. No more than 24 days are spent. A move that's allowed is always made, and any other changes nothing. | Each button makes the move that it names, for the pits that it names. The order in which "Line up styles" puts the columns. |
+| One costly test tells which of two pits is older | It costs 4 days. Its verdict is about the two pits that were sent, is true, and never changes. | Whether your order agrees with it. |
+| 100% smooth means no dent | A bar is its style's part of the pit's sample, rounded down to a thousandth. A column's outline is the tightest single swell that covers its bars, and is wider than a bar just when there's a longer one both above and below. Smoothness is from 0 to 100, and is 100 just when no column has a dent. | Its value when it's below 100. |
+| The score counts the pairs that are in the right order | It does, for every order. It's 66 just for the true order, since no two pits are the same age. Flipping an order scores just the pairs that it had wrong. | The headline and the lesson that go with a score. |
+| The reveal is fair | A season gives out its village just when its moves include publishing, and nothing changes after that. The page only publishes after you've said yes. A decade's favorite is its commonest style, one that's going out is past its peak, and one that's coming in is short of it. | Which of the other styles it shows going out and coming in, and the twenty jars that stand for the hundred. |
+| A save or a link opens the same season | A move is added to the end of its own village's moves. The 49 other villages that were worked on last keep theirs, and the rest are forgotten. Replaying makes every move in turn, by the rules above. | A number gives the village and the fragments that it gave in the first release, for 103 of the 99,999 numbers. A save from that release still opens. Reloads, two tabs, and damaged or full storage. |
 
-It's also proved that the order always has each pit once, and that the outline behind a column covers
-its bars, has one peak, and leaves no dent if the bars have one peak themselves.
+The compiler also checks that only `game.play` records a move, and that only two private functions
+invent a village, so a view can't make one for itself to look at the dates.
 
-The proofs are about calls that return, so they don't rule out a panic. Nothing that's drawn is
-proved. Page tests read back the bars, swells, days, hint, score and reveal, and cover dragging,
-touch, reloads, two tabs and damaged saves.
+Inventing a village and replaying any list of moves are proved never to panic. The other proofs are
+about calls that return, so they don't rule out a panic in the hint, the smoothness, the score or a
+view.
+
+The proofs stop at the values that the rules give. That the page hands them the right village, moves
+and order, and draws their answers, is only tested. Page tests read back the bars, swells, days, hint,
+score and reveal, and cover dragging and touch. A save's shape and a link's number are checked when
+they're read. If two tabs save within a few milliseconds, the browser may lose one of the moves.
 
 The shares have to add up to 100, so the first style is at its height about when the village is
 founded, and the last about when it's abandoned.
@@ -51,6 +60,7 @@ founded, and the last about when it's abandoned.
   the hint.
 - `site/src/game.stet` and `playback.stet` have the state. Only moves are saved, and they're replayed
   through the rules, so a change to how villages are invented changes saved seasons too.
+  `rules/links.tests` is there to catch that.
 - `site/src/views/` has the views, each with its style sheet.
 
 The page uses Stet's look, `extra/sortable`, icons, and the dialog, menus, toasts and tooltips
