@@ -222,3 +222,13 @@ test "the hint's words change as the samples grow" {
   tab.click("Take the hint and dig Elm")
   expect tab.is_enabled("Take the hint and dig Fox")
 }
+
+test "the hint is for a pit that has nothing in common with the others" {
+  tab = open_tab("/?village=275")
+
+  // Badger has only Lattice, and no other pit has any, so it could belong at either end.
+  expect tab.name_of(css("#row-badger .bar")) == "4 Lattice"
+  expect tab.count(css(".ware-lattice .bar")) == 1
+  expect tab.texts(css("#hint"))
+    == ["Alder and Badger. On these finds, their order is a coin toss."]
+}
