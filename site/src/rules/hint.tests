@@ -1,5 +1,7 @@
+import random
 import ./helpers { marlmere_finds, notebook_of, two_camps }
 import ./season { Season }
+import ./style { Mix }
 import ./village { Village, VillageNumber }
 
 // Samples of two styles, in which each pit has this many Cord fragments out of `size`.
@@ -42,6 +44,34 @@ test "pits that are dug out leave no doubt, however alike they are" {
 
 test "identical samples are a coin toss" {
   expect least_certain(notebook_of(_ => [4, 0, 0, 0, 0, 0, 0])).certainty == 0
+}
+
+// Deals the pits into camps that have two styles each. Within a camp, the mixture changes plainly
+// from each pit to the next.
+test "where no style links two pits, their order is in more doubt than any other" (seed: u32) {
+  var rng = random.new(seed)
+  var camps = [0, 1] + List.filled_by(10, _ => rng.below(3))
+  var styles = List.filled_by(7, style => style)
+  rng.shuffle(edit camps)
+  rng.shuffle(edit styles)
+  notebook = notebook_of(index => {
+    camp = camps[index]
+    var mix: Mix = [0; 7]
+    mix[styles[2 * camp]] = 4 * camps[..index + 1].count(other => other == camp)
+    mix[styles[2 * camp + 1]] = 4 * camps[index..].count(other => other == camp)
+    mix
+  })
+
+  placed = gradient.estimates(notebook.finds)
+  for first in 0..12 {
+    for second in 0..first {
+      is_coin_toss = confidence(certainty(placed[first], placed[second])) == :coin_toss
+      expect is_coin_toss == (camps[first] != camps[second])
+    }
+  }
+
+  found = least_certain(notebook)
+  expect camps[Int(found.upper)] != camps[Int(found.lower)]
 }
 
 test "certainty is the gap between two pits, in hundredths of its standard error" {
