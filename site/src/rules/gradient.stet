@@ -3,9 +3,12 @@
 // The method is the one that archaeologists use, reciprocal averaging. A style lies at the average
 // of the pits that it was found in, and a pit lies at the average of its fragments' styles. Going
 // back and forth settles on one line, though nothing says which end of it is the older.
+//
+// Pits are in one chain if shared styles lead from each to the others. Each chain gets a line of
+// its own, since averaging several together would shrink each of them to a point.
+import graph { UnionFind }
 import math
 import ./deposit { fragments_in_a_pit }
-import ./pit { pit_count }
 import ./style { Style, style_count }
 
 const rounds = 40
@@ -13,8 +16,12 @@ const rounds = 40
 // A small sample may be all of one style by luck, so its spread is taken to be at least this much.
 const least_spread = 1.0
 
+// Where each style lies.
+type Line = [F64; style_count]
+
 // The variance says how far off the position may be, because only a part of the pit has been seen.
-pub data Estimate { position: F64, variance: F64 }
+// A position can only be compared with others in the same chain.
+pub data Estimate { chain: Size?, position: F64, variance: F64 }
 
 // Every sample has to have a fragment in it.
 pub fn estimates(finds: [List<Style>]) -> List<Estimate> {
@@ -24,17 +31,39 @@ pub fn estimates(finds: [List<Style>]) -> List<Estimate> {
     }
   }
 
-  var positions = List.filled_by(pit_count, pit => F64(pit))
-  var styles = [0.0; style_count]
-  for _ in 0..rounds {
-    styles = style_positions(finds, standardized(positions))
-    positions = finds.map(found => mean(found.map(style => styles[Int(style)])))
-  }
+  chains = chains_of_styles(finds)
+  lines = List.filled_by(style_count, chain => {
+    settled_line(finds.filter(found => chain_of(found, chains) == chain))
+  })
 
-  finds.map(found => estimate(found.map(style => styles[Int(style)])))
+  styles = List.filled_by(style_count, style => lines[chains[style]][style])
+  finds.map(found => estimate(chain_of(found, chains), found.map(style => styles[Int(style)])))
 }
 
-fn style_positions(finds: [List<Style>], positions: [F64]) -> [F64; style_count] {
+fn chain_of(found: [Style], chains: [Size]) -> Size? { chains[Int(try found.first())] }
+
+// Gives each style the number of its chain, which is that of the chain's first style.
+fn chains_of_styles(finds: [List<Style>]) -> List<Size> {
+  var linked = UnionFind()
+  for found in finds {
+    for style in found { _ = linked.union(Int(found[0]), Int(style)) }
+  }
+
+  linked.labels(style_count)
+}
+
+fn settled_line(chain: [List<Style>]) -> Line {
+  var positions = List.filled_by(chain.size, pit => F64(pit))
+  var styles = [0.0; style_count]
+  for _ in 0..rounds {
+    styles = style_positions(chain, standardized(positions))
+    positions = chain.map(found => mean(found.map(style => styles[Int(style)])))
+  }
+
+  styles
+}
+
+fn style_positions(finds: [List<Style>], positions: [F64]) -> Line {
   var totals = [0.0; style_count], counts = [0; style_count]
   for pit, found in finds {
     for style in found {
@@ -48,13 +77,13 @@ fn style_positions(finds: [List<Style>], positions: [F64]) -> [F64; style_count]
   totals
 }
 
-fn estimate(fragments: [F64]) -> Estimate {
+fn estimate(chain: Size?, fragments: [F64]) -> Estimate {
   size = F64(fragments.size)
   spread = (squared_deviations(fragments) + least_spread) / size
 
   // Fragments aren't put back, so the doubt shrinks to nothing as a pit is emptied.
   unseen = F64(fragments_in_a_pit - fragments.size) / F64(fragments_in_a_pit - 1)
-  Estimate { position: mean(fragments), variance: spread / size * unseen }
+  Estimate { chain, position: mean(fragments), variance: spread / size * unseen }
 }
 
 // Averaging draws the positions together, so each round stretches them out again.

@@ -32,6 +32,9 @@ fn certainty(first: Estimate, second: Estimate) -> Int {
   claim result >= 0
   claim if identical(first, second) { result == 0 }
 
+  // Nothing in the finds says which side of one chain another belongs on.
+  if first.chain != second.chain { return 0 }
+
   // Two pits that are dug out have no error left, and this keeps the division defined.
   error = max((first.variance + second.variance).sqrt(), 1e-6)
   (100.0 * (first.position - second.position).abs() / error).to_int_clamped(0, 1_000_000)

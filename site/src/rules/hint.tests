@@ -76,8 +76,8 @@ test "where no style links two pits, their order is in more doubt than any other
 
 test "certainty is the gap between two pits, in hundredths of its standard error" {
   // The error is the root of 0.09 + 0.16, which is 0.5, and the gap is 1.506 times that.
-  first = Estimate { position: -0.253, variance: 0.09 }
-  second = Estimate { position: 0.5, variance: 0.16 }
+  first = Estimate { chain: 0, position: -0.253, variance: 0.09 }
+  second = Estimate { chain: 0, position: 0.5, variance: 0.16 }
   expect certainty(first, second) == 150 and certainty(second, first) == 150
 }
 
