@@ -232,3 +232,11 @@ test "the hint is for a pit that has nothing in common with the others" {
   expect tab.texts(css("#hint"))
     == ["Alder and Badger. On these finds, their order is a coin toss."]
 }
+
+test "the hint doesn't take two pits that are centuries apart for a coin toss" {
+  tab = open_tab("/?village=1929")
+
+  // Jay and Kite share no style, and an exact analysis has them 3.34 standard errors apart. The
+  // closest neighbors are Ivy and Jay, at 0.44.
+  expect tab.texts(css("#hint")) == ["Ivy and Jay. On these finds, their order is shaky."]
+}
