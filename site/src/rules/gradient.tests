@@ -1,4 +1,7 @@
 import ./helpers { marlmere_finds, notebook_of, two_camps }
+import ./pit { Pit }
+import ./season { Move, replay }
+import ./village { Village, VillageNumber }
 
 test "two camps of pits lie where a calculation by hand puts them" {
   // With the camps at -1 and 1, Cord lies at (48 - 12) / 60 = 0.6 and Zigzag at -0.6. So a pit lies
@@ -29,4 +32,80 @@ test "a pit that's dug out has no variance, and a sample of one style still has 
   placed = estimates(notebook.finds)
   expect placed[0].variance == 0.0
   expect placed[1].variance.is_near(1.0 / 16.0 * 96.0 / 99.0, 1e-9)
+}
+
+test "any season's pits lie where an exact analysis puts them" (
+  number: VillageNumber,
+  dug: List<Pit>,
+) {
+  expect_exact(replay(Village(number), dug.map(pit => Move.dig(pit))).notebook.finds)
+}
+
+// The smallest samples are the slowest to settle.
+test "so do those of the first 300 villages, before any digging" {
+  for number in 1..=300 { expect_exact(replay(Village(number), []).notebook.finds) }
+}
+
+fn expect_exact(finds: [List<Style>]) {
+  placed = estimates(finds)
+  axes = exact_axes(finds)
+
+  // There's an axis of strength 1 for each chain, which gives all of its pits the same position.
+  chains = Set.of(placed.map(pit => pit.chain))
+  expect chains.size == axes.count(axis => axis.strength > 1.0 - 1e-9)
+
+  // Where the next two axes tie, either is as good an answer.
+  if chains.size > 1 or axes[2].strength > 0.999 * axes[1].strength { return }
+  exact = finds.map(found => found.map(style => axes[1].styles[Int(style)]))
+  expect correlation(placed.map(pit => pit.position), exact.map(average)).abs() > 1.0 - 1e-8
+}
+
+data Axis { strength: F64, styles: List<F64> }
+
+// The eigenvectors of the table, strongest first, by Jacobi's rotations and with no averaging.
+fn exact_axes(finds: [List<Style>]) -> List<Axis> {
+  counts = finds.map(found => Style.all.map(style => F64(found.count(it => it == style))))
+  weights = List.filled_by(7, style => max(math.sum_of(counts, row => row[style]), 1.0).sqrt())
+  var table = List.filled_by(7, a => List.filled_by(7, b => {
+    math.sum_of(counts, row => row[a] * row[b] / math.sum(row)) / (weights[a] * weights[b])
+  }))
+
+  var vectors = List.filled_by(7, a => List.filled_by(7, b => if a == b { 1.0 } else { 0.0 }))
+  for _ in 0..10 {
+    for a in 0..7 {
+      for b in 0..a {
+        angle = (2.0 * table[a][b]).atan2(table[a][a] - table[b][b]) / 2.0
+        rotate_rows(edit table, a, b, angle)
+        table = List.filled_by(7, column => table.map(row => row[column]))
+        rotate_rows(edit table, a, b, angle)
+        rotate_rows(edit vectors, a, b, angle)
+      }
+    }
+  }
+
+  var axes = List.filled_by(7, at => Axis {
+    strength: table[at][at],
+    styles: List.filled_by(7, style => vectors[at][style] / weights[style]),
+  })
+
+  axes.sort_with((first, second) => first.strength > second.strength)
+  axes
+}
+
+fn rotate_rows(edit rows: List<List<F64>>, a: Int, b: Int, angle: F64) {
+  for column in 0..7 {
+    (first, second) = (rows[a][column], rows[b][column])
+    rows[a][column] = angle.cos() * first + angle.sin() * second
+    rows[b][column] = angle.cos() * second - angle.sin() * first
+  }
+}
+
+fn average(values: [F64]) -> F64 { math.sum(values) / F64(values.size) }
+
+fn correlation(xs: [F64], ys: [F64]) -> F64 {
+  covariance(xs, ys) / (covariance(xs, xs) * covariance(ys, ys)).sqrt()
+}
+
+fn covariance(xs: [F64], ys: [F64]) -> F64 {
+  average(List.filled_by(xs.size, at => xs[at] * ys[at])) - average(xs) * average(ys)
 }
