@@ -11,7 +11,9 @@ import math
 import ./deposit { fragments_in_a_pit }
 import ./style { Style, style_count }
 
-const rounds = 40
+// Most finds settle in about a hundred rounds. They only take thousands if another line fits them
+// almost as well.
+const most_rounds = 20_000
 
 // A small sample may be all of one style by luck, so its spread is taken to be at least this much.
 const least_spread = 1.0
@@ -53,14 +55,24 @@ fn chains_of_styles(finds: [List<Style>]) -> List<Size> {
 }
 
 fn settled_line(chain: [List<Style>]) -> Line {
-  var positions = List.filled_by(chain.size, pit => F64(pit))
-  var styles = [0.0; style_count]
-  for _ in 0..rounds {
-    styles = style_positions(chain, standardized(positions))
-    positions = chain.map(found => mean(found.map(style => styles[Int(style)])))
+  // The start is curved, since symmetrical finds would cancel an even spacing out.
+  var positions = standardized(List.filled_by(chain.size, pit => (F64(pit) / 10.0).exp()))
+  for _ in 0..most_rounds {
+    styles = style_positions(chain, positions)
+    next = standardized(chain.map(found => mean(found.map(style => styles[Int(style)]))))
+    if has_settled(positions, next) { break }
+    positions = next
   }
 
-  styles
+  style_positions(chain, positions)
+}
+
+fn has_settled(before: [F64], after: [F64]) -> Bool {
+  for pit, position in before {
+    if not position.is_near(after[pit], 1e-9) { return false }
+  }
+
+  true
 }
 
 fn style_positions(finds: [List<Style>], positions: [F64]) -> Line {

@@ -46,18 +46,26 @@ test "so do those of the first 300 villages, before any digging" {
   for number in 1..=300 { expect_exact(replay(Village(number), []).notebook.finds) }
 }
 
+test "a chain is placed even when its pits' names run up its line and back down" {
+  expect_exact([[:cord, :cord], [:cord, :wave], [:cord, :cord]])
+}
+
 fn expect_exact(finds: [List<Style>]) {
   placed = estimates(finds)
-  axes = exact_axes(finds)
 
   // There's an axis of strength 1 for each chain, which gives all of its pits the same position.
   chains = Set.of(placed.map(pit => pit.chain))
-  expect chains.size == axes.count(axis => axis.strength > 1.0 - 1e-9)
+  expect chains.size == exact_axes(finds).count(axis => axis.strength > 1.0 - 1e-9)
 
-  // Where the next two axes tie, either is as good an answer.
-  if chains.size > 1 or axes[2].strength > 0.999 * axes[1].strength { return }
-  exact = finds.map(found => found.map(style => axes[1].styles[Int(style)]))
-  expect correlation(placed.map(pit => pit.position), exact.map(average)).abs() > 1.0 - 1e-8
+  for chain in chains {
+    pits = List.filled_by(finds.size, pit => pit).filter(pit => placed[pit].chain == chain)
+    axes = exact_axes(pits.map(pit => finds[pit]))
+
+    // Where the next two axes tie, either is as good an answer.
+    if axes[1].strength - axes[2].strength < 0.001 { continue }
+    exact = pits.map(pit => average(finds[pit].map(style => axes[1].styles[Int(style)])))
+    expect correlation(pits.map(pit => placed[pit].position), exact).abs() > 1.0 - 1e-8
+  }
 }
 
 data Axis { strength: F64, styles: List<F64> }

@@ -91,14 +91,14 @@ test "a real season's certainties are those of an exact analysis" {
   var notebook = notebook_of(index => marlmere_finds[index])
   for row, pit in Village(1).true_order() { notebook.place(pit, row) }
 
-  // These come from the same eigenvector as the values in gradient.tests. Forty rounds of averaging
-  // get within 0.1 of each, and a certainty is then rounded down.
+  // These come from the same eigenvector as the values in gradient.tests. They're given to two
+  // places, and a certainty is rounded down.
   exact = [125.27, 73.55, 228.0, 14.07, 482.76, 44.9, 120.2, 181.03, 240.19, 117.47, 85.94]
   placed = gradient.estimates(notebook.finds)
   line = notebook.order.map(pit => placed[Int(pit)])
   for row, value in exact {
     found = F64(certainty(line[row], line[row + 1]))
-    expect (value - 0.1).floor() <= found <= (value + 0.1).floor()
+    expect (value - 0.005).floor() <= found <= (value + 0.005).floor()
   }
 
   expect least_certain(notebook) == Hint { row: 3, upper: :dock, lower: :jay, certainty: 14 }
