@@ -159,3 +159,18 @@ test "publishing in one tab ends the season in the other" {
     expect order(tab).is_empty()
   }
 }
+
+test "the menu still leads back to a season after nine more villages" {
+  set_time_limit(120s)
+  tab = open_tab("/")
+  dig(tab, "Elm", days: 2)
+  for _ in 0..9 {
+    tab.click(css(".masthead [aria-haspopup]"))
+    tab.click("New village")
+    tab.click("Flip")
+  }
+
+  tab.click(css(".masthead [aria-haspopup]"))
+  tab.click("Marlmere 22 days left")
+  expect tab.address() == "/?village=1" and days_left(tab) == "22 days left"
+}
