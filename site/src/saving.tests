@@ -1,5 +1,8 @@
+import json
 import test_tabs { css, open_blank_tab, open_tab }
 import ./playing { days_left, dig, order, publish }
+import ./rules/journal { Journal }
+import ./rules/village { village_name }
 
 with test_tabs
 
@@ -173,4 +176,26 @@ test "the menu still leads back to a season after nine more villages" {
   tab.click(css(".masthead [aria-haspopup]"))
   tab.click("Marlmere 22 days left")
   expect tab.address() == "/?village=1" and days_left(tab) == "22 days left"
+}
+
+test "every village that's kept can be opened from the menu" {
+  set_time_limit(120s)
+  worked_on = each(1, 9, 50, 60)
+  var journal = Journal {}
+  for village in 1..=worked_on { journal.record(village, :dig(:elm)) }
+
+  tab = open_blank_tab()
+  tab.resize(360, 640)
+  tab.store(:local, "journal", json.encode(journal))
+  tab.visit("/?village=777")
+  tab.click(css(".masthead [aria-haspopup]"))
+  expect tab.texts(css("a[role=menuitem]"))
+    == journal.entries.map(entry => "{village_name(entry.village)} 23 days left")
+
+  // The one that was left longest ago is last, and a small screen has to scroll to it.
+  tab.press("end")
+  last = tab.bounding_box(css(":focus"))
+  expect 0.0 <= last.y and last.y + last.height <= 640.0
+  tab.press("enter")
+  expect tab.address() == "/?village={max(1, worked_on - 49)}" and days_left(tab) == "23 days left"
 }
