@@ -10,8 +10,6 @@ import ../rules/score { pair_count }
 import ../rules/season { replay }
 import ../rules/village { Village, last_village, village_name }
 
-const villages_listed = 8
-
 pub view VillageMenu() {
   live others = game.journal.entries.filter(entry => entry.village != game.number)
 
@@ -26,7 +24,7 @@ pub view VillageMenu() {
       <Icon name={icons.link}/>"Copy a link to {game.name}"
     </menus.MenuItem>
     if not @others.is_empty() { <hr/> }
-    for entry in @others[..min(@others.size, villages_listed)] {
+    for entry in @others {
       <menus.MenuLink href="?village={entry.village}">
         {village_name(entry.village)} <small class="muted end">" {progress(entry)}"</small>
       </menus.MenuLink>
