@@ -1,5 +1,10 @@
 // What a sighted person can do and find out with only a keyboard.
-import test_tabs { css, open_tab, wait }
+import test_tabs { BrowserTab, css, open_tab, wait }
+import ./playing { dig, publish }
+import ./rules/pit { Pit }
+import ./rules/season { replay }
+import ./rules/style { Style }
+import ./rules/village { Village }
 
 with test_tabs
 
@@ -13,4 +18,39 @@ test "the keys can show a pit's counts, which the mouse reads from its bars" {
   wait(1s)
   expect tab.texts(css("[role=tooltip]"))
     == ["Dock has given 4 of its 100 fragments: 2 Dotted, 1 Cord, 1 Wave."]
+}
+
+test "Tab reaches every pit's counts, and after publishing what it really held" {
+  set_time_limit(180s)
+  number = each(1, 99_999)
+  village = Village(number)
+  notebook = replay(village, [:dig(:elm), :dig(:elm)]).notebook
+  tab = open_tab("/?village={number}")
+  dig(tab, "Elm", days: 2)
+  while_digging = tips_on_the_way(tab, "Move Alder", "Flip")
+  publish(tab)
+  afterward = tips_on_the_way(tab, "Year", "Dig a new village")
+
+  for pit in Pit.all {
+    digging = while_digging.filter(tip => tip.starts_with(pit.title)).join("")
+    revealed = afterward.filter(tip => tip.starts_with(pit.title)).join("")
+    for style in Style.all {
+      (found, held) = (notebook.count(pit, style), village.inventory(pit)[Int(style)])
+      expect digging.contains(" {found} {style.title}") == (found > 0)
+      expect revealed.contains(" {found} {style.title}") == (found > 0)
+      expect revealed.contains(" {held}% {style.title}") == (held > 0)
+    }
+  }
+}
+
+// The tooltip of each place that Tab stops at.
+fn tips_on_the_way(tab: BrowserTab, from: Str, to: Str) -> List<Text> {
+  var tips = List<Text>()
+  tab.focus(from)
+  while not tab.is_focused(to) {
+    tab.press("tab")
+    if tab.attribute(css(":focus"), "data-tip") is some(tip) { tips.push(tip) }
+  }
+
+  tips
 }
