@@ -8,6 +8,7 @@ import ../rules/style { Style }
 import ../rules/swell
 import ./columns { ColumnHeads, left_edge }
 import ./spindle { Girth, spindle }
+import ./tally { tally }
 
 pub view Chart() {
   live board = sortable.board(
@@ -99,9 +100,7 @@ view PitRow(pit: Pit, outline: [Int]) {
       }
     </div>
     <div class="pit-action">
-      <span class="sample-size" data-tip="Fragments collected, out of {fragments_in_a_pit}">
-        {game.notebook.sample_size(pit)}
-      </span>
+      <SampleSize pit={pit}/>
       <button
         class="small"
         aria-label="Dig {pit.title}"
@@ -112,6 +111,20 @@ view PitRow(pit: Pit, outline: [Int]) {
       </button>
     </div>
   </div>
+}
+
+// This takes the focus, so that the keys can read the counts that the mouse reads from the bars.
+view SampleSize(pit: Pit) {
+  live found = game.notebook.finds[Int(pit)]
+
+  <span
+    class="sample-size"
+    tabindex="0"
+    data-tip-side="left"
+    data-tip="{pit.title} has given {@found.size} of its {fragments_in_a_pit} fragments: {tally(@found)}."
+  >
+    {@found.size}
+  </span>
 }
 
 view Bar(pit: Pit, style: Style, swell_width: Int) {

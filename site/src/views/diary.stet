@@ -1,8 +1,8 @@
 // The days that are left, and what the latest one turned up.
 import ../game
 import ../rules/season { finds_a_day, season_days, test_days }
-import ../rules/style { Style }
 import ./pottery { Sherd }
+import ./tally { tally }
 
 type Day = dug | tested | free | kept_for_test
 
@@ -43,15 +43,3 @@ view Sieve() {
     }
   </p>
 }
-
-// Lists the commonest style first, as in "4 Cord, 2 Comb".
-fn tally(finds: [Style]) -> Text {
-  counts = Style.all.map(style => (finds.count(found => found == style), style))
-  counts
-    .filter(((count, _)) => count > 0)
-    .sorted_by(((count, _)) => -count)
-    .map(((count, style)) => "{count} {style.title}")
-    .join(", ")
-}
-
-expect tally([:comb, :cord, :comb, :wave]) == "2 Comb, 1 Cord, 1 Wave"

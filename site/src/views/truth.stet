@@ -8,6 +8,7 @@ import ../rules/village { Village }
 import ./columns { ColumnHeads, left_edge }
 import ./spindle { Girth, spindle }
 import ./story { Timeline }
+import ./tally { percentages, tally }
 
 // How far down the chart a decade is, as a percentage. The founding is at the bottom.
 fn depth(decade: Decade) -> F64 { 100.0 * F64(last_decade - decade) / F64(last_decade) }
@@ -74,7 +75,12 @@ view Comparison(village: Village) {
   </div>
   <ol class="plot names" id="true-order" aria-label="True order">
     for pit in @truth {
-      <li class.misplaced={@misplaced.has(pit)} style.top="{depth(village.date(pit))}%">
+      <li
+        class.misplaced={@misplaced.has(pit)}
+        style.top="{depth(village.date(pit))}%"
+        tabindex="0"
+        data-tip="{pit.title} was {percentages(village.inventory(pit))}. You found {tally(game.notebook.finds[Int(pit)])}."
+      >
         {pit.title} <small>" {village.year_bc(village.date(pit))}"</small>
       </li>
     }
