@@ -54,3 +54,12 @@ fn tips_on_the_way(tab: BrowserTab, from: Str, to: Str) -> List<Text> {
 
   tips
 }
+
+test "in a narrow window, Tab brings a pit's handle out from under the diary" {
+  tab = open_tab("/")
+  tab.resize(900, 600)
+  tab.press_in("Dig Gorse", "tab")
+  handle = tab.bounding_box("Move Heron")
+  expect tab.is_focused("Move Heron")
+  expect handle.y + handle.height <= tab.bounding_box(css(".diary")).y
+}
