@@ -63,3 +63,27 @@ test "in a narrow window, Tab brings a pit's handle out from under the diary" {
   expect tab.is_focused("Move Heron")
   expect handle.y + handle.height <= tab.bounding_box(css(".diary")).y
 }
+
+test "the diary never covers the focus, or a pit that the keys are carrying" {
+  set_time_limit(180s)
+  (width, height) = each((320, 568), (900, 600))
+  tab = open_tab("/")
+  tab.resize(width, height)
+  tab.focus("Move Alder")
+  while not tab.is_focused("Publish and see the truth") {
+    tab.press("tab")
+    expect is_clear_of_diary(tab, css(":focus"))
+  }
+
+  tab.press_in("Move Alder", "space")
+  for _ in 1..12 {
+    tab.press("down")
+    wait(500ms)
+    expect is_clear_of_diary(tab, "Move Alder")
+  }
+}
+
+fn is_clear_of_diary(tab: BrowserTab, target: Str) -> Bool {
+  (box, diary) = (tab.bounding_box(target), tab.bounding_box(css(".diary")))
+  box.y + box.height <= diary.y or box.y >= diary.y + diary.height
+}
