@@ -94,6 +94,9 @@ html, body { background: var(--paper); }
 }
 
 @media (max-width: 60rem) {
+  /* The diary sticks to the bottom of the window, and the focus has to stay clear of it. */
+  html { scroll-padding-bottom: 7rem; }
+
   .desk {
     display: flex;
     flex-direction: column;
