@@ -4,6 +4,7 @@ import widgets/toasts
 import widgets/tooltips
 import ./game
 import ./rules/journal { Journal }
+import ./rules/season { Season }
 import ./rules/village { Village }
 import ./views/advice { Advice }
 import ./views/chart { Chart }
@@ -25,6 +26,9 @@ claim never uses Journal.record except [game.play]
 // A view could work out the truth from the village's number, so only these two may invent one.
 // Both hand it straight to `replay`.
 claim never uses Village.new except [game.hidden_village, villages.progress]
+
+// Nor may it dig or publish a copy of the season, to see what would come up.
+claim never uses Season.play except [season.replay]
 
 view Page() {
   <div class="page">
