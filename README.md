@@ -7,15 +7,17 @@ put the pits in order.
 - **Dig.** You start with 4 of each pit's 100 fragments. You have 24 days, and each brings up 6 more.
 - **Arrange.** Drag the rows, or use a row's handle with Space and the arrows, until each style's
   bars make one swell. Hatching marks the dents. The hint frames the two neighbors that are hardest
-  to tell apart.
+  to tell apart. If some pits share no style with the rest, their place is a coin toss. Point at a
+  bar, or Tab to a row's number of finds, for its counts.
 - **Test.** Swells look as smooth upside down. Once, for 4 days, you can learn which of two pits is
   older.
 - **Publish,** with the oldest pit at the bottom. You score one for each of the 66 pairs that's in
   the right order, and then watch the village's pottery change through six centuries.
 
 The address names the village, so a link gives a friend the same pits. The browser keeps your moves
-at the 50 villages that you worked on last. A published village stays published until you've made a
-move at 50 others, however often you look at it. Then it's forgotten, and opens undug.
+at the 50 villages that you worked on last, and the village menu lists them all. A village, published
+or not, is kept until you've made a move at 50 others, however often you look at it. Then it's
+forgotten, and opens undug.
 
     stet run --watch    # serves it at http://127.0.0.1:8080
     stet test           # needs Node 22.15 or later, and Chromium
@@ -24,22 +26,42 @@ move at 50 others, however often you look at it. Then it's forgotten, and opens 
 
 It's written in Stet, whose pages are experimental. This one has only been tried in Chromium.
 
+## Open questions for the owner
+
+1. **Should every style be seen to rise and fall?** The spec says that each did. But the shares add
+   up to 100, so in every village the first style is at its height at the founding, and the last at
+   the end. Plain, undatable jars could fill those years, but would change every link and save.
+2. **May an unfinished season be forgotten?** At the limit of 50, the oldest goes without a word,
+   even if it's open in another tab and the rest are published. Published ones could go first, or
+   the limit could be lifted.
+3. **Should a damaged save be reported?** One unreadable move silently empties all 50 villages. The
+   old text is kept under `journal.unread`, but the page can't restore it. A save that lists a
+   village twice shows it twice in the menu. The page writes neither kind. A record for each village
+   would confine the damage, and stop two tabs at different villages from losing a move.
+4. **Should a mistyped link say so?** One such as `?village=5.` silently opens the village that was
+   worked on last, or the first, so two friends may think that they're at the same one.
+5. **Should villages show their numbers?** There are only 143 names, so a long menu repeats some.
+6. **Is one line enough for the hint?** It places the pits along a single line. With very small
+   samples, two that share no style can land side by side, and be called a coin toss. That happens on
+   the first screen of about one village in 220. A costlier model could weigh whole orders.
+
 ## The rules, and how they're checked
 
 | Rule | Proved | Only tested |
 |-|-|-|
 | Fragments are drawn without replacement from fixed whole-number inventories | A pit holds 100 fragments, and its inventory never changes. For each style, those found and those still buried add up to the inventory. The notebook has exactly those found. | Every buried fragment is equally likely to come up. |
-| Each style's popularity has a single peak | In every decade, the styles share exactly 100 jars. None is ever scarcer in one decade than it is both earlier and later, or commoner than at its peak. A pit's inventory is the popularity of its decade. | Each style really does rise and fall, at a time of its own. |
-| The hint uses only collected fragments, and points to the least certain neighbors | The same finds in the same order give the same hint. It names two neighboring rows, no other neighbors have a lower certainty, and it offers to dig the smaller of their samples. If any neighbors have given the same fragments in the same sequence, it reports a coin toss. | The measure of certainty. It matches a case worked by hand, and an exact analysis of a real season. Its words match how often the fragments mislead, and following it late in a season beats digging evenly. |
+| Each style's popularity has a single peak | In every decade, the styles share exactly 100 jars. None is ever scarcer in one decade than it is both earlier and later, or commoner than at its peak. A pit's inventory is the popularity of its decade. | Each style has a real peak at a time of its own, and is scarce long before and after it. |
+| The hint uses only collected fragments, and points to the least certain neighbors | The same finds in the same order give the same hint. It names two neighboring rows, no other neighbors have a lower certainty, and it offers to dig the smaller of their samples. If any neighbors have given the same fragments in the same sequence, it reports a coin toss. | The measure of certainty. It matches a case worked by hand, its positions match an exact analysis of generated seasons, and pits that no style links are a coin toss. With ten fragments from each pit, its words match how often they mislead, though with four they're a little too sure. Following it late in a season beats digging evenly. |
 | A move does what it names, and no more | A dig costs 1 day, and adds 6 fragments from its own pit. Arranging is free, and nothing else changes the order, which always has each pit once. A pit that's moved leaves the others in order. No more than 24 days are spent. A move that's allowed is always made, and any other changes nothing. | Each button makes the move that it names, for the pits that it names. The order in which "Line up styles" puts the columns. |
 | One costly test tells which of two pits is older | It costs 4 days. Its verdict is about the two pits that were sent, is true, and never changes. | Whether your order agrees with it. |
-| 100% smooth means no dent | A bar is its style's part of the pit's sample, rounded down to a thousandth. A column's outline is the tightest single swell that covers its bars, and is wider than a bar just when there's a longer one both above and below. Smoothness is from 0 to 100, and is 100 just when no column has a dent. | Its value when it's below 100. |
+| 100% smooth means no dent | A bar is its style's part of the pit's sample, rounded down to a thousandth. A column's outline is the tightest single swell that covers its bars, and is wider than a bar just when there's a longer one both above and below. Smoothness is from 0 to 100, and is 100 just when no column has a dent in those rounded bars. | Its value when it's below 100. |
 | The score counts the pairs that are in the right order | It does, for every order. It's 66 just for the true order, since no two pits are the same age. Flipping an order scores just the pairs that it had wrong. | The headline and the lesson that go with a score. |
 | The reveal is fair | A season gives out its village just when its moves include publishing, and nothing changes after that. The page only publishes after you've said yes. A decade's favorite is its commonest style, one that's going out is past its peak, and one that's coming in is short of it. | Which of the other styles it shows going out and coming in, and the twenty jars that stand for the hundred. |
 | A save or a link opens the same season | A move is added to the end of its own village's moves. The 49 other villages that were worked on last keep theirs, and the rest are forgotten. Replaying makes every move in turn, by the rules above. | A number gives the village and the fragments that it gave in the first release, for 103 of the 99,999 numbers. A save from that release still opens. Reloads, two tabs, and damaged or full storage. |
 
-The compiler also checks that only `game.play` records a move, and that only two private functions
-invent a village, so a view can't make one for itself to look at the dates.
+The compiler also checks that only `game.play` records a move, that only two private functions
+invent a village, and that only a replay plays a move. So a view can't look at the dates by making a
+village of its own, or by digging or publishing a copy of the season.
 
 Inventing a village and replaying any list of moves are proved never to panic. The other proofs are
 about calls that return, so they don't rule out a panic in the hint, the smoothness, the score or a
@@ -47,11 +69,9 @@ view.
 
 The proofs stop at the values that the rules give. That the page hands them the right village, moves
 and order, and draws their answers, is only tested. Page tests read back the bars, swells, days, hint,
-score and reveal, and cover dragging and touch. A save's shape and a link's number are checked when
-they're read. If two tabs save within a few milliseconds, the browser may lose one of the moves.
-
-The shares have to add up to 100, so the first style is at its height about when the village is
-founded, and the last about when it's abandoned.
+score and reveal, and cover dragging, touch and the keys. A save's shape and a link's number are
+checked when they're read. If two tabs save within a few milliseconds, the browser may lose one of
+the moves.
 
 ## The code
 
