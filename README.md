@@ -2,7 +2,8 @@
 
 An invented village left twelve rubbish pits and no dates. Its seven styles of coiled jar each
 caught on, peaked and faded, so pits that are close in time hold similar mixtures. Your job is to
-put the pits in order.
+put the pits in order. The founders brought the first style with them, and the last one outlives the
+village, so the first needn't be seen to rise, nor the last to fall.
 
 - **Dig.** You start with 4 of each pit's 100 fragments. You have 24 days, and each brings up 6 more.
 - **Arrange.** Drag the rows, or use a row's handle with Space and the arrows, until each style's
@@ -26,24 +27,11 @@ forgotten, and opens undug.
 
 It's written in Stet, whose pages are experimental. This one has only been tried in Chromium.
 
-## Open questions for the owner
+## Limits
 
-1. **Should every style be seen to rise and fall?** The spec says that each did. But the shares add
-   up to 100, so in every village the first style is at its height at the founding, and the last at
-   the end. Plain, undatable jars could fill those years, but would change every link and save.
-2. **May an unfinished season be forgotten?** At the limit of 50, the oldest goes without a word,
-   even if it's open in another tab and the rest are published. Published ones could go first, or
-   the limit could be lifted.
-3. **Should a damaged save be reported?** One unreadable move silently empties all 50 villages. The
-   old text is kept under `journal.unread`, but the page can't restore it. A save that lists a
-   village twice shows it twice in the menu. The page writes neither kind. A record for each village
-   would confine the damage, and stop two tabs at different villages from losing a move.
-4. **Should a mistyped link say so?** One such as `?village=5.` silently opens the village that was
-   worked on last, or the first, so two friends may think that they're at the same one.
-5. **Should villages show their numbers?** There are only 143 names, so a long menu repeats some.
-6. **Is one line enough for the hint?** It places the pits along a single line. With very small
-   samples, two that share no style can land side by side, and be called a coin toss. That happens on
-   the first screen of about one village in 220. A costlier model could weigh whole orders.
+- **The hint places the pits along a single line.** With very small samples, two that share no style
+  can land side by side, and be called a coin toss. That happens on the first screen of about one
+  village in 220.
 
 ## The rules, and how they're checked
 
