@@ -9,6 +9,10 @@ pub const true_order: List<Text> = [
   "Heron", "Elm", "Fox", "Dock", "Jay", "Alder", "Crow", "Kite", "Gorse", "Badger", "Lark", "Ivy",
 ]
 
+pub fn swapped(names: [Text], first: Str, second: Str) -> List<Text> {
+  names.map(name => "{if name == first { second } else if name == second { first } else { name }}")
+}
+
 pub fn order(tab: BrowserTab) -> List<Text> { tab.texts(css(".pit-name")) }
 
 // Moves a pit to a row with the keys.

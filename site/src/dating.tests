@@ -1,0 +1,43 @@
+// The advice that comes with the dating test.
+import test_tabs { BrowserTab, css }
+import ./playing { days_left, open_arranged, order, place, publish, swapped, true_order }
+
+with test_tabs
+
+fn choose(tab: BrowserTab, first: Str, second: Str) {
+  tab.type("First pit", first)
+  tab.type("Second pit", second)
+}
+
+fn is_warned(tab: BrowserTab) -> Bool {
+  tab.has_text(css("#laboratory"), "can't show which way up the order goes")
+}
+
+fn remedies(tab: BrowserTab) -> List<Text> { tab.texts(css("#laboratory button")) }
+
+test "two neighbors that are the wrong way round can be swapped, which saves a good order" {
+  tab = open_arranged(swapped(true_order, "Elm", "Fox"))
+  choose(tab, "Elm", "Fox")
+  expect is_warned(tab)
+  tab.click("Test: 4 days")
+  expect tab.texts(css(".verdict")) == ["Fox is older than Elm."] and is_warned(tab)
+  expect remedies(tab) == ["Swap the two", "Flip the whole order"]
+
+  tab.click("Swap the two")
+  tab.reload()
+  expect order(tab) == true_order and tab.is_visible("Your order agrees.") and is_warned(tab)
+  expect remedies(tab).is_empty() and days_left(tab) == "20 days left"
+  publish(tab)
+  expect tab.texts(css(".score strong")) == ["66"]
+}
+
+test "the warning and the swap go once two rows lie between the tested pits" {
+  tab = open_arranged(swapped(true_order, "Elm", "Dock"))
+  choose(tab, "Elm", "Dock")
+  tab.click("Test: 4 days")
+  expect remedies(tab) == ["Swap the two", "Flip the whole order"] and is_warned(tab)
+
+  place(tab, "Elm", 4)
+  expect order(tab)[1..5] == ["Dock", "Fox", "Jay", "Elm"]
+  expect remedies(tab) == ["Flip the whole order"] and not is_warned(tab)
+}
