@@ -1,4 +1,5 @@
 // The advice that comes with the dating test.
+import random
 import test_tabs { BrowserTab, css }
 import ./playing { days_left, open_arranged, order, place, publish, swapped, true_order }
 
@@ -40,4 +41,45 @@ test "the warning and the swap go once two rows lie between the tested pits" {
   place(tab, "Elm", 4)
   expect order(tab)[1..5] == ["Dock", "Fox", "Jay", "Elm"]
   expect remedies(tab) == ["Flip the whole order"] and not is_warned(tab)
+}
+
+test "the advice goes by the rows between the pits, and a swap always raises the score" {
+  set_time_limit(180s)
+  (between, is_wrong) = (each(0, 1, 2, 3, 10), each(false, true))
+  var rng = random.new(between), names = copy true_order
+  rng.shuffle(edit names)
+  row = rng.below(11 - between)
+  (first, second) = (names[row], names[row + between + 1])
+  if (pairs_right([first, second]) == 0) != is_wrong { names.reverse() }
+
+  tab = open_arranged(names)
+  choose(tab, first, second)
+  expect is_warned(tab) == (between <= 1)
+  tab.click("Test: 4 days")
+  expect is_warned(tab) == (between <= 1)
+  if not is_wrong {
+    expect remedies(tab).is_empty()
+  } else if between > 1 {
+    expect remedies(tab) == ["Flip the whole order"]
+  } else {
+    expect remedies(tab) == ["Swap the two", "Flip the whole order"]
+    tab.click("Swap the two")
+    expect order(tab) == swapped(names, first, second) and days_left(tab) == "20 days left"
+    expect pairs_right(order(tab)) > pairs_right(names)
+  }
+}
+
+fn pairs_right(names: [Text]) -> Int {
+  ages = names.filter_map(name => true_order.find(name))
+  List.filled_by(ages.size, row => ages[..row].count(age => age < ages[row])).sum()
+}
+
+test "before the test, the warning follows the order, and needs two different pits" {
+  tab = open_arranged(true_order)
+  choose(tab, "Heron", "Dock")
+  expect not is_warned(tab)
+  place(tab, "Elm", 3)
+  expect is_warned(tab)
+  choose(tab, "Dock", "Dock")
+  expect not is_warned(tab)
 }
