@@ -11,7 +11,9 @@ village, so the first needn't be seen to rise, nor the last to fall.
   to tell apart. If some pits share no style with the rest, their place is a coin toss. Point at a
   bar, or Tab to a row's number of finds, for its counts.
 - **Test.** Swells look as smooth upside down. Once, for 4 days, you can learn which of two pits is
-  older.
+  older. Two pits are close when at most one row lies between them. While the chosen or tested pits
+  are close, the page warns that they can't show which way up the order goes. If your order disagrees
+  with the verdict, it offers a flip, and ahead of that a free swap of the two if they're close.
 - **Publish,** with the oldest pit at the bottom. You score one for each of the 66 pairs that's in
   the right order, and then watch the village's pottery change through six centuries.
 
@@ -29,6 +31,9 @@ It's written in Stet, whose pages are experimental. This one has only been tried
 
 ## Limits
 
+- **One verdict can't settle whether to swap or to flip.** The advice goes only by the rows between
+  the two pits. A swap won't right an order that's upside down, and a flip will still ruin a good one
+  in which a tested pit has strayed far. "Your order agrees" is only about those two pits.
 - **The hint places the pits along a single line.** With very small samples, two that share no style
   can land side by side, and be called a coin toss. That happens on the first screen of about one
   village in 220.
@@ -40,8 +45,8 @@ It's written in Stet, whose pages are experimental. This one has only been tried
 | Fragments are drawn without replacement from fixed whole-number inventories | A pit holds 100 fragments, and its inventory never changes. For each style, those found and those still buried add up to the inventory. The notebook has exactly those found. | Every buried fragment is equally likely to come up. |
 | Each style's popularity has a single peak | In every decade, the styles share exactly 100 jars. None is ever scarcer in one decade than it is both earlier and later, or commoner than at its peak. A pit's inventory is the popularity of its decade. | Each style has a real peak at a time of its own, and is scarce long before and after it. |
 | The hint uses only collected fragments, and points to the least certain neighbors | The same finds in the same order give the same hint. It names two neighboring rows, no other neighbors have a lower certainty, and it offers to dig the smaller of their samples. If any neighbors have given the same fragments in the same sequence, it reports a coin toss. | The measure of certainty. It matches a case worked by hand, its positions match an exact analysis of generated seasons, and pits that no style links are a coin toss. With ten fragments from each pit, its words match how often they mislead, though with four they're a little too sure. Following it late in a season beats digging evenly. |
-| A move does what it names, and no more | A dig costs 1 day, and adds 6 fragments from its own pit. Arranging is free, and nothing else changes the order, which always has each pit once. A pit that's moved leaves the others in order. No more than 24 days are spent. A move that's allowed is always made, and any other changes nothing. | Each button makes the move that it names, for the pits that it names. The order in which "Line up styles" puts the columns. |
-| One costly test tells which of two pits is older | It costs 4 days. Its verdict is about the two pits that were sent, is true, and never changes. | Whether your order agrees with it. |
+| A move does what it names, and no more | A dig costs 1 day, and adds 6 fragments from its own pit. Arranging is free, and nothing else changes the order, which always has each pit once. A pit that's moved leaves the others in order, and a swap moves no other pit. No more than 24 days are spent. A move that's allowed is always made, and any other changes nothing. | Each button makes the move that it names, for the pits that it names. The order in which "Line up styles" puts the columns. |
+| One costly test tells which of two pits is older | It costs 4 days. Its verdict is about the two pits that were sent, is true, and never changes. | Whether your order agrees with it, and when the warning and the swap show. Swapping two pits that are the wrong way round raises the score. |
 | 100% smooth means no dent | A bar is its style's part of the pit's sample, rounded down to a thousandth. A column's outline is the tightest single swell that covers its bars, and is wider than a bar just when there's a longer one both above and below. Smoothness is from 0 to 100, and is 100 just when no column has a dent in those rounded bars. | Its value when it's below 100. |
 | The score counts the pairs that are in the right order | It does, for every order. It's 66 just for the true order, since no two pits are the same age. Flipping an order scores just the pairs that it had wrong. | The headline and the lesson that go with a score. |
 | The reveal is fair | A season gives out its village just when its moves include publishing, and nothing changes after that. The page only publishes after you've said yes. A decade's favorite is its commonest style, one that's going out is past its peak, and one that's coming in is short of it. | Which of the other styles it shows going out and coming in, and the twenty jars that stand for the hundred. |

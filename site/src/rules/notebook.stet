@@ -53,6 +53,11 @@ pub fn Notebook.row_of(self, pit: Pit) -> Row {
   @order.find(pit) else panic("every pit is in the order")
 }
 
+// Whether at most one row lies between two pits. A small slip is enough to reverse such a pair.
+pub fn Notebook.are_close(self, first: Pit, second: Pit) -> Bool {
+  first != second and (@row_of(first) - @row_of(second)).abs() <= 2
+}
+
 // The pit has moved to the row, and the others have kept their order.
 pub spec fn is_placed(before: [Pit], pit: Pit, row: Row, after: [Pit]) -> Bool {
   from = before.find(pit) else return false
@@ -91,4 +96,36 @@ fn Notebook.middle_row(self, style: Style) -> Int {
   }
 
   1000 * moment / max(total, 1)
+}
+
+// The pits in two rows have changed places, and the others haven't moved.
+pub spec fn is_swapped(before: [Pit], a: Row, b: Row, after: [Pit]) -> Bool {
+  every row in 0..pit_count {
+    after.get(row) == before.get(if row == a { b } else if row == b { a } else { row })
+  }
+}
+
+pub proof fn two_placings_swap(before: [Pit], a: Row, b: Row, between: [Pit], after: [Pit]) {
+  require is_permutation(before, Pit.all) and is_permutation(between, Pit.all)
+  require is_placed(before, before[a], b, between) and is_placed(between, before[b], a, after)
+  claim is_swapped(before, a, b, after)
+
+  rows_shift(before, a, b, between)
+  rows_shift(between, if a < b { b - 1 } else if a > b { b + 1 } else { b }, a, after)
+}
+
+// A pit that's placed shifts each pit that it passes by one row.
+proof fn rows_shift(before: [Pit], from: Row, to: Row, after: [Pit]) {
+  require is_permutation(before, Pit.all) and is_placed(before, before[from], to, after)
+  claim after.size == pit_count and after[to] == before[from]
+  claim every row in 0..pit_count {
+    row == to
+      or after[row]
+        == before[if from <= row < to { row + 1 } else if to < row <= from { row - 1 } else { row }]
+  }
+
+  permutation_distinct(before, Pit.all, pit => pit)
+  prove before.find(before[from]) == from
+  prove every row in 0..to { after[row] == before.without(from)[row] }
+  prove every row in to + 1..pit_count { after[row] == after.without(to)[row - 1] }
 }

@@ -1,7 +1,7 @@
 // One season at the dig. Everything that a player can do is a Move, and goes through `play`.
 import random
 import ./deposit { Deposit, fragments_in_a_pit }
-import ./notebook { Notebook, Row, is_placed }
+import ./notebook { Notebook, Row, is_placed, is_swapped, two_placings_swap }
 import ./pit { Pit, pit_count }
 import ./style { Style }
 import ./village { Village }
@@ -229,6 +229,27 @@ pub fn replay(take village: Village, moves: [Move]) -> Season {
 // Whether the order has the older pit below the younger one.
 pub fn Verdict.agrees_with(self, notebook: Notebook) -> Bool {
   notebook.row_of(@older) > notebook.row_of(@younger)
+}
+
+// A swap isn't a Move of its own, because a tab that still has the first release open would take
+// the whole save for unreadable, and write over it.
+pub fn swapping(notebook: Notebook, first: Pit, second: Pit) -> [Move; 2] {
+  [:place(first, notebook.row_of(second)), :place(second, notebook.row_of(first))]
+}
+
+// A swap is free, puts each of the two pits where the other was, and moves no other.
+pub proof fn a_swap_moves_two_pits(season: Season, first: Pit, second: Pit) {
+  require not season.is_published
+
+  spec notebook = season.notebook
+  spec a = notebook.row_of(first)
+  spec b = notebook.row_of(second)
+  spec halfway = after(season, swapping(notebook, first, second)[0])
+  spec swapped = after(halfway, swapping(notebook, first, second)[1])
+  claim swapped.days_left() == season.days_left()
+  claim is_swapped(notebook.order, a, b, swapped.notebook.order)
+
+  two_placings_swap(notebook.order, a, b, halfway.notebook.order, swapped.notebook.order)
 }
 
 // However a season goes, the notebook never lists more of a style than the pit held.

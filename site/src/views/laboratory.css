@@ -1,5 +1,5 @@
 h2 :global(svg) { color: var(--lab); }
-.laboratory > button { justify-self: start; }
+.remedies { --gap: 0.35rem; }
 .laboratory:focus { outline: none; }
 
 form { display: grid; grid-template-columns: 1fr 1fr auto; align-items: center; gap: 0.35rem; }

@@ -2,7 +2,7 @@
 import icons { Icon }
 import ../game
 import ../rules/pit { Pit, pit_count }
-import ../rules/season { Verdict, test_days }
+import ../rules/season { Verdict, swapping, test_days }
 
 pub view Laboratory() {
   <section class="sheet laboratory" id="laboratory" aria-label="Dating test" tabindex="-1">
@@ -38,6 +38,15 @@ view Request() {
     <PitField label="Second pit" pit={@second} on.pick={@chosen_second = value}/>
     <button class="small" disabled={@first == @second}>"Test: {test_days} days"</button>
   </form>
+  <Caution first={@first} second={@second}/>
+}
+
+view Caution(first: Pit, second: Pit) {
+  if game.notebook.are_close(first, second) {
+    <p class="warning" role="alert">
+      "Two pits this close can't show which way up the order goes."
+    </p>
+  }
 }
 
 view PitField(label: Str, pit: Pit, on.pick: Pit) {
@@ -55,9 +64,21 @@ view Report(verdict: Verdict) {
       <p class="danger">"Your order has them the other way round."</p>
     }
   </div>
+  <Caution first={verdict.older} second={verdict.younger}/>
   if not verdict.agrees_with(game.notebook) {
-    <button class="small" on.click={game.play(:flip)}>
-      <Icon name={icons.arrow_up_down}/>"Flip the whole order"
-    </button>
+    <div class="row remedies">
+      if game.notebook.are_close(verdict.older, verdict.younger) {
+        <button class="small" on.click={swap(verdict)}>
+          <Icon name={icons.shuffle}/>"Swap the two"
+        </button>
+      }
+      <button class="small" on.click={game.play(:flip)}>
+        <Icon name={icons.arrow_up_down}/>"Flip the whole order"
+      </button>
+    </div>
   }
+}
+
+fn swap(verdict: Verdict) {
+  for move in swapping(game.notebook, verdict.older, verdict.younger) { game.play(move) }
 }
