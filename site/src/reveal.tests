@@ -1,5 +1,5 @@
 import test_tabs { BrowserTab, css, open_tab, wait }
-import ./playing { dig, open_arranged, place, publish, style_of, true_order }
+import ./playing { dig, open_arranged, place, publish, style_of, swapped, true_order }
 
 with test_tabs
 
@@ -173,4 +173,36 @@ test "the village's jars change with the years, and its pits appear as they're f
 
 fn jars(tab: BrowserTab, styles: [Str]) -> List<Int> {
   styles.map(style => tab.count(css(".wares .ware-{style}")))
+}
+
+// The pits that are marked, in the published order. Both lists and the threads have to agree.
+fn marked(tab: BrowserTab) -> List<Text> {
+  names = tab.texts(css("#your-order .misplaced"))
+  expect tab.texts(css("#true-order .misplaced")).map(text => text.cut(' ').0[..].text())
+    == true_order.filter(name => names.has(name))
+  for name in true_order {
+    expect (tab.count(css("#thread-{name.lower_ascii()}.misplaced")) == 1) == names.has(name)
+  }
+
+  names
+}
+
+fn score_and_marks(names: [Text]) -> (Text, List<Text>) {
+  tab = open_arranged(names)
+  publish(tab)
+  shown = (tab.texts(css(".score strong")).join(""), marked(tab))
+  tab.close()
+  shown
+}
+
+test "one stray pit is the only one that's marked" {
+  expect score_and_marks(true_order[1..] + ["Heron"]) == ("55", ["Heron"])
+}
+
+test "when several sets of pits would mend the order, they're all marked" {
+  set_time_limit(120s)
+  expect score_and_marks(swapped(true_order, "Elm", "Fox")) == ("65", ["Fox", "Elm"])
+  expect score_and_marks(swapped(true_order, "Elm", "Dock")) == ("63", ["Dock", "Fox", "Elm"])
+  expect score_and_marks(true_order.reversed()) == ("0", true_order.reversed())
+  expect score_and_marks(true_order) == ("66", [])
 }
