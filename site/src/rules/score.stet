@@ -49,6 +49,10 @@ pub fn right_pairs(notebook: Notebook, village: Village) -> Int {
   pair_count - wrong_pairs(notebook.order, village)
 }
 
+pub fn misplaced(order: [Pit], village: Village) -> List<Pit> {
+  order.filter(pit => order.find(pit) != village.true_order().find(pit))
+}
+
 pub type Grade = flawless | close | fair | muddled | upside_down
 
 pub table grade(wrong: Int) -> Grade {

@@ -3,6 +3,7 @@ import ../game
 import ../playback
 import ../rules/history { Decade, last_decade }
 import ../rules/pit { Pit, pit_count }
+import ../rules/score
 import ../rules/style { Style }
 import ../rules/village { Village }
 import ./columns { ColumnHeads, left_edge }
@@ -53,7 +54,7 @@ pub view Truth(village: Village) {
 // A thread joins each pit's published row to its true date, so that mistakes cross.
 view Comparison(village: Village) {
   live truth = village.true_order()
-  live misplaced = Pit.all.filter(pit => @truth[game.notebook.row_of(pit)] != pit)
+  live misplaced = score.misplaced(game.notebook.order, village)
 
   <ol class="plot names" id="your-order" aria-label="Your order">
     for row, pit in game.notebook.order key pit {
