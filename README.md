@@ -15,7 +15,9 @@ village, so the first needn't be seen to rise, nor the last to fall.
   are close, the page warns that they can't show which way up the order goes. If your order disagrees
   with the verdict, it offers a flip, and ahead of that a free swap of the two if they're close.
 - **Publish,** with the oldest pit at the bottom. You score one for each of the 66 pairs that's in
-  the right order, and then watch the village's pottery change through six centuries.
+  the right order, and then watch the village's pottery change through six centuries. The reveal
+  marks the fewest pits that would have to be moved to put your order right. If several sets are
+  equally small, it marks every pit that's in any of them.
 
 The address names the village, so a link gives a friend the same pits. The browser keeps your moves
 at the 50 villages that you worked on last, and the village menu lists them all. A village, published
@@ -48,7 +50,7 @@ It's written in Stet, whose pages are experimental. This one has only been tried
 | A move does what it names, and no more | A dig costs 1 day, and adds 6 fragments from its own pit. Arranging is free, and nothing else changes the order, which always has each pit once. A pit that's moved leaves the others in order, and a swap moves no other pit. No more than 24 days are spent. A move that's allowed is always made, and any other changes nothing. | Each button makes the move that it names, for the pits that it names. The order in which "Line up styles" puts the columns. |
 | One costly test tells which of two pits is older | It costs 4 days. Its verdict is about the two pits that were sent, is true, and never changes. | Whether your order agrees with it, and when the warning and the swap show. Swapping two pits that are the wrong way round raises the score. |
 | 100% smooth means no dent | A bar is its style's part of the pit's sample, rounded down to a thousandth. A column's outline is the tightest single swell that covers its bars, and is wider than a bar just when there's a longer one both above and below. Smoothness is from 0 to 100, and is 100 just when no column has a dent in those rounded bars. | Its value when it's below 100. |
-| The score counts the pairs that are in the right order | It does, for every order. It's 66 just for the true order, since no two pits are the same age. Flipping an order scores just the pairs that it had wrong. | The headline and the lesson that go with a score. |
+| The score counts the pairs that are in the right order | It does, for every order. It's 66 just for the true order, since no two pits are the same age. Flipping an order scores just the pairs that it had wrong. | The headline and the lesson that go with a score. The pits that are marked, against a search of all 4,096 sets. |
 | The reveal is fair | A season gives out its village just when its moves include publishing, and nothing changes after that. The page only publishes after you've said yes. A decade's favorite is its commonest style, one that's going out is past its peak, and one that's coming in is short of it. | Which of the other styles it shows going out and coming in, and the twenty jars that stand for the hundred. |
 | A save or a link opens the same season | A move is added to the end of its own village's moves. The 49 other villages that were worked on last keep theirs, and the rest are forgotten. Replaying makes every move in turn, by the rules above. | A number gives the village and the fragments that it gave in the first release, for 103 of the 99,999 numbers. A save from that release still opens. Reloads, two tabs, and damaged or full storage. |
 
