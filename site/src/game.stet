@@ -3,14 +3,14 @@ import router
 import storage
 import widgets/dialog
 import ./rules/hint { least_certain }
-import ./rules/journal { Journal }
+import ./rules/journal { Journal, read_save }
 import ./rules/pit { Pit }
 import ./rules/season { Move, replay, test_days }
 import ./rules/village { Village, VillageNumber, village_name }
 
 const first_village = 1
 
-live saved = storage.slot("journal", Journal {})
+live saved = storage.slot("journal", Journal {}, from_text: read_save)
 pub live journal = @saved.value
 
 live linked_number = VillageNumber.of(router.query("village")?.to_int() else 0)

@@ -7,10 +7,13 @@ import ./village { VillageNumber }
 const villages_kept = 50
 
 pub data Entry { key village: VillageNumber, moves: List<Move> }
+Entry is Json
 
 // The village that was worked on most recently comes first.
 pub data Journal { entries: List<Entry> = [] }
 pub Journal is Json
+
+pub fn read_save(text: Str) -> Journal? { json.try_decode<Journal>(text) }
 
 pub fn Journal.moves_at(self, village: VillageNumber) -> List<Move> {
   claim match @entries.find_where(entry => entry.village == village) {

@@ -27,3 +27,64 @@ test "a published village is remembered through 49 others, and forgotten at the 
   journal.record(51, :flip)
   expect journal.moves_at(1).is_empty()
 }
+
+// There are few, so that a save often lists one twice.
+type FewVillages = Int where 1 <= it <= 4
+
+// Each of these spoils a list of moves. From the stray comma on, the save isn't even JSON.
+const damages: List<Text> = [
+  `{"dig":"oak"}`, `{"place":["elm",12]}`, `"dance"`, `null`,
+  `,`, `{"dig":"el`, `{"dig":"elm"}}`, `{{`, `"`, `[`, `é`,
+]
+
+fn save_of(records: [Text]) -> Text { `{"entries":[` + records.join(",") + "]}" }
+
+test "each village opens from its first readable record, whatever the others hold" (
+  records: List<(FewVillages, List<Move>, u8?)>,
+) {
+  var texts = List<Text>(), readable = Map<Int, Entry>()
+  for (village, moves, damage) in records {
+    text = json.encode(Entry { village, moves })
+    if damage is some(kind) {
+      spoiled = damages[Int(kind) % damages.size] + (if moves.is_empty() { "" } else { "," })
+      texts.push(text.replace(`"moves":[`, `"moves":[` + spoiled))
+    } else {
+      texts.push(text)
+      if not readable.has(village) { readable[village] = Entry { village, moves } }
+    }
+  }
+
+  expect (read_save(save_of(texts)) else Journal {}).entries == readable.values()
+}
+
+test "no slip in one village's moves costs the villages on either side" {
+  (before, after) =
+    (Entry { village: 1, moves: [:dig(:elm)] }, Entry { village: 3, moves: [:flip] })
+  moves = `[{"dig":"fox"},{"place":["kite",11]},"flip"]`
+  for at in 0..moves.size {
+    for slip in ["", "x", ",", ":", `"`, `\`, "[", "]", `{`, "}"] {
+      record = `{"village":2,"moves":` + moves[..at] + slip + moves[at + 1..] + "}"
+      journal = read_save(save_of([json.encode(before), record, json.encode(after)]))
+        else Journal {}
+      expect journal.entries.filter(entry => entry.village != 2) == [before, after]
+    }
+  }
+}
+
+test "a save that's cut short keeps the villages before the cut" {
+  entries: List<Entry> = [
+    Entry { village: 1, moves: [:dig(:elm)] },
+    Entry { village: 2, moves: [:flip, :dig(:fox)] },
+  ]
+  save = json.encode(Journal { entries })
+  for size in 0..=save.size {
+    expect (read_save(save[..size]) else Journal {}).entries
+      == entries.filter(entry => save[..size].contains(json.encode(entry)))
+  }
+}
+
+test "a move that looks like another village's record isn't taken for one" {
+  save =
+    save_of([`{"village":2,"moves":[{"village":1,"moves":[]}]}`, `{"village":1,"moves":["flip"]}`])
+  expect (read_save(save) else Journal {}).entries == [Entry { village: 1, moves: [:flip] }]
+}
