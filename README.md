@@ -24,6 +24,10 @@ at the 50 villages that you worked on last, and the village menu lists them all.
 or not, is kept until you've made a move at 50 others, however often you look at it. Then it's
 forgotten, and opens undug.
 
+If a village's saved moves can't be read, only that village opens undug. A notice says that some work
+couldn't be read, at each visit until a later move has been saved. If a save lists a village twice,
+its first readable record counts. A notice stays until it's dismissed, or you go to another village.
+
     stet run --watch    # serves it at http://127.0.0.1:8080
     stet test           # needs Node 22.15 or later, and Chromium
     stet prove
@@ -39,6 +43,8 @@ It's written in Stet, whose pages are experimental. This one has only been tried
 - **The hint places the pits along a single line.** With very small samples, two that share no style
   can land side by side, and be called a coin toss. That happens on the first screen of about one
   village in 220.
+- **The page can't restore a damaged village.** The next move puts the old text aside, under
+  `journal.replaced`, or `journal.unread` if none of it could be read.
 
 ## The rules, and how they're checked
 
@@ -52,7 +58,7 @@ It's written in Stet, whose pages are experimental. This one has only been tried
 | 100% smooth means no dent | A bar is its style's part of the pit's sample, rounded down to a thousandth. A column's outline is the tightest single swell that covers its bars, and is wider than a bar just when there's a longer one both above and below. Smoothness is from 0 to 100, and is 100 just when no column has a dent in those rounded bars. | Its value when it's below 100. |
 | The score counts the pairs that are in the right order | It does, for every order. It's 66 just for the true order, since no two pits are the same age. Flipping an order scores just the pairs that it had wrong. | The headline and the lesson that go with a score. The pits that are marked, against a search of all 4,096 sets. |
 | The reveal is fair | A season gives out its village just when its moves include publishing, and nothing changes after that. The page only publishes after you've said yes. A decade's favorite is its commonest style, one that's going out is past its peak, and one that's coming in is short of it. | Which of the other styles it shows going out and coming in, and the twenty jars that stand for the hundred. |
-| A save or a link opens the same season | A move is added to the end of its own village's moves. The 49 other villages that were worked on last keep theirs, and the rest are forgotten. Replaying makes every move in turn, by the rules above. | A number gives the village and the fragments that it gave in the first release, for 103 of the 99,999 numbers. A save from that release still opens. Reloads, two tabs, and damaged or full storage. |
+| A save or a link opens the same season | A move is added to the end of its own village's moves. The 49 other villages that were worked on last keep theirs, and the rest are forgotten. A save that's been read lists no village twice, and no move makes it do so. Replaying makes every move in turn, by the rules above. | A number gives the village and the fragments that it gave in the first release, for 103 of the 99,999 numbers. A save from that release still opens. Which records are read from a save, and that damage to one village's moves costs no other, even if the save is no longer JSON. The notices, reloads, two tabs and full storage. |
 
 The compiler also checks that only `game.play` records a move, that only two private functions
 invent a village, and that only a replay plays a move. So a view can't look at the dates by making a
@@ -80,4 +86,5 @@ the moves.
 
 The page uses Stet's look, `extra/sortable`, icons, and the dialog, menus, toasts and tooltips
 widgets. It leaves `extra/data_table`, because the chart is a drawing whose rows are ordered by hand,
-and the combobox, because a plain select is enough for twelve pits.
+and the combobox, because a plain select is enough for twelve pits. The notices use the look's
+`alert`, because a toast that stayed would cover the diary on a phone.

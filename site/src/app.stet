@@ -12,6 +12,7 @@ import ./views/diary { Diary }
 import ./views/help { Help }
 import ./views/laboratory { Laboratory }
 import ./views/landscape { Landscape }
+import ./views/notices { Notices }
 import ./views/pottery { Paints }
 import ./views/publish { Publish }
 import ./views/result { Result }
@@ -34,6 +35,7 @@ view Page() {
   <div class="page">
     <Paints/>
     <Landscape><Masthead/></Landscape>
+    <Notices/>
     <main class="desk" key={game.number}>
       if game.season.revealed() is some(village) {
         <Reveal village={village}/>

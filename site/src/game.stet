@@ -35,6 +35,25 @@ task name_village_in_address {
   router.replace("?village={@number}")
 }
 
+pub type Notice = unread_save
+
+// Each notice that's showing, and the village at which it came up.
+pub var notices = Map<Notice, VillageNumber>()
+
+task report_damage {
+  run while @saved.is_unreadable or @journal.is_damaged
+
+  @notices[:unread_save] = @number
+}
+
+task leave_notices_behind {
+  restart on @number
+
+  @notices.retain((_, at) => at == @number)
+}
+
+pub fn dismiss(notice: Notice) { _ = @notices.swap_remove(notice) }
+
 pub fn play(move: Move) {
   here = @number
   @saved.change(it => it.record(here, move))

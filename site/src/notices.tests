@@ -1,5 +1,5 @@
 // What the page does, and says, when it can't read what it was given.
-import test_tabs { BrowserTab, css, open_blank_tab }
+import test_tabs { BrowserTab, css, open_blank_tab, open_tab, wait }
 import ./playing { days_left, dig }
 
 with test_tabs
@@ -43,4 +43,54 @@ test "the player is told when none of the save can be read" {
   dig(tab, "Elm")
   tab.reload()
   expect days_left(tab) == "23 days left" and notices(tab).is_empty()
+}
+
+test "the notice of damage stays until it's dismissed, and comes back until a move is saved" {
+  set_time_limit(120s)
+  tab = open_saved(each(damaged_save, damaged_save[..120], "pots"), "/?village=1")
+  tab.click("Dismiss")
+  expect notices(tab).is_empty()
+  tab.reload()
+  tab.set_storage_full(true)
+  dig(tab, "Elm")
+  tab.set_storage_full(false)
+  tab.reload()
+  expect notices(tab) == [unread]
+
+  dig(tab, "Elm")
+  wait(1m)
+  expect notices(tab) == [unread]
+  tab.click("Dismiss")
+  dig(tab, "Elm")
+  expect notices(tab).is_empty()
+}
+
+test "the notice of damage doesn't follow the player to another village, or back" {
+  tab = open_saved(damaged_save, "/?village=2")
+  expect notices(tab) == [unread]
+  tab.click(css(".masthead [aria-haspopup]"))
+  tab.click(css("a[role=menuitem]"))
+  expect tab.address() == "/?village=1" and notices(tab).is_empty()
+  tab.back()
+  expect tab.address() == "/?village=2" and notices(tab).is_empty()
+}
+
+test "open tabs hear of damage, and both go on from what's left" {
+  (first, second) = (open_tab("/?village=1"), open_tab("/?village=2"))
+  first.store(:local, "journal", damaged_save)
+  dig(second, "Elm")
+  dig(first, "Elm")
+  expect (days_left(first), days_left(second)) == ("21 days left", "23 days left")
+  expect notices(first) == [unread] and notices(second) == [unread]
+}
+
+test "a damaged save's text is put aside before a move writes over it" {
+  (save, key) = each(
+    (damaged_save, "journal.replaced"),
+    (damaged_save[..120], "journal.replaced"),
+    ("pots", "journal.unread"),
+  )
+  tab = open_saved(save, "/")
+  dig(tab, "Elm", days: 2)
+  expect tab.stored(:local, key) == save
 }

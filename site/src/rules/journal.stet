@@ -1,6 +1,6 @@
 // What's saved between visits. It's only the moves, so a saved season is replayed through the same
 // rules as a live one, and can't hold anything that they forbid.
-import json { Json }
+import json { Json, RawJson }
 import ./season { Move }
 import ./village { VillageNumber }
 
@@ -9,11 +9,57 @@ const villages_kept = 50
 pub data Entry { key village: VillageNumber, moves: List<Move> }
 Entry is Json
 
-// The village that was worked on most recently comes first.
-pub data Journal { entries: List<Entry> = [] }
-pub Journal is Json
+pub data Journal {
+  // The village that was worked on most recently comes first.
+  entries: List<Entry> = [],
+  // Whether the save had anything else in it that couldn't be read.
+  is_damaged: Bool = false,
+}
 
-pub fn read_save(text: Str) -> Journal? { json.try_decode<Journal>(text) }
+pub Journal is Json {
+  is_saved = true
+  skip is_damaged
+}
+
+// A village's first readable record counts. It's none if the save is damaged and has no such
+// record.
+pub fn read_save(text: Str) -> Journal? {
+  claim if result is some(journal) { journal.entries.all_distinct(entry => entry.village) }
+
+  found = json.try_decode<Journal>(text) else try salvage(text)
+  var firsts = Map<VillageNumber, Entry>()
+  for entry in found.entries {
+    if not firsts.has(entry.village) { firsts[entry.village] = entry }
+  }
+
+  Journal { entries: firsts.values(), is_damaged: found.is_damaged }
+}
+
+// A save whose records haven't been read yet.
+data RawJournal is Json { entries: List<RawJson> }
+
+// Reads each record by itself, so that damage to one costs no other.
+fn salvage(text: Str) -> Journal? {
+  records = match json.try_decode<RawJournal>(text) {
+    some(raw) => raw.entries.map(record => record.json())
+    none => braced_parts(text)
+  }
+
+  entries = records.filter_map(record => json.try_decode<Entry>(record))
+  if entries.is_empty() { none } else { Journal { entries, is_damaged: true } }
+}
+
+// Each stretch from a brace to its match. In a save that's no longer JSON, every record that's
+// still whole is among them. Quotes are ignored, since the damage may have unpaired them.
+fn braced_parts(text: Str) -> List<Text> {
+  var parts = List<Text>(), opened = List<Int>()
+  for at, byte in text.bytes {
+    if byte == '{' { opened.push(at) }
+    if byte == '}' and opened.pop() is some(start) { parts.push(text[start..at + 1]) }
+  }
+
+  parts
+}
 
 pub fn Journal.moves_at(self, village: VillageNumber) -> List<Move> {
   claim match @entries.find_where(entry => entry.village == village) {
@@ -28,6 +74,10 @@ pub fn Journal.moves_at(self, village: VillageNumber) -> List<Move> {
 pub fn Journal.record(edit self, village: VillageNumber, move: Move) {
   spec others = (old @entries).filter(entry => entry.village != village)
   claim @entries[0].village == village and @moves_at(village) == old @moves_at(village) + [move]
+  claim if (old @entries).all_distinct(entry => entry.village) {
+    @entries.all_distinct(entry => entry.village)
+  }
+
   claim @entries[1..] == others[..min(others.size, 49)]
 
   // Another village's moves are never changed, and are only forgotten once fifty are ahead of it.
@@ -39,6 +89,7 @@ pub fn Journal.record(edit self, village: VillageNumber, move: Move) {
         and every entry in others[..49] { entry.village != other })
   }
 
+  @is_damaged = false
   moves = @moves_at(village) + [move]
   @entries.retain(entry => entry.village != village)
   @entries.insert(0, Entry { village, moves })

@@ -54,7 +54,9 @@ test "each village opens from its first readable record, whatever the others hol
     }
   }
 
-  expect (read_save(save_of(texts)) else Journal {}).entries == readable.values()
+  journal = read_save(save_of(texts)) else Journal { is_damaged: true }
+  expect journal.entries == readable.values()
+  expect journal.is_damaged == records.any(record => record.2 is not none)
 }
 
 test "no slip in one village's moves costs the villages on either side" {

@@ -1,0 +1,23 @@
+// What the page couldn't read. These may stay for a whole season, so they're not toasts, which
+// would cover the diary on a phone.
+import icons { Icon }
+import ../game { Notice }
+
+fn wording(notice: Notice) -> Text {
+  match notice {
+    :unread_save => "Some of your saved work couldn't be read."
+  }
+}
+
+pub view Notices() {
+  <div class="notices" tabindex="-1">
+    for notice in game.notices.keys() {
+      <div class="alert warning" role="alert">
+        <p id="notice-{notice.name}">{wording(notice)}</p>
+        <button class="small ghost icon" aria-label="Dismiss" aria-describedby="notice-{notice.name}" on.click={game.dismiss(notice)}>
+          <Icon name={icons.x}/>
+        </button>
+      </div>
+    }
+  </div>
+}
