@@ -2,7 +2,9 @@ import json
 import test_tabs { css, open_blank_tab, open_tab }
 import ./playing { days_left, dig, order, publish }
 import ./rules/journal { Journal }
-import ./rules/village { village_name }
+import ./rules/pit { Pit }
+import ./rules/score { wrong_pairs }
+import ./rules/village { Village, village_name }
 
 with test_tabs
 
@@ -198,4 +200,28 @@ test "every village that's kept can be opened from the menu" {
   expect 0.0 <= last.y and last.y + last.height <= 640.0
   tab.press("enter")
   expect tab.address() == "/?village={max(1, worked_on - 49)}" and days_left(tab) == "23 days left"
+}
+
+test "an unfinished season outlasts any number of published ones" {
+  set_time_limit(300s)
+  tab = open_tab("/")
+  dig(tab, "Elm", days: 2)
+  for village in 2..=52 {
+    tab.visit("/?village={village}")
+    publish(tab)
+  }
+
+  tab.visit("/?village=1")
+  expect days_left(tab) == "22 days left"
+  tab.click(css(".masthead [aria-haspopup]"))
+  listed = tab.texts(css("a[role=menuitem]"))
+  expect listed.size == 50
+  for number in 3..=52 {
+    expect listed[52 - number].ends_with(
+      " {66 - wrong_pairs(Pit.all, Village(number))} of 66 right"
+    )
+  }
+
+  tab.visit("/?village=2")
+  expect days_left(tab) == "24 days left"
 }

@@ -14,7 +14,12 @@ pub view Notices() {
     for notice in game.notices.keys() {
       <div class="alert warning" role="alert">
         <p id="notice-{notice.name}">{wording(notice)}</p>
-        <button class="small ghost icon" aria-label="Dismiss" aria-describedby="notice-{notice.name}" on.click={game.dismiss(notice)}>
+        <button
+          class="small ghost icon"
+          aria-label="Dismiss"
+          aria-describedby="notice-{notice.name}"
+          on.click={game.dismiss(notice)}
+        >
           <Icon name={icons.x}/>
         </button>
       </div>
