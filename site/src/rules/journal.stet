@@ -89,6 +89,13 @@ pub fn Journal.record(edit self, village: VillageNumber, move: Move) {
         and every entry in others[..49] { entry.village != other })
   }
 
+  // Nothing that's done at one village costs an unfinished season at another.
+  claim every other: VillageNumber {
+    other == village
+      or (old @moves_at(other)).has(:publish)
+      or @moves_at(other) == old @moves_at(other)
+  }
+
   @is_damaged = false
   moves = @moves_at(village) + [move]
   @entries.retain(entry => entry.village != village)
