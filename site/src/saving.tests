@@ -193,13 +193,16 @@ test "every village that's kept can be opened from the menu" {
   tab.click(css(".masthead [aria-haspopup]"))
   expect tab.texts(css("a[role=menuitem]"))
     == journal.entries.map(entry => "{village_name(entry.village)} 23 days left")
+  for village in 1..=worked_on {
+    expect tab.count(css("a[role=menuitem][href='?village={village}']")) == 1
+  }
 
   // The one that was left longest ago is last, and a small screen has to scroll to it.
   tab.press("end")
   last = tab.bounding_box(css(":focus"))
   expect 0.0 <= last.y and last.y + last.height <= 640.0
   tab.press("enter")
-  expect tab.address() == "/?village={max(1, worked_on - 49)}" and days_left(tab) == "23 days left"
+  expect tab.address() == "/?village=1" and days_left(tab) == "23 days left"
 }
 
 test "an unfinished season outlasts any number of published ones" {

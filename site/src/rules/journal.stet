@@ -4,7 +4,7 @@ import json { Json, RawJson }
 import ./season { Move }
 import ./village { VillageNumber }
 
-const villages_kept = 50
+const published_kept = 50
 
 pub data Entry { key village: VillageNumber, moves: List<Move> }
 Entry is Json
@@ -21,10 +21,14 @@ pub Journal is Json {
   skip is_damaged
 }
 
+spec fn lists_each_once(journal: Journal) -> Bool {
+  journal.entries.all_distinct(entry => entry.village)
+}
+
 // A village's first readable record counts. It's none if the save is damaged and has no such
 // record.
 pub fn read_save(text: Str) -> Journal? {
-  claim if result is some(journal) { journal.entries.all_distinct(entry => entry.village) }
+  claim if result is some(journal) { lists_each_once(journal) }
 
   found = json.try_decode<Journal>(text) else try salvage(text)
   var firsts = Map<VillageNumber, Entry>()
@@ -73,20 +77,23 @@ pub fn Journal.moves_at(self, village: VillageNumber) -> List<Move> {
 
 pub fn Journal.record(edit self, village: VillageNumber, move: Move) {
   spec others = (old @entries).filter(entry => entry.village != village)
+  spec finished = others.filter(entry => entry.moves.has(:publish))
+  spec places = if (old @moves_at(village) + [move]).has(:publish) { 49 } else { 50 }
+  spec kept = finished[..min(finished.size, places)]
   claim @entries[0].village == village and @moves_at(village) == old @moves_at(village) + [move]
-  claim if (old @entries).all_distinct(entry => entry.village) {
-    @entries.all_distinct(entry => entry.village)
-  }
+  claim @entries[1..] == others.filter(entry => not entry.moves.has(:publish) or kept.has(entry))
+  claim if lists_each_once(old self) { lists_each_once(self) }
 
-  claim @entries[1..] == others[..min(others.size, 49)]
-
-  // Another village's moves are never changed, and are only forgotten once fifty are ahead of it.
-  claim every other: VillageNumber {
-    other == village
-      or @moves_at(other) == old @moves_at(other)
-      or (@moves_at(other).is_empty()
-        and others.size >= 50
-        and every entry in others[..49] { entry.village != other })
+  // Another village's moves are never changed, and are only forgotten once fifty published villages
+  // are ahead of it.
+  claim if lists_each_once(old self) {
+    every other: VillageNumber {
+      other == village
+        or @moves_at(other) == old @moves_at(other)
+        or (@moves_at(other).is_empty()
+          and finished.size > places
+          and every entry in kept { entry.village != other })
+    }
   }
 
   // Nothing that's done at one village costs an unfinished season at another.
@@ -99,6 +106,10 @@ pub fn Journal.record(edit self, village: VillageNumber, move: Move) {
   @is_damaged = false
   moves = @moves_at(village) + [move]
   @entries.retain(entry => entry.village != village)
+
+  published = @entries.filter(entry => entry.moves.has(:publish))
+  room = if moves.has(:publish) { published_kept - 1 } else { published_kept }
+  latest = published[..min(published.size, room)]
+  @entries.retain(entry => not entry.moves.has(:publish) or latest.has(entry))
   @entries.insert(0, Entry { village, moves })
-  if @entries.size > villages_kept { @entries.truncate(villages_kept) }
 }

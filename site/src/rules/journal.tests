@@ -10,22 +10,25 @@ test "each village keeps its own moves" {
 
 test "the village that was left longest ago is the one that's forgotten" {
   var journal = Journal {}
-  for village in 1..=50 { journal.record(village, :flip) }
-
   journal.record(1, :flip)
-  journal.record(51, :flip)
+  for village in 2..=50 { journal.record(village, :publish) }
+
+  journal.record(1, :publish)
+  journal.record(51, :publish)
   expect journal.entries.size == 50 and journal.moves_at(2).is_empty()
   expect journal.moves_at(1).size == 2
 }
 
 test "a published village is remembered through 49 others, and forgotten at the fiftieth" {
   var journal = Journal {}
-  journal.record(1, :publish)
-  for village in 2..=50 { journal.record(village, :flip) }
+  for village in 1..=50 { journal.record(village, :publish) }
 
-  expect journal.moves_at(1) == [:publish]
-  journal.record(51, :flip)
-  expect journal.moves_at(1).is_empty()
+  // Unfinished ones don't count.
+  for village in 51..=150 { journal.record(village, :flip) }
+
+  expect journal.moves_at(1) == [:publish] and journal.entries.size == 150
+  journal.record(51, :publish)
+  expect journal.moves_at(1).is_empty() and journal.entries.size == 149
 }
 
 // There are few, so that a save often lists one twice.
