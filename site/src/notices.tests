@@ -94,3 +94,21 @@ test "a damaged save's text is put aside before a move writes over it" {
   dig(tab, "Elm", days: 2)
   expect tab.stored(:local, key) == save
 }
+
+const not_a_village = "That link names no village, so this is Ochrestead (2)."
+
+test "a mistyped link says so, and names the village that was opened" {
+  tab = open_tab("/?village=2")
+  dig(tab, "Elm")
+  for typed in ["5.", "0", "100000", ""] {
+    tab.visit("/?village={typed}")
+    wait(1m)
+    expect tab.address() == "/?village=2" and days_left(tab) == "23 days left"
+    expect notices(tab) == [not_a_village]
+  }
+
+  for address in ["/?village=5", "/"] {
+    tab.visit(address)
+    expect notices(tab).is_empty()
+  }
+}
