@@ -1,6 +1,7 @@
 // What the page does, and says, when it can't read what it was given.
 import test_tabs { BrowserTab, css, open_blank_tab, open_tab, wait }
 import ./playing { days_left, dig }
+import ./rules/village { village_name }
 
 with test_tabs
 
@@ -110,5 +111,22 @@ test "a mistyped link says so, and names the village that was opened" {
   for address in ["/?village=5", "/"] {
     tab.visit(address)
     expect notices(tab).is_empty()
+  }
+}
+
+test "a link opens the village that it spells, or else says that it doesn't" {
+  set_time_limit(300s)
+  tab = open_saved(`{"entries":[{"village":2,"moves":["flip"]}]}`, "/?from=friend")
+  expect notices(tab).is_empty()
+  for digits in ["0", "1", "2", "99999", "100000", "18446744073709551621"] {
+    for (before, after) in [("", ""), ("00", ""), ("-", ""), ("%20", ""), ("", ".5"), ("", ")")] {
+      tab.visit("/?from=friend&village={before}{digits}{after}")
+      if digits is "1" | "2" | "99999" and before is "" | "00" and after == "" {
+        expect tab.has_text(css(".masthead p"), village_name(digits.to_int() else panic("digits")))
+        expect notices(tab).is_empty()
+      } else {
+        expect tab.address() == "/?village=2" and notices(tab) == [not_a_village]
+      }
+    }
   }
 }
