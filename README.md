@@ -19,9 +19,14 @@ village, so the first needn't be seen to rise, nor the last to fall.
   marks the fewest pits that would have to be moved to put your order right. If several sets are
   equally small, it marks every pit that's in any of them.
 
-The address names the village, so a link gives a friend the same pits. The browser keeps your moves
-at every unfinished village, and at the 50 published ones that you worked on last. The village menu
-lists them all. An older published village is forgotten, however often you look at it, and opens undug.
+The address names the village, so a link gives a friend the same pits. If it gives none, the page
+opens the village that you worked on last, or else the first. It does the same for one that isn't a
+whole number from 1 to 99999, and then a notice says so, and which village this is. The address is
+corrected at once, so a reload doesn't repeat that notice.
+
+The browser keeps your moves at every unfinished village, and at the 50 published ones that you
+worked on last. The village menu lists them all. An older published village is forgotten, however
+often you look at it, and opens undug.
 
 If a village's saved moves can't be read, only that village opens undug. A notice says that some work
 couldn't be read, at each visit until a later move has been saved. If a save lists a village twice,

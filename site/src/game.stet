@@ -28,17 +28,18 @@ pub live season = replay(@village, @journal.moves_at(@number))
 pub live notebook = @season.notebook
 pub live hint = least_certain(@notebook)
 
+pub type Notice = bad_link | unread_save
+
+// Each notice that's showing, and the village at which it came up.
+pub var notices = Map<Notice, VillageNumber>()
+
 // With the village in its address, a tab stays put when another tab moves on to a new one.
 task name_village_in_address {
   run while @linked_number is none
 
+  if router.query("village") is not none { @notices[:bad_link] = @number }
   router.replace("?village={@number}")
 }
-
-pub type Notice = unread_save
-
-// Each notice that's showing, and the village at which it came up.
-pub var notices = Map<Notice, VillageNumber>()
 
 task report_damage {
   run while @saved.is_unreadable or @journal.is_damaged

@@ -130,3 +130,28 @@ test "a link opens the village that it spells, or else says that it doesn't" {
     }
   }
 }
+
+test "a link that's cut short, or can't be decoded, names no village either" {
+  for query in ["village", "village=5%", "village=%FF"] {
+    expect notices(open_tab("/?{query}"))
+      == ["That link names no village, so this is Marlmere (1)."]
+  }
+}
+
+test "both notices can show, and each stays until it's dismissed or its village is left" {
+  tab = open_saved(`{"entries":[{"village":2,"moves":["flip"]},7]}`, "/?village=5.")
+  dig(tab, "Elm")
+  dig(open_tab("/?village=3"), "Elm")
+  expect notices(tab) == [not_a_village, unread]
+  tab.click(css("#notice-bad_link + button"))
+  expect notices(tab) == [unread]
+
+  dig(tab, "Elm")
+  tab.visit("/?village=5.")
+  expect notices(tab) == [not_a_village]
+  tab.click(css(".masthead [aria-haspopup]"))
+  tab.click("New village")
+  expect notices(tab).is_empty()
+  tab.back()
+  expect tab.address() == "/?village=2" and notices(tab).is_empty()
+}

@@ -82,3 +82,6 @@ const name_ends: List<Text> = [
 pub fn village_name(number: VillageNumber) -> Text {
   name_starts[(number + 7) % name_starts.size] + name_ends[(number + 2) % name_ends.size]
 }
+
+// Names repeat, so it takes the number to tell two villages apart.
+pub fn village_label(number: VillageNumber) -> Text { "{village_name(number)} ({number})" }

@@ -2,9 +2,11 @@
 // would cover the diary on a phone.
 import icons { Icon }
 import ../game { Notice }
+import ../rules/village { village_label }
 
 fn wording(notice: Notice) -> Text {
   match notice {
+    :bad_link => "That link names no village, so this is {village_label(game.number)}."
     :unread_save => "Some of your saved work couldn't be read."
   }
 }
