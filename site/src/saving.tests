@@ -228,3 +228,15 @@ test "an unfinished season outlasts any number of published ones" {
   tab.visit("/?village=2")
   expect days_left(tab) == "24 days left"
 }
+
+test "the menu tells two villages of the same name apart" {
+  tab = open_tab("/")
+  dig(tab, "Elm")
+  tab.visit("/?village=144")
+  dig(tab, "Elm")
+  tab.visit("/?village=2")
+  tab.click(css(".masthead [aria-haspopup]"))
+  expect tab.texts(css("a[role=menuitem]"))
+    == ["Marlmere (144) 23 days left", "Marlmere (1) 23 days left"]
+  expect tab.texts(css(".masthead [aria-haspopup]")) == ["Ochrestead (2)"]
+}
