@@ -240,3 +240,15 @@ test "the menu tells two villages of the same name apart" {
     == ["Marlmere (144) 23 days left", "Marlmere (1) 23 days left"]
   expect tab.texts(css(".masthead [aria-haspopup]")) == ["Ochrestead (2)"]
 }
+
+test "no two rows of the menu look alike, even with more villages than names" {
+  set_time_limit(120s)
+  var journal = Journal {}
+  for index in 0..150 { journal.record(1 + 671 * index, :flip) }
+
+  tab = open_blank_tab()
+  tab.store(:local, "journal", json.encode(journal))
+  tab.visit("/?village=2")
+  tab.click(css(".masthead [aria-haspopup]"))
+  expect Set.of(tab.texts(css("a[role=menuitem]"))).size == 150
+}
