@@ -25,8 +25,8 @@ whole number from 1 to 99999, and then a notice says so, and which village this 
 corrected at once, so a reload doesn't repeat that notice.
 
 The browser keeps your moves at every unfinished village, and at the 50 published ones that you
-worked on last. The village menu lists them all. An older published village is forgotten, however
-often you look at it, and opens undug.
+worked on last. The village menu lists them all, each with its number, since names repeat. An older
+published village is forgotten, however often you look at it, and opens undug.
 
 If a village's saved moves can't be read, only that village opens undug. A notice says that some work
 couldn't be read, at each visit until a later move has been saved. If a save lists a village twice,

@@ -22,6 +22,19 @@ test "the dig and the reveal both fit a phone, and the days stay in sight" {
   expect not tab.overflows_horizontally(css("html"))
 }
 
+test "the menu's button is whole on a phone, with the longest number or name" {
+  (number, label) = each((99_999, "Reedcombe (99999)"), (99_952, "Cinderthorpe (99952)"))
+  tab = open_phone()
+  tab.visit("/?village={number}")
+  button = css(".masthead [aria-haspopup]")
+  for width in [360, 320] {
+    tab.resize(width, 740)
+    box = tab.bounding_box(button)
+    expect tab.texts(button) == [label] and 0.0 <= box.x and box.x + box.width <= F64(width)
+    expect not tab.overflows_horizontally(button) and not tab.overflows_horizontally(css("html"))
+  }
+}
+
 test "a finger moves a pit, unless the touch is interrupted" {
   tab = open_phone()
   slide_alder_down(tab)

@@ -72,13 +72,13 @@ test "a new village starts afresh, and the menu leads back to the old one" {
   tab = open_tab("/")
   dig(tab, "Elm", days: 2)
   tab.type("Second pit", "Jay")
-  tab.click("Marlmere, and other villages")
+  tab.click("Marlmere (1), and other villages")
   tab.click("New village")
   expect tab.address() != "/?village=1" and days_left(tab) == "24 days left"
   expect tab.value("Second pit") == "lark"
 
   tab.click(css(".masthead [aria-haspopup]"))
-  tab.click("Marlmere 22 days left")
+  tab.click("Marlmere (1) 22 days left")
   expect tab.address() == "/?village=1" and days_left(tab) == "22 days left"
 }
 
@@ -89,7 +89,7 @@ test "a published village keeps its score, and Back returns to its reveal" {
   tab.click("Dig a new village")
   expect days_left(tab) == "24 days left"
   tab.click(css(".masthead [aria-haspopup]"))
-  expect tab.texts(css("a[role=menuitem]")) == ["Marlmere 37 of 66 right"]
+  expect tab.texts(css("a[role=menuitem]")) == ["Marlmere (1) 37 of 66 right"]
   tab.press("escape")
   tab.back()
   expect tab.texts(css("#year")) == ["3200 BC"]
@@ -111,7 +111,7 @@ test "going from one reveal to another starts its story from the founding" {
   tab.visit("/?village=1")
   publish(tab)
   tab.type("Year", "40")
-  tab.click("Marlmere, and other villages")
+  tab.click("Marlmere (1), and other villages")
   tab.click(css("a[role=menuitem]"))
   expect tab.value("Year") == "0" and tab.is_visible("Pause")
 }
@@ -139,13 +139,13 @@ test "a save from the first release opens the same season in a browser" {
   publish(tab)
   expect tab.texts(css(".score")) == ["25 of 66 pairs of pits in the right order"]
   expect tab.texts(css("#true-order li"))[..3] == ["Kite 2030", "Crow 2070", "Alder 2120"]
-  tab.click("Reedcombe, and other villages")
-  expect tab.texts(css("a[role=menuitem]")) == ["Marlmere 37 of 66 right"]
+  tab.click("Reedcombe (99999), and other villages")
+  expect tab.texts(css("a[role=menuitem]")) == ["Marlmere (1) 37 of 66 right"]
 }
 
 test "going Back from the question publishes neither village" {
   tab = open_tab("/")
-  tab.click("Marlmere, and other villages")
+  tab.click("Marlmere (1), and other villages")
   tab.click("New village")
   tab.click("Publish and see the truth")
   expect tab.count(css("dialog")) == 1
@@ -176,7 +176,7 @@ test "the menu still leads back to a season after nine more villages" {
   }
 
   tab.click(css(".masthead [aria-haspopup]"))
-  tab.click("Marlmere 22 days left")
+  tab.click("Marlmere (1) 22 days left")
   expect tab.address() == "/?village=1" and days_left(tab) == "22 days left"
 }
 
@@ -192,7 +192,7 @@ test "every village that's kept can be opened from the menu" {
   tab.visit("/?village=777")
   tab.click(css(".masthead [aria-haspopup]"))
   expect tab.texts(css("a[role=menuitem]"))
-    == journal.entries.map(entry => "{village_name(entry.village)} 23 days left")
+    == journal.entries.map(entry => "{village_name(entry.village)} ({entry.village}) 23 days left")
   for village in 1..=worked_on {
     expect tab.count(css("a[role=menuitem][href='?village={village}']")) == 1
   }

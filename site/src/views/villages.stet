@@ -8,14 +8,14 @@ import ../game
 import ../rules/journal { Entry }
 import ../rules/score { pair_count }
 import ../rules/season { replay }
-import ../rules/village { Village, last_village, village_name }
+import ../rules/village { Village, last_village, village_label }
 
 pub view VillageMenu() {
   live others = game.journal.entries.filter(entry => entry.village != game.number)
 
-  <menus.Menu class="small" aria-label="{game.name}, and other villages">
+  <menus.Menu class="small" aria-label="{village_label(game.number)}, and other villages">
     view label() {
-      <Icon name={icons.map_pin}/>{game.name}<Icon name={icons.chevron_down}/>
+      <Icon name={icons.map_pin}/>{village_label(game.number)}<Icon name={icons.chevron_down}/>
     }
     <menus.MenuItem on.click={go_to_new_village()}>
       <Icon name={icons.shovel}/>"New village"
@@ -26,7 +26,7 @@ pub view VillageMenu() {
     if not @others.is_empty() { <hr/> }
     for entry in @others {
       <menus.MenuLink href="?village={entry.village}">
-        {village_name(entry.village)} <small class="muted end">" {progress(entry)}"</small>
+        {village_label(entry.village)} <small class="muted end">" {progress(entry)}"</small>
       </menus.MenuLink>
     }
   </menus.Menu>
