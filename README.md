@@ -61,7 +61,7 @@ It's written in Stet, whose pages are experimental. This one has only been tried
 | One costly test tells which of two pits is older | It costs 4 days. Its verdict is about the two pits that were sent, is true, and never changes. | Whether your order agrees with it, and when the warning and the swap show. Swapping two pits that are the wrong way round raises the score. |
 | 100% smooth means no dent | A bar is its style's part of the pit's sample, rounded down to a thousandth. A column's outline is the tightest single swell that covers its bars, and is wider than a bar just when there's a longer one both above and below. Smoothness is from 0 to 100, and is 100 just when no column has a dent in those rounded bars. | Its value when it's below 100. |
 | The score counts the pairs that are in the right order | It does, for every order. It's 66 just for the true order, since no two pits are the same age. Flipping an order scores just the pairs that it had wrong. | The headline and the lesson that go with a score. The pits that are marked, against a search of all 4,096 sets. |
-| The reveal is fair | A season gives out its village just when its moves include publishing, and nothing changes after that. The page only publishes after you've said yes. A decade's favorite is its commonest style, one that's going out is past its peak, and one that's coming in is short of it. | Which of the other styles it shows going out and coming in, and the twenty jars that stand for the hundred. |
+| The reveal is fair | A season gives out its village just when its moves include publishing, and nothing changes after that. The page only publishes after you've said yes. A decade's favorite is its commonest style. Of the others that are in use, however rare, the commonest that's past its peak is going out, and the commonest that's short of it is coming in. | The twenty jars that stand for the hundred. |
 | A save or a link opens the same season | A move is added to the end of its own village's moves. Every unfinished village keeps its moves. So do the 50 published ones that were worked on last, and the rest are forgotten. A save that's been read lists no village twice, and no move makes it do so. Replaying makes every move in turn, by the rules above. | A number gives the village and the fragments that it gave in the first release, for 103 of the 99,999 numbers. A save from that release still opens. Which records are read from a save, and that damage to one village's moves costs no other, even if the save is no longer JSON. The notices, reloads, two tabs and full storage. |
 
 The compiler also checks that only `game.play` records a move, that only two private functions

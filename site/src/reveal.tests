@@ -1,5 +1,7 @@
 import test_tabs { BrowserTab, css, open_tab, wait }
 import ./playing { dig, open_arranged, place, publish, style_of, swapped, true_order }
+import ./rules/chronicle
+import ./rules/village { Village }
 
 with test_tabs
 
@@ -146,6 +148,43 @@ test "the slider stops the clock, and shows that decade's fashions" {
   expect tab.texts(css(".trend small")) == ["Going out", "All the rage", "Coming in"]
   expect tab.texts(css(".trend strong")) == ["Comb 28%", "Cord 47%", "Dotted 20%"]
   expect tab.is_visible("“My daughter won't coil anything but Cord.”")
+}
+
+test "a style that's coming in is shown, though it's still rare" {
+  tab = open_tab("/")
+  publish(tab)
+  tab.type("Year", "5")
+  expect year(tab) == "3150 BC"
+  expect tab.texts(css(".trend small")) == ["Going out", "All the rage", "Coming in"]
+  expect tab.texts(css(".trend strong")) == ["Ringed 40%", "Zigzag 55%", "Comb 5%"]
+}
+
+test "in every decade, the reveal draws just the trends that the rules give" {
+  set_time_limit(120s)
+
+  // This village has a style going out with just one jar, and one coming in with just one.
+  past = Village(11).history
+  tab = open_tab("/?village=11")
+  publish(tab)
+  var rarest = 100
+  for decade in 0..=60 {
+    trends = chronicle.trends(past, decade)
+    var expected = List<Text>()
+    for (label, shown) in [
+      ("Going out", trends.fading),
+      ("All the rage", some(trends.favorite)),
+      ("Coming in", trends.rising),
+    ] {
+      style = shown else continue
+      expected += [label, "{style.title} {past.popularity(style, decade)}%"]
+      rarest = min(rarest, past.popularity(style, decade))
+    }
+
+    tab.type("Year", "{decade}")
+    expect tab.texts(css(".trend :is(small, strong)")) == expected
+  }
+
+  expect rarest == 1
 }
 
 test "with reduced motion, the reveal opens at its end and stays still" {

@@ -12,6 +12,10 @@ pub fn twenty_jars(history: History, decade: Decade) -> List<Style> {
 // The commonest style, and the commonest of the others that are past their peak and short of it.
 pub data Trends { fading: Style?, favorite: Style, rising: Style? }
 
+spec fn jars_of(shown: Style?, history: History, decade: Decade) -> Int {
+  if shown is some(style) { history.popularity(style, decade) } else { 0 }
+}
+
 pub fn trends(history: History, decade: Decade) -> Trends {
   claim every style: Style {
     history.popularity(style, decade) <= history.popularity(result.favorite, decade)
@@ -19,6 +23,26 @@ pub fn trends(history: History, decade: Decade) -> Trends {
 
   claim if result.fading is some(style) { history.peak(style) < decade }
   claim if result.rising is some(style) { history.peak(style) > decade }
+  claim if result.fading is some(style) {
+    style != result.favorite and history.popularity(style, decade) > 0
+  }
+
+  claim if result.rising is some(style) {
+    style != result.favorite and history.popularity(style, decade) > 0
+  }
+
+  // However rare it is, a style that's in use is only left out for one that's at least as common.
+  claim every style: Style {
+    if style != result.favorite and history.peak(style) < decade {
+      history.popularity(style, decade) <= jars_of(result.fading, history, decade)
+    }
+  }
+
+  claim every style: Style {
+    if style != result.favorite and history.peak(style) > decade {
+      history.popularity(style, decade) <= jars_of(result.rising, history, decade)
+    }
+  }
 
   favorite =
     Style.all.max_by(style => history.popularity(style, decade)) else panic("there are no styles")
