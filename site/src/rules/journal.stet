@@ -105,11 +105,36 @@ pub fn Journal.record(edit self, village: VillageNumber, move: Move) {
 
   @is_damaged = false
   moves = @moves_at(village) + [move]
+  proof filtering(@entries, entry => entry.village != village)
   @entries.retain(entry => entry.village != village)
 
   published = @entries.filter(entry => entry.moves.has(:publish))
   room = if moves.has(:publish) { published_kept - 1 } else { published_kept }
   latest = published[..min(published.size, room)]
+  proof filtering(@entries, entry => not entry.moves.has(:publish) or latest.has(entry))
   @entries.retain(entry => not entry.moves.has(:publish) or latest.has(entry))
+  spec rest = @entries
   @entries.insert(0, Entry { village, moves })
+  prove every other: VillageNumber {
+    other == village or record_of(@entries, other) == record_of(rest, other)
+  }
+}
+
+spec fn record_of(entries: [Entry], village: VillageNumber) -> Entry? {
+  entries.first_where(entry => entry.village == village)
+}
+
+// A village's record is still its first after any filter that it passes.
+proof fn filtering(entries: [Entry], passes: fn(Entry) -> Bool) {
+  claim every village: VillageNumber {
+    if record_of(entries, village) is some(entry) and passes(entry) {
+      record_of(entries.filter(passes), village) == entry
+    }
+  }
+
+  claim if entries.all_distinct(entry => entry.village) {
+    entries.filter(passes).all_distinct(entry => entry.village)
+  }
+
+  if entries.size > 0 { filtering(entries[..entries.size - 1], passes) }
 }
