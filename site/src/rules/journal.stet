@@ -2,7 +2,7 @@
 // rules as a live one, and can't hold anything that they forbid.
 import json { Json, RawJson }
 import ./season { Move }
-import ./village { VillageNumber }
+import ./village { VillageNumber, last_village }
 
 const published_kept = 50
 
@@ -73,6 +73,14 @@ pub fn Journal.moves_at(self, village: VillageNumber) -> List<Move> {
 
   entry = @entries.first_where(it => it.village == village) else return []
   entry.moves
+}
+
+// The other villages that are undug, or all of the others if none is.
+pub fn Journal.villages_to_try(self, here: VillageNumber) -> List<VillageNumber> {
+  known = Set.of(@entries.map(entry => entry.village))
+  others = List.filled_by(last_village, index => VillageNumber(index + 1)).filter(it => it != here)
+  undug = others.filter(village => not known.has(village))
+  if undug.is_empty() { others } else { undug }
 }
 
 pub fn Journal.record(edit self, village: VillageNumber, move: Move) {

@@ -31,6 +31,17 @@ test "a published village is remembered through 49 others, and forgotten at the 
   expect journal.moves_at(1).is_empty() and journal.entries.size == 149
 }
 
+test "there's always another village to try, and it's undug if any is" {
+  var journal = Journal {
+    entries: List.filled_by(99_998, index => Entry { village: index + 1, moves: [:flip] }),
+  }
+
+  expect journal.villages_to_try(1) == [99_999]
+  journal.record(99_999, :flip)
+  expect journal.entries.size == 99_999
+  expect journal.villages_to_try(1).size == 99_998 and not journal.villages_to_try(1).has(1)
+}
+
 // There are few, so that a save often lists one twice.
 type FewVillages = Int where 1 <= it <= 4
 

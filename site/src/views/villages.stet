@@ -8,7 +8,7 @@ import ../game
 import ../rules/journal { Entry }
 import ../rules/score { pair_count }
 import ../rules/season { replay }
-import ../rules/village { Village, last_village, village_label }
+import ../rules/village { Village, village_label }
 
 pub view VillageMenu() {
   live others = game.journal.entries.filter(entry => entry.village != game.number)
@@ -49,11 +49,8 @@ fn progress(entry: Entry) -> Text {
 }
 
 fn go_to_new_village() {
-  loop {
-    number = 1 + Random.below(last_village)
-    is_known = number == game.number or game.journal.entries.any(entry => entry.village == number)
-    if not is_known { return router.push("?village={number}") }
-  }
+  choices = game.journal.villages_to_try(game.number)
+  router.push("?village={choices[Random.below(choices.size)]}")
 }
 
 action copy_link() {
