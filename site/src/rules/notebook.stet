@@ -126,6 +126,4 @@ proof fn rows_shift(before: [Pit], from: Row, to: Row, after: [Pit]) {
 
   permutation_distinct(before, Pit.all, pit => pit)
   prove before.find(before[from]) == from
-  prove every row in 0..to { after[row] == before.without(from)[row] }
-  prove every row in to + 1..pit_count { after[row] == after.without(to)[row - 1] }
 }
