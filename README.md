@@ -49,8 +49,16 @@ It's written in Stet, whose pages are experimental. This one has only been tried
   village in 220.
 - **The page can't restore a damaged village.** The next move puts the old text aside, under
   `journal.replaced`, or `journal.unread` if none of it could be read.
+- **The menu replays every village that it lists,** so with 3,000 it takes a second or two to open.
 
 ## The rules, and how they're checked
+
+These must always hold:
+
+- Every old link and readable save opens the same pits, finds, order and score as before.
+- Nothing that you do at one village, and no damage to its moves, costs an unfinished season at
+  another.
+- The page's advice never depends on dates or fragments that you haven't been shown.
 
 | Rule | Proved | Only tested |
 |-|-|-|
@@ -66,11 +74,12 @@ It's written in Stet, whose pages are experimental. This one has only been tried
 
 The compiler also checks that only `game.play` records a move, that only two private functions
 invent a village, and that only a replay plays a move. So a view can't look at the dates by making a
-village of its own, or by digging or publishing a copy of the season.
+village of its own, or by digging or publishing a copy of the season. The warning and the remedies
+are worked out from just the notebook, the chosen pits and the verdict.
 
 Inventing a village and replaying any list of moves are proved never to panic. The other proofs are
-about calls that return, so they don't rule out a panic in the hint, the smoothness, the score or a
-view.
+about calls that return, so they don't rule out a panic in the hint, the smoothness, the score, the
+marks, the journal or a view.
 
 The proofs stop at the values that the rules give. That the page hands them the right village, moves
 and order, and draws their answers, is only tested. Page tests read back the bars, swells, days, hint,
