@@ -21,12 +21,12 @@ village, so the first needn't be seen to rise, nor the last to fall.
 
 The address names the village, so a link gives a friend the same pits. If it gives none, the page
 opens the village that you worked on last, or else the first. It does the same for one that isn't a
-whole number from 1 to 99999, and then a notice says so, and which village this is. The address is
-corrected at once, so a reload doesn't repeat that notice.
+whole number from 1 to 99999 or from 100001 to 199999, and then a notice says so, and which village
+this is. The address is corrected at once, so a reload doesn't repeat that notice.
 
 The browser keeps your moves at every unfinished village, and at the 50 published ones that you
-worked on last. The village menu lists them all, each with its number, since names repeat. An older
-published village is forgotten, however often you look at it, and opens undug.
+worked on last, of both kinds together. The village menu lists them all, each with its number, since
+names repeat. An older published village is forgotten, however often you look at it, and opens undug.
 
 If a village's saved moves can't be read, only that village opens undug. A notice says that some work
 couldn't be read, at each visit until a later move has been saved. If a save lists a village twice,
@@ -39,8 +39,40 @@ its first readable record counts. A notice stays until it's dismissed, or you go
 
 It's written in Stet, whose pages are experimental. This one has only been tried in Chromium.
 
+## Disturbed villages
+
+Villages 1 to 99999 are ordinary, and 100001 to 199999 are disturbed. The menu and the reveal offer a
+new one of either kind. A disturbed village has the usual days, finds and test, but its dates are
+uneven, and the page says from the start that one pit is mixed.
+
+- **Eleven pits are clean,** and span at least 450 years. Each is 20 to 90 years from the next, and at
+  least two of those gaps are 20.
+- **The mixed pit** may be any of the twelve. It has a date that no other pit has, and the test goes by
+  that. It holds 50 fragments from that decade, and 50 from one that's 200 to 300 years earlier. In
+  each 50, a style's count is half its popularity then, rounded up or down. All 100 are drawn from
+  together.
+- **Set one pit aside,** for free, with the menu under the chart. Setting another aside brings back
+  the first, and a pit that comes back takes the bottom row. The pit that's aside shows its bars
+  apart, and can still be dug. The swells, dents, smoothness, hint, closeness, flip and "Line up
+  styles" go by the other eleven alone.
+- **It can't be sent for the test.** If you had chosen it, its field follows one end of the order
+  until it's back. While a tested pit is aside, the verdict stays, but the page says nothing of
+  agreement or closeness, even as you publish, and offers no swap or flip for it.
+- **Publishing** with no pit aside warns of that, ahead of any other warning.
+- **The score** is one for each right pair of clean pits that aren't aside, and 11 for having the
+  mixed pit aside, so it's still out of 66. The marks go by those same pits. If at most 12 of the
+  pairs are right, the headline is "History, upside down", and the lesson gives what a flip would have
+  scored. Otherwise it's "The mixed pit slipped past" if that pit isn't aside, or else goes by the
+  score.
+- **The reveal** names the mixed pit and the one that you set aside. It shows both of the mixed pit's
+  dates on the time line, and how much of each style came from each. Names that would overlap are
+  moved apart, and a line joins each to its date.
+
 ## Limits
 
+- **Two tabs that save at one instant may lose work,** even at different villages.
+- **So may a tab that's left open on an older release.** It can't read a disturbed village's moves, and
+  drops them when it next saves.
 - **One verdict can't settle whether to swap or to flip.** The advice goes only by the rows between
   the two pits. A swap won't right an order that's upside down, and a flip will still ruin a good one
   in which a tested pit has strayed far. "Your order agrees" is only about those two pits.
@@ -57,8 +89,12 @@ These must always hold:
 
 - Every old link and readable save opens the same pits, finds, order and score as before.
 - Nothing that you do at one village, and no damage to its moves, costs an unfinished season at
-  another.
+  another, within the first two limits above.
 - The page's advice never depends on dates or fragments that you haven't been shown.
+- Until you publish, nothing but your fragments and your verdict can tell you which pit is mixed.
+- In both kinds of village, fragments are drawn without replacement from fixed whole-number
+  inventories, and each style's popularity has a single peak.
+- Nothing can be set aside in an ordinary village, even by an edited save.
 
 | Rule | Proved | Only tested |
 |-|-|-|
@@ -84,8 +120,7 @@ marks, the journal or a view.
 The proofs stop at the values that the rules give. That the page hands them the right village, moves
 and order, and draws their answers, is only tested. Page tests read back the bars, swells, days, hint,
 score and reveal, and cover dragging, touch and the keys. A save's shape and a link's number are
-checked when they're read. If two tabs save within a few milliseconds, the browser may lose one of
-the moves.
+checked when they're read.
 
 ## The code
 
