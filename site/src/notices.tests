@@ -131,6 +131,18 @@ test "a link opens the village that it spells, or else says that it doesn't" {
   }
 }
 
+test "links name disturbed villages from 100001 to 199999" {
+  for number in [100_001, 199_999] {
+    tab = open_tab("/?village={number}")
+    expect tab.address() == "/?village={number}" and notices(tab).is_empty()
+  }
+
+  for number in [100_000, 200_000] {
+    expect notices(open_tab("/?village={number}"))
+      == ["That link names no village, so this is Marlmere (1)."]
+  }
+}
+
 test "a link that's cut short, or can't be decoded, names no village either" {
   for query in ["village", "village=5%", "village=%FF"] {
     expect notices(open_tab("/?{query}"))

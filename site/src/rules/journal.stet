@@ -2,7 +2,7 @@
 // rules as a live one, and can't hold anything that they forbid.
 import json { Json, RawJson }
 import ./season { Move }
-import ./village { VillageNumber, last_village }
+import ./village { VillageNumber, villages_of_a_kind }
 
 const published_kept = 50
 
@@ -78,7 +78,8 @@ pub fn Journal.moves_at(self, village: VillageNumber) -> List<Move> {
 // The other villages that are undug, or all of the others if none is.
 pub fn Journal.villages_to_try(self, here: VillageNumber) -> List<VillageNumber> {
   known = Set.of(@entries.map(entry => entry.village))
-  others = List.filled_by(last_village, index => VillageNumber(index + 1)).filter(it => it != here)
+  others =
+    List.filled_by(villages_of_a_kind, index => VillageNumber(index + 1)).filter(it => it != here)
   undug = others.filter(village => not known.has(village))
   if undug.is_empty() { others } else { undug }
 }

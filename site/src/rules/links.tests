@@ -28,6 +28,10 @@ fn description(number: VillageNumber) -> Text {
     text.add("{pit.name}, filled in {village.date(pit)}: {fragments.join(" ")}\n")
   }
 
+  if village.mixing is some(mixing) {
+    text.add("{mixing.pit.name} is mixed with {mixing.earlier}\n")
+  }
+
   text
 }
 
@@ -53,4 +57,12 @@ test "villages across the whole range are the same down to their last fragment" 
   expect fingerprint([99_999]) == "1cf53792a874aaf2"
   expect fingerprint(List.filled_by(100, index => VillageNumber(3 + 1009 * index)))
     == "f9c473d160141584"
+}
+
+test "so are disturbed villages, since their own first release" {
+  set_time_limit(120s)
+  expect fingerprint([100_001]) == "92ab1c7b029a5e76"
+  expect fingerprint([199_999]) == "17aae327b416bd69"
+  expect fingerprint(List.filled_by(100, index => VillageNumber(100_003 + 1009 * index)))
+    == "3cd3ad299987fad5"
 }

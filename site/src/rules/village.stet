@@ -1,33 +1,67 @@
 // An invented village. This is the truth that the player is trying to find.
 import random { Rng }
+import ./disturbance { Mixing, fifty_from, is_uneven }
 import ./fashion
 import ./history { Decade, History, is_whole }
 import ./pit { Pit, pit_count }
 import ./style { Mix, Style }
 
-pub const last_village = 99_999
+pub const villages_of_a_kind = 99_999
+
+pub table Kind | first_number: Int {
+  ordinary     | 1
+  disturbed    | 100_001
+}
 
 // A village's number decides everything about it, so the number is all that a link needs.
-pub type VillageNumber = Int where 1 <= it <= last_village
+pub type VillageNumber = Int where 1 <= it <= 199_999 and it != 100_000
+
+pub fn kind_of(number: VillageNumber) -> Kind {
+  claim (result == :disturbed) == (100_001 <= number <= 199_999)
+
+  if number < Kind.disturbed.first_number { :ordinary } else { :disturbed }
+}
 
 pub type Village {
   pub readonly number: VillageNumber,
   pub readonly history: History,
   pub readonly founded_bc: Int,
   // The decade in which each pit was filled.
-  dates: [Decade; pit_count],
+  dates: List<Decade>,
+  pub readonly mixing: Mixing?,
 }
+  claim @dates.size == pit_count
   // No two pits are the same age, so there's always one right order.
   claim every a in 0..pit_count {
     every b in 0..a { @dates[a] != @dates[b] }
   }
+  claim (@mixing is not none) == (kind_of(@number) == :disturbed)
+  claim if @mixing is some(mixing) {
+    @dates[Int(mixing.pit)] == mixing.date and is_uneven(@dates.without(Int(mixing.pit)).sorted())
+  }
 
 pub fn Village.new(number: VillageNumber) -> Village {
+  claim result.number == number
   claim never panics
 
   var rng = random.new(number)
   history = fashion.invent_history(edit rng)
-  Village { number, history, founded_bc: 100 * rng.between(16, 34), dates: invent_dates(edit rng) }
+  founded_bc = 100 * rng.between(16, 34)
+  if kind_of(number) == :ordinary {
+    return Village {
+      number,
+      history,
+      founded_bc,
+      dates: invent_dates(edit rng).list(),
+      mixing: none,
+    }
+  }
+
+  var dates = disturbance.invent_clean_dates(edit rng)
+  mixing = disturbance.invent_mixing(dates, edit rng)
+  rng.shuffle(edit dates)
+  dates.insert(Int(mixing.pit), mixing.date)
+  Village { number, history, founded_bc, dates, mixing }
 }
 
 // Gives each half century one pit, and then shuffles the dates among the pits.
@@ -53,11 +87,22 @@ pub fn Village.date(self, pit: Pit) -> Decade { @dates[Int(pit)] }
 
 pub fn Village.year_bc(self, decade: Decade) -> Int { @founded_bc - 10 * decade }
 
-// A pit holds one fragment for each of the hundred jars that were in use when it was filled.
+pub fn Village.is_mixed(self, pit: Pit) -> Bool { @mixing?.pit == pit }
+
+// A clean pit holds one fragment for each of the hundred jars that were in use when it was filled.
 pub fn Village.inventory(self, pit: Pit) -> Mix {
   claim is_whole(result)
-  claim every style: Style { result[Int(style)] == @history.popularity(style, @date(pit)) }
+  claim every style: Style {
+    if @mixing is some(mixing) and mixing.pit == pit {
+      result[Int(style)]
+        == fifty_from(@history, @date(pit))[Int(style)]
+          + fifty_from(@history, mixing.earlier)[Int(style)]
+    } else {
+      result[Int(style)] == @history.popularity(style, @date(pit))
+    }
+  }
 
+  if @mixing is some(mixing) and mixing.pit == pit { return mixing.inventory(@history) }
   @history.mixes[@date(pit)]
 }
 
