@@ -1,29 +1,43 @@
 // Advice on where to dig. It's worked out from a notebook, which has only collected fragments.
 import ./gradient { Estimate }
-import ./notebook { Notebook }
-import ./pit { Pit, pit_count }
+import ./notebook { Notebook, all_but }
+import ./pit { Pit }
 
 // The pit in `row` and the one below it, and how certain their order is.
 pub data Hint { row: Int, upper: Pit, lower: Pit, certainty: Int }
 
 pub fn least_certain(notebook: Notebook) -> Hint {
-  spec estimates = gradient.estimates(notebook.finds)
-  claim 0 <= result.row < pit_count - 1
+  spec estimates = estimates_by_row(notebook)
+  claim 0 <= result.row < notebook.order.size - 1
   claim result.upper == notebook.order[result.row]
     and result.lower == notebook.order[result.row + 1]
-  claim result.certainty == certainty(estimates[Int(result.upper)], estimates[Int(result.lower)])
-  claim every row in 1..pit_count {
-    result.certainty
-      <= certainty(estimates[Int(notebook.order[row - 1])], estimates[Int(notebook.order[row])])
+  claim result.certainty == certainty(estimates[result.row], estimates[result.row + 1])
+  claim every row in 1..notebook.order.size {
+    result.certainty <= certainty(estimates[row - 1], estimates[row])
   }
 
-  placed = gradient.estimates(notebook.finds)
-  neighbors = List.filled_by(pit_count - 1, row => {
+  placed = estimates_by_row(notebook)
+  neighbors = List.filled_by(notebook.order.size - 1, row => {
     (upper, lower) = (notebook.order[row], notebook.order[row + 1])
-    Hint { row, upper, lower, certainty: certainty(placed[Int(upper)], placed[Int(lower)]) }
+    Hint { row, upper, lower, certainty: certainty(placed[row], placed[row + 1]) }
   })
 
-  neighbors.min_by(pair => pair.certainty) else panic("a dozen pits have neighbors")
+  neighbors.min_by(pair => pair.certainty) else panic("eleven pits have neighbors")
+}
+
+// The pit that's aside is left out of the analysis, since its finds would pull on all the others.
+fn estimates_by_row(notebook: Notebook) -> List<Estimate> {
+  spec samples = all_but(notebook.aside).map(pit => notebook.finds[Int(pit)])
+  claim result.size == notebook.order.size
+  claim every row, pit in notebook.order {
+    any at, same in all_but(notebook.aside) {
+      same == pit and identical(result[row], gradient.estimates(samples)[at])
+    }
+  }
+
+  pits = all_but(notebook.aside)
+  placed = gradient.estimates(pits.map(pit => notebook.finds[Int(pit)]))
+  notebook.order.map(pit => placed[pits.find(pit) else panic("this pit isn't aside")])
 }
 
 // How far apart two pits seem to be, in hundredths of a standard error. At 0 their order is a coin
@@ -58,15 +72,17 @@ pub fn Hint.pit_to_dig(self, notebook: Notebook) -> Pit {
   if notebook.sample_size(@lower) < notebook.sample_size(@upper) { @lower } else { @upper }
 }
 
-// Two digs that have turned up the same fragments get the same advice, whatever is still buried.
+// Two digs that have turned up the same fragments get the same advice, whatever is still buried,
+// and whatever has come from a pit that's aside.
 pub proof fn rests_on_the_finds(first: Notebook, second: Notebook) {
-  require identical(first.finds, second.finds) and identical(first.order, second.order)
+  require identical(first.order, second.order)
+  require every pit in first.order { identical(first.finds[Int(pit)], second.finds[Int(pit)]) }
   claim least_certain(first) == least_certain(second)
 }
 
 // The hint never calls an order settled while two neighbors have given the very same fragments.
 pub proof fn twins_are_a_coin_toss(notebook: Notebook, row: Int) {
-  require 1 <= row < pit_count
+  require 1 <= row < notebook.order.size
   require notebook.finds[Int(notebook.order[row - 1])] == notebook.finds[Int(notebook.order[row])]
   claim confidence(least_certain(notebook).certainty) == :coin_toss
 }

@@ -1,7 +1,7 @@
 import random
 import ./helpers { marlmere_finds, notebook_of, two_camps }
 import ./season { Season }
-import ./style { Mix }
+import ./style { Mix, Style }
 import ./village { Village, VillageNumber }
 
 // Samples of two styles, in which each pit has this many Cord fragments out of `size`.
@@ -102,6 +102,24 @@ test "a real season's certainties are those of an exact analysis" {
   }
 
   expect least_certain(notebook) == Hint { row: 3, upper: :dock, lower: :jay, certainty: 14 }
+}
+
+test "the finds of a pit that's aside make no difference to the hint" (
+  aside: Pit,
+  finds: List<Style>,
+) {
+  var notebook = notebook_of(index => marlmere_finds[index])
+  notebook.set_aside(aside)
+  before = least_certain(notebook)
+  notebook.record(aside, finds)
+  expect least_certain(notebook) == before and before.upper != aside and before.lower != aside
+}
+
+test "the pits on either side of one that's set aside become neighbors" {
+  var notebook = cord_counts(60, [0, 5, 10, 15, 20, 25, 30, 60, 31, 40, 45, 50])
+  notebook.set_aside(:heron)
+  found = least_certain(notebook)
+  expect (found.row, found.upper, found.lower) == (6, :gorse, :ivy)
 }
 
 test confidence {

@@ -9,11 +9,21 @@ pub type Row = Int where 0 <= it < pit_count
 pub type Notebook {
   // The fragments from each pit, in the order that they were found.
   pub readonly finds: [List<Style>; pit_count],
+  // Every pit but the one that's aside.
   pub readonly order: List<Pit>,
+  pub readonly aside: Pit? = none,
   // The styles, as the chart has them from left to right.
   pub readonly columns: List<Style>,
 }
-  claim is_permutation(@order, Pit.all) and is_permutation(@columns, Style.all)
+  claim is_permutation(@order, all_but(@aside)) and is_permutation(@columns, Style.all)
+
+// The pits from west to east, without the one that's aside.
+pub fn all_but(aside: Pit?) -> List<Pit> {
+  claim every pit: Pit { result.has(pit) == (pit != aside) }
+  claim result.size == (if aside is none { 12 } else { 11 }) and result.all_distinct(pit => pit)
+
+  Pit.all.filter(pit => pit != aside)
+}
 
 pub fn Notebook.new(take finds: [List<Style>; pit_count]) -> Notebook {
   claim result.finds == finds
@@ -48,13 +58,15 @@ pub fn Notebook.share(self, pit: Pit, style: Style) -> Int {
 }
 
 pub fn Notebook.row_of(self, pit: Pit) -> Row {
+  require pit != @aside
   claim @order[result] == pit
 
-  @order.find(pit) else panic("every pit is in the order")
+  @order.find(pit) else panic("every other pit is in the order")
 }
 
 // Whether at most one row lies between two pits. A small slip is enough to reverse such a pair.
 pub fn Notebook.are_close(self, first: Pit, second: Pit) -> Bool {
+  if @aside == first or @aside == second { return false }
   first != second and (@row_of(first) - @row_of(second)).abs() <= 2
 }
 
@@ -65,6 +77,7 @@ pub spec fn is_placed(before: [Pit], pit: Pit, row: Row, after: [Pit]) -> Bool {
 }
 
 pub fn Notebook.place(edit self, pit: Pit, row: Row) {
+  require pit != @aside and row < @order.size
   claim is_placed(old @order, pit, row, @order) and @finds == old @finds
 
   from = @row_of(pit)
@@ -76,6 +89,27 @@ pub fn Notebook.flip(edit self) {
   claim @order == (old @order).reversed() and @finds == old @finds
 
   @order.reverse()
+}
+
+// Brings back any pit that's aside, to the bottom row.
+pub fn Notebook.bring_back(edit self) {
+  claim @order == with_bottom_row(old @order, old @aside) and @aside is none
+  claim @finds == old @finds
+
+  if @aside.take() is some(pit) { @order.push(pit) }
+}
+
+pub spec fn with_bottom_row(order: [Pit], pit: Pit?) -> [Pit] {
+  if pit is some(bottom) { order + [bottom] } else { order }
+}
+
+pub fn Notebook.set_aside(edit self, pit: Pit) {
+  claim @order == with_bottom_row(old @order, old @aside).filter(other => other != pit)
+  claim @aside == pit and @finds == old @finds
+
+  @bring_back()
+  @order.retain(other => other != pit)
+  @aside = pit
 }
 
 // Sorts the columns so that the swells climb from the bottom left to the top right.
@@ -100,13 +134,14 @@ fn Notebook.middle_row(self, style: Style) -> Int {
 
 // The pits in two rows have changed places, and the others haven't moved.
 pub spec fn is_swapped(before: [Pit], a: Row, b: Row, after: [Pit]) -> Bool {
-  every row in 0..pit_count {
+  after.size == before.size and every row in 0..before.size {
     after.get(row) == before.get(if row == a { b } else if row == b { a } else { row })
   }
 }
 
 pub proof fn two_placings_swap(before: [Pit], a: Row, b: Row, between: [Pit], after: [Pit]) {
-  require is_permutation(before, Pit.all) and is_permutation(between, Pit.all)
+  require before.all_distinct(pit => pit) and between.all_distinct(pit => pit)
+  require a < before.size and b < before.size
   require is_placed(before, before[a], b, between) and is_placed(between, before[b], a, after)
   claim is_swapped(before, a, b, after)
 
@@ -116,14 +151,14 @@ pub proof fn two_placings_swap(before: [Pit], a: Row, b: Row, between: [Pit], af
 
 // A pit that's placed shifts each pit that it passes by one row.
 proof fn rows_shift(before: [Pit], from: Row, to: Row, after: [Pit]) {
-  require is_permutation(before, Pit.all) and is_placed(before, before[from], to, after)
-  claim after.size == pit_count and after[to] == before[from]
-  claim every row in 0..pit_count {
+  require before.all_distinct(pit => pit) and from < before.size
+  require is_placed(before, before[from], to, after)
+  claim after.size == before.size and after[to] == before[from]
+  claim every row in 0..before.size {
     row == to
       or after[row]
         == before[if from <= row < to { row + 1 } else if to < row <= from { row - 1 } else { row }]
   }
 
-  permutation_distinct(before, Pit.all, pit => pit)
   prove before.find(before[from]) == from
 }

@@ -21,3 +21,24 @@ test "the style that's lowest in the chart lines up on the left" {
   notebook.line_up_columns()
   expect notebook.columns[..2] == [:zigzag, :cord]
 }
+
+test "a pit that's aside is close to no other, and doesn't lie between two" {
+  var notebook = notebook_of(steady_change)
+  expect not notebook.are_close(:alder, :dock)
+  notebook.set_aside(:badger)
+  expect notebook.are_close(:alder, :dock)
+  expect Pit.all.all(
+    pit => not notebook.are_close(pit, :badger) and not notebook.are_close(:badger, pit)
+  )
+}
+
+test "the styles line up without the pit that's aside" {
+  // Only Lark has any Comb, so that's the lowest style for as long as Lark is in the order.
+  var notebook =
+    notebook_of(index => if index == 11 { [0, 0, 0, 0, 0, 0, 9] } else { steady_change(index) })
+  notebook.line_up_columns()
+  expect notebook.columns[0] == :comb
+  notebook.set_aside(:lark)
+  notebook.line_up_columns()
+  expect notebook.columns == [:cord, :zigzag, :dotted, :wave, :lattice, :ringed, :comb]
+}

@@ -1,17 +1,25 @@
 // One season at the dig. Everything that a player can do is a Move, and goes through `play`.
 import random
 import ./deposit { Deposit, fragments_in_a_pit }
-import ./notebook { Notebook, Row, is_placed, is_swapped, two_placings_swap }
+import ./notebook { Notebook, Row, is_placed, is_swapped, two_placings_swap, with_bottom_row }
 import ./pit { Pit, pit_count }
 import ./style { Style }
-import ./village { Village }
+import ./village { Village, kind_of }
 
 pub const season_days = 24
 pub const test_days = 4
 pub const surface_finds = 4
 pub const finds_a_day = 6
 
-pub type Move = dig(Pit) | date(Pit, Pit) | place(Pit, Row) | flip | line_up_columns | publish
+pub type Move =
+  | dig(Pit)
+  | date(Pit, Pit)
+  | place(Pit, Row)
+  | flip
+  | line_up_columns
+  | publish
+  | set_aside(Pit)
+  | bring_back
 
 // What the laboratory reported.
 pub data Verdict { older: Pit, younger: Pit }
@@ -38,6 +46,8 @@ pub type Season {
   claim if @verdict is some(verdict) {
     @village.date(verdict.older) < @village.date(verdict.younger)
   }
+  // Nothing is ever aside in an ordinary village, whatever a save says.
+  claim @notebook.aside is none or @village.number >= 100_001
 
 // A season begins with a few fragments from the surface of each pit.
 pub fn Season.new(take village: Village) -> Season {
@@ -47,6 +57,7 @@ pub fn Season.new(take village: Village) -> Season {
 
   // The chart starts the same at every village, so it gives nothing away.
   claim result.notebook.order == Pit.all and result.notebook.columns == Style.all
+  claim result.notebook.aside is none
 
   deposits = Pit.all.map(pit => surveyed(village, pit))
   var notebook = Notebook([List<Style>(); pit_count])
@@ -79,12 +90,14 @@ pub fn Season.can_dig(self, pit: Pit) -> Bool {
 pub fn Season.can_date(self) -> Bool {
   claim every first: Pit {
     every second: Pit {
-      first == second or result == allows(self, :date(first, second))
+      not are_two_in_order(@notebook, first, second) or result == allows(self, :date(first, second))
     }
   }
 
   not @is_published and @verdict is none and @days_left() >= test_days
 }
+
+pub fn Season.is_disturbed(self) -> Bool { kind_of(@village.number) == :disturbed }
 
 // Whether one more day of digging would leave too few for the test.
 pub fn Season.is_last_chance_to_date(self) -> Bool { @can_date() and @days_left() == test_days }
@@ -119,17 +132,35 @@ spec fn allows(season: Season, move: Move) -> Bool {
   if season.is_published or season.days_left() < days_for(move) { return false }
   match move {
     :dig(pit) => season.notebook.sample_size(pit) < 100
-    :date(first, second) => first != second and season.verdict is none
+    :date(first, second) =>
+      are_two_in_order(season.notebook, first, second) and season.verdict is none
+    :place(pit, row) => season.notebook.aside != pit and row < season.notebook.order.size
+    :set_aside(_) => season.village.number >= 100_001
     else => true
   }
 }
 
+spec fn are_two_in_order(notebook: Notebook, first: Pit, second: Pit) -> Bool {
+  first != second and notebook.aside != first and notebook.aside != second
+}
+
 // Whether a move leaves the pits in the order that it should.
-spec fn is_rearranged(before: [Pit], move: Move, after: [Pit]) -> Bool {
+spec fn is_rearranged(before: Notebook, move: Move, after: [Pit]) -> Bool {
   match move {
-    :place(pit, row) => is_placed(before, pit, row, after)
-    :flip => after == before.reversed()
-    else => after == before
+    :place(pit, row) => is_placed(before.order, pit, row, after)
+    :flip => after == before.order.reversed()
+    :set_aside(pit) =>
+      after == with_bottom_row(before.order, before.aside).filter(other => other != pit)
+    :bring_back => after == with_bottom_row(before.order, before.aside)
+    else => after == before.order
+  }
+}
+
+spec fn aside_after(before: Pit?, move: Move) -> Pit? {
+  match move {
+    :set_aside(pit) => pit
+    :bring_back => none
+    else => before
   }
 }
 
@@ -138,7 +169,8 @@ pub fn Season.play(edit self, move: Move) {
   spec is_allowed = allows(old self, move)
   claim if not is_allowed { identical(self, old self) }
   claim if is_allowed { @days_left() == old @days_left() - days_for(move) }
-  claim if is_allowed { is_rearranged(old @notebook.order, move, @notebook.order) }
+  claim if is_allowed { is_rearranged(old @notebook, move, @notebook.order) }
+  claim if is_allowed { @notebook.aside == aside_after(old @notebook.aside, move) }
   claim move == :line_up_columns or @notebook.columns == old @notebook.columns
 
   // A dig adds six fragments from its own pit. Nothing else touches a pit, or what it'll give next.
@@ -170,10 +202,14 @@ pub fn Season.play(edit self, move: Move) {
   match move {
     :dig(pit) => @dig(pit)
     :date(first, second) => @date(first, second)
-    :place(pit, row) => @notebook.place(pit, row)
+    :place(pit, row) => if @notebook.aside != pit and row < @notebook.order.size {
+      @notebook.place(pit, row)
+    }
     :flip => @notebook.flip()
     :line_up_columns => @notebook.line_up_columns()
     :publish => @is_published = true
+    :set_aside(pit) => if @is_disturbed() { @notebook.set_aside(pit) }
+    :bring_back => @notebook.bring_back()
   }
 }
 
@@ -187,6 +223,7 @@ fn Season.dig(edit self, pit: Pit) {
 
 fn Season.date(edit self, first: Pit, second: Pit) {
   if not @can_date() or first == second { return }
+  if @notebook.aside == first or @notebook.aside == second { return }
   @verdict = if @village.date(first) < @village.date(second) {
     Verdict { older: first, younger: second }
   } else {
@@ -226,9 +263,12 @@ pub fn replay(take village: Village, moves: [Move]) -> Season {
   season
 }
 
+pub type Agreement = agrees | disagrees | one_is_aside
+
 // Whether the order has the older pit below the younger one.
-pub fn Verdict.agrees_with(self, notebook: Notebook) -> Bool {
-  notebook.row_of(@older) > notebook.row_of(@younger)
+pub fn Verdict.agreement(self, notebook: Notebook) -> Agreement {
+  if notebook.aside == @older or notebook.aside == @younger { return :one_is_aside }
+  if notebook.row_of(@older) > notebook.row_of(@younger) { :agrees } else { :disagrees }
 }
 
 // A swap isn't a Move of its own, because a tab that still has the first release open would take
@@ -240,6 +280,7 @@ pub fn swapping(notebook: Notebook, first: Pit, second: Pit) -> [Move; 2] {
 // A swap is free, puts each of the two pits where the other was, and moves no other.
 pub proof fn a_swap_moves_two_pits(season: Season, first: Pit, second: Pit) {
   require not season.is_published
+  require season.notebook.aside != first and season.notebook.aside != second
 
   spec notebook = season.notebook
   spec a = notebook.row_of(first)
@@ -250,6 +291,26 @@ pub proof fn a_swap_moves_two_pits(season: Season, first: Pit, second: Pit) {
   claim is_swapped(notebook.order, a, b, swapped.notebook.order)
 
   two_placings_swap(notebook.order, a, b, halfway.notebook.order, swapped.notebook.order)
+}
+
+// All that a page can read from a season before it's published.
+spec fn look_alike(first: Season, second: Season) -> Bool {
+  identical(first.notebook, second.notebook)
+    and (first.days_dug, first.last_dug, first.verdict)
+      == (second.days_dug, second.last_dug, second.verdict)
+    and (first.is_published, first.is_disturbed()) == (second.is_published, second.is_disturbed())
+}
+
+// Whichever pits are mixed, two disturbed villages look alike for as long as they give the same
+// fragments and the same verdict. So nothing else can tell the player which pit it is.
+pub proof fn nothing_else_tells(first: Season, second: Season, move: Move) {
+  require look_alike(first, second)
+
+  spec one = after(first, move)
+  spec other = after(second, move)
+  claim if identical(one.notebook.finds, other.notebook.finds) and one.verdict == other.verdict {
+    look_alike(one, other)
+  }
 }
 
 // However a season goes, the notebook never lists more of a style than the pit held.

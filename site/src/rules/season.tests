@@ -46,3 +46,35 @@ test "a save can't add a second test, or anything after publishing" {
   expect season.verdict == Verdict { older: :fox, younger: :elm } and season.days_left() == 19
   expect season.notebook.order == Pit.all.reversed() and season.notebook.sample_size(:fox) == 4
 }
+
+test "a pit that comes back takes the bottom row, and it's all free" {
+  moves: List<Move> = [:set_aside(:crow), :set_aside(:alder), :set_aside(:alder)]
+  notebook = replay(Village(100_001), moves).notebook
+  expect notebook.aside == :alder and notebook.order == [Pit.badger] + Pit.all[3..] + [Pit.crow]
+
+  season = replay(Village(100_001), moves + [:flip, :bring_back, :bring_back])
+  expect season.notebook.aside is none and season.days_left() == 24
+  expect season.notebook.order == notebook.order.reversed() + [Pit.alder]
+}
+
+test "a pit that's aside can be dug, but not tested or placed, and leaves no twelfth row" {
+  refused: List<Move> = [:date(:elm, :fox), :date(:fox, :elm), :place(:elm, 0), :place(:fox, 11)]
+  season = replay(Village(100_001), [Move.set_aside(:elm), Move.dig(:elm)] + refused)
+  expect season.verdict is none and season.days_left() == 23
+  expect season.notebook.sample_size(:elm) == 10
+  expect season.notebook.order == Pit.all.filter(pit => pit != :elm)
+}
+
+test "the test goes by the mixed pit's own date" {
+  // Heron is mixed. Its date is between Elm's and Crow's, and its earlier one is long before both.
+  village = Village(100_001)
+  expect replay(village, [:date(:heron, :elm)]).verdict == Verdict { older: :heron, younger: :elm }
+  expect replay(village, [:date(:heron, :crow)]).verdict
+    == Verdict { older: :crow, younger: :heron }
+}
+
+test "an ordinary village takes no notice of a save that sets pits aside" (moves: List<Move>) {
+  usual = moves.filter(move => move is not :set_aside(_) | :bring_back)
+  (edited, plain) = (replay(Village(99_999), moves), replay(Village(99_999), usual))
+  expect edited.notebook == plain.notebook and edited.verdict == plain.verdict
+}

@@ -56,16 +56,17 @@ view PitField(label: Str, pit: Pit, on.pick: Pit) {
 }
 
 view Report(verdict: Verdict) {
+  live agreement = verdict.agreement(game.notebook)
+
   <div class="report" role="status">
     <p class="verdict">"{verdict.older.title} is older than {verdict.younger.title}."</p>
-    if verdict.agrees_with(game.notebook) {
-      <p class="success">"Your order agrees."</p>
-    } else {
+    if @agreement == :agrees { <p class="success">"Your order agrees."</p> }
+    if @agreement == :disagrees {
       <p class="danger">"Your order has them the other way round."</p>
     }
   </div>
   <Caution first={verdict.older} second={verdict.younger}/>
-  if not verdict.agrees_with(game.notebook) {
+  if @agreement == :disagrees {
     <div class="row remedies">
       if game.notebook.are_close(verdict.older, verdict.younger) {
         <button class="small" on.click={swap(verdict)}>

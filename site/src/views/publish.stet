@@ -29,7 +29,7 @@ action publish() {
 // Anything that the player would be sorry to have overlooked.
 fn loose_end() -> Text? {
   season = game.season
-  if season.verdict is some(verdict) and not verdict.agrees_with(season.notebook) {
+  if season.verdict is some(verdict) and verdict.agreement(season.notebook) == :disagrees {
     return "Your test found that {verdict.older.title} is older than {verdict.younger.title}, but your order has it above."
   }
 
