@@ -56,6 +56,10 @@ view Masthead() {
     <p>
       if game.season.is_published {
         "This is {game.name} as it really was, through six centuries of jars."
+      } else if game.season.is_disturbed() {
+        "{game.name} left twelve rubbish pits and no dates, and "
+        <strong>"one pit is mixed"</strong>
+        ". Set it aside, and drag the rest into order until each style swells and fades just once."
       } else {
         "{game.name} left twelve rubbish pits and no dates. Dig them, and drag them into order until each style swells and fades just once."
       }

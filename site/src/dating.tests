@@ -1,7 +1,9 @@
 // The advice that comes with the dating test.
 import random
-import test_tabs { BrowserTab, css }
-import ./playing { days_left, open_arranged, order, place, publish, swapped, true_order }
+import test_tabs { BrowserTab, css, open_tab }
+import ./playing {
+  days_left, declined_warning, open_arranged, order, place, publish, set_aside, swapped, true_order,
+}
 
 with test_tabs
 
@@ -82,4 +84,40 @@ test "before the test, the warning follows the order, and needs two different pi
   expect is_warned(tab)
   choose(tab, "Dock", "Dock")
   expect not is_warned(tab)
+}
+
+test "closeness leaves out the pit that's aside, and only the verdict stays while a tested one is" {
+  set_time_limit(120s)
+  tab = open_tab("/?village=100001")
+  choose(tab, "Alder", "Dock")
+  expect not is_warned(tab) and tab.count(css("option[value=badger]")) == 2
+  set_aside(tab, "Badger")
+  expect is_warned(tab) and tab.count(css("option[value=badger]")) == 0
+
+  tab.click("Test: 4 days")
+  set_aside(tab, "Alder")
+  expect tab.texts(css("#laboratory :is(p, button)")) == ["Dock is older than Alder."]
+  expect days_left(tab) == "20 days left" and tab.texts(css(".aside .dated")) == ["younger"]
+  expect declined_warning(tab).contains("You still have 20 days to dig.")
+
+  tab.click("Bring Alder back")
+  expect order(tab)[10..] == ["Badger", "Alder"]
+  expect tab.is_visible("Your order has them the other way round.")
+
+  // It's the same for the older of the two, in an order that disagreed.
+  set_aside(tab, "Dock")
+  expect tab.texts(css("#laboratory :is(p, button)")) == ["Dock is older than Alder."]
+  expect declined_warning(tab).contains("You still have 20 days to dig.")
+}
+
+test "a chosen pit that's set aside gives way to an end of the order, and a swap leaves it aside" {
+  tab = open_tab("/?village=100001")
+  choose(tab, "Jay", "Lark")
+  set_aside(tab, "Lark")
+  expect (tab.value("First pit"), tab.value("Second pit")) == ("jay", "kite")
+
+  tab.click("Test: 4 days")
+  tab.click("Swap the two")
+  expect order(tab)[8..] == ["Ivy", "Kite", "Jay"] and tab.is_visible("Your order agrees.")
+  expect tab.is_visible("Bring Lark back")
 }

@@ -1,6 +1,6 @@
 // What the page tests share. They play village 1, Marlmere, whose pits are in this order.
 import json
-import test_tabs { BrowserTab, css, open_blank_tab }
+import test_tabs { BrowserTab, css, open_blank_tab, role }
 import ./rules/journal { Entry, Journal }
 import ./rules/pit { Pit }
 import ./rules/season { Move }
@@ -13,7 +13,7 @@ pub fn swapped(names: [Text], first: Str, second: Str) -> List<Text> {
   names.map(name => "{if name == first { second } else if name == second { first } else { name }}")
 }
 
-pub fn order(tab: BrowserTab) -> List<Text> { tab.texts(css(".pit-name")) }
+pub fn order(tab: BrowserTab) -> List<Text> { tab.texts(css(".rows .pit-name")) }
 
 // Moves a pit to a row with the keys.
 pub fn place(tab: BrowserTab, name: Str, row: Int) {
@@ -48,9 +48,25 @@ pub fn dig(tab: BrowserTab, name: Str, days: Int = 1) {
   for _ in 0..days { tab.click("Dig {name}") }
 }
 
+pub fn set_aside(tab: BrowserTab, name: Str) {
+  tab.click("Set a pit aside")
+  tab.click(role(:menuitem, name))
+}
+
+pub fn aside(tab: BrowserTab) -> List<Text> { tab.texts(css(".aside .pit-name")) }
+
 pub fn days_left(tab: BrowserTab) -> Text { tab.texts(css("#days-left")).join("") }
 
 pub fn publish(tab: BrowserTab) {
   tab.click("Publish and see the truth")
   tab.click("Publish")
+}
+
+// Asks to publish, and then doesn't.
+pub fn declined_warning(tab: BrowserTab) -> Text {
+  tab.click("Publish and see the truth")
+  warning = tab.texts(css("dialog")).join("")
+  tab.click("Keep working")
+  expect tab.count(css("#result")) == 0
+  warning
 }

@@ -1,5 +1,7 @@
 import test_tabs { BrowserTab, css, open_tab, wait }
-import ./playing { dig, open_arranged, place, publish, style_of, swapped, true_order }
+import ./playing {
+  declined_warning, dig, open_arranged, place, publish, style_of, swapped, true_order,
+}
 import ./rules/chronicle
 import ./rules/village { Village }
 
@@ -109,14 +111,6 @@ test "a double click on the test neither flips the order nor publishes it" {
     tab.double_click("Test: 4 days")
     expect tab.count(css(".verdict")) == 1 and tab.texts(css(".pit-name"))[0] == "Alder"
   }
-}
-
-fn declined_warning(tab: BrowserTab) -> Text {
-  tab.click("Publish and see the truth")
-  warning = tab.texts(css("dialog")).join("")
-  tab.click("Keep working")
-  expect tab.count(css("#result")) == 0
-  warning
 }
 
 fn year(tab: BrowserTab) -> Text { tab.texts(css("#year")).join("") }

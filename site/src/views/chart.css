@@ -125,7 +125,18 @@
 .smoothness output { font-weight: 600; font-variant-numeric: tabular-nums; white-space: nowrap; }
 .key { display: flex; align-items: center; gap: 0.35rem; color: var(--muted-foreground); }
 .key .dent { width: 1.4rem; height: 0.9rem; opacity: 0.9; }
-.tools { display: flex; gap: 0.25rem; }
+.tools { display: flex; flex-wrap: wrap; justify-content: end; gap: 0.25rem; }
+
+/* The frame takes no room, so that the bars stay in line with their columns. */
+.aside {
+  margin-top: 0.5rem;
+  padding: 0.2rem 0 0.2rem var(--handle);
+  border-radius: 0.5rem;
+  outline: 2px solid var(--rule);
+}
+
+.aside-foot { display: flex; flex-wrap: wrap; align-items: center; justify-content: space-between; }
+.aside-foot .end-label { align-self: center; }
 
 @media (max-width: 40rem) {
   .chart { --handle: 1.1rem; --name: 2.9rem; --action: 3.6rem; --row: 2.4rem; }

@@ -1,10 +1,11 @@
 // The working chart, which has a row of bars for each pit. The player drags the rows into order.
 import icons { Icon }
 import extra/sortable
+import widgets/menus
 import ../game
 import ../rules/deposit { fragments_in_a_pit }
-import ../rules/pit { Pit, pit_count }
-import ../rules/style { Style }
+import ../rules/pit { Pit }
+import ../rules/style { Style, style_count }
 import ../rules/swell
 import ./columns { ColumnHeads, left_edge }
 import ./spindle { Girth, spindle }
@@ -47,6 +48,7 @@ pub view Chart() {
       <Smoothness percent={swell.smoothness(game.notebook, @order)}/>
       <Tools/>
     </div>
+    if game.notebook.aside is some(pit) { <Aside pit={pit}/> }
   </section>
 }
 
@@ -59,16 +61,16 @@ fn order_after(move: sortable.Move<Int>?) -> List<Pit> {
 // Each row is 100 high, and a column is 1,000 wide.
 view Swell(style: Style, outline: [Int]) {
   live girths = [Girth { y: 0.0, width: F64(outline[0]) }]
-    + List.filled_by(pit_count, row => Girth {
+    + List.filled_by(outline.size, row => Girth {
       y: 100.0 * F64(row) + 50.0,
       width: F64(outline[row]),
     })
-    + [Girth { y: 100.0 * F64(pit_count), width: F64(outline[pit_count - 1]) }]
+    + [Girth { y: 100.0 * F64(outline.size), width: F64(outline[outline.size - 1]) }]
 
   <div class="column ware-{style.name}" style.left="{left_edge(game.notebook.columns, style)}%">
     <svg
       class="swell"
-      viewBox="-500 0 1000 {100 * pit_count}"
+      viewBox="-500 0 1000 {100 * outline.size}"
       preserveAspectRatio="none"
       aria-hidden="true"
     >
@@ -79,8 +81,28 @@ view Swell(style: Style, outline: [Int]) {
 
 // Frames the two rows that the hint is about.
 view Doubt() {
-  <div class="doubt" style.top="{100.0 * F64(game.hint.row) / F64(pit_count)}%" aria-hidden="true">
+  live top = 100.0 * F64(game.hint.row) / F64(game.notebook.order.size)
+
+  <div class="doubt" style.top="{@top}%" aria-hidden="true">
     <span class="doubt-mark">"?"</span>
+  </div>
+}
+
+// The pit that's aside keeps its columns, but is under no swell, so it has no dents.
+view Aside(pit: Pit) {
+  fn bring_back() {
+    game.play(:bring_back)
+    Window.focus("set-aside")
+  }
+
+  <div class="aside" role="group" aria-label="Set aside">
+    <PitRow pit={pit} outline={[0; style_count]}/>
+    <div class="aside-foot">
+      <p class="end-label">"Set aside, and out of the order"</p>
+      <button class="small ghost" on.click={bring_back()}>
+        <Icon name={icons.undo_2}/>"Bring {pit.title} back"
+      </button>
+    </div>
   </div>
 }
 
@@ -174,5 +196,13 @@ view Tools() {
     >
       <Icon name={icons.chart_no_axes_gantt}/>"Line up styles"
     </button>
+    if game.season.is_disturbed() {
+      <menus.Menu id="set-aside" class="small">
+        view label() { <Icon name={icons.archive}/>"Set a pit aside" }
+        for pit in game.notebook.order {
+          <menus.MenuItem on.click={game.play(:set_aside(pit))}>{pit.title}</menus.MenuItem>
+        }
+      </menus.Menu>
+    }
   </div>
 }

@@ -1,6 +1,7 @@
 // How to play.
 import icons { Icon }
 import widgets/dialog
+import ../game
 import ../rules/deposit { fragments_in_a_pit }
 import ../rules/season { finds_a_day, season_days, surface_finds, test_days }
 import ../rules/swell
@@ -40,6 +41,12 @@ view Steps() {
       <strong>"Arrange."</strong>
       " Drag the rows, or use a row's handle with Space and the arrow keys. Once they're roughly right, the hint shows where more digging would help."
     </li>
+    if game.season.is_disturbed() {
+      <li>
+        <strong>"Catch the mixed pit."</strong>
+        " This village is disturbed. Its pits are unevenly spaced in time, and half of one pit's fragments are 200 to 300 years older than the rest, so it fits no row well. Set it aside under the chart, for free. You can still dig it, or bring it back, but you can't test it while it's aside. Having it aside when you publish scores 11, and each right pair of clean pits in your order scores 1."
+      </li>
+    }
     <li>
       <strong>"Test."</strong>
       " Once, for {test_days} days, you can learn which of two pits is older. Nothing else tells you which way up the order goes."

@@ -1,7 +1,8 @@
 // The season's one dating test.
 import icons { Icon }
 import ../game
-import ../rules/pit { Pit, pit_count }
+import ../rules/notebook { all_but }
+import ../rules/pit { Pit }
 import ../rules/season { Verdict, swapping, test_days }
 
 pub view Laboratory() {
@@ -20,11 +21,12 @@ pub view Laboratory() {
 }
 
 view Request() {
-  // Until the player picks a pit, its field follows one end of the order.
+  // Until the player picks a pit, and while that one is aside, its field follows one end of the order.
   var chosen_first: Pit? = none
   var chosen_second: Pit? = none
-  live first = @chosen_first else game.notebook.order[0]
-  live second = @chosen_second else game.notebook.order[pit_count - 1]
+  live order = game.notebook.order
+  live first = @order.first_where(pit => pit == @chosen_first) else @order[0]
+  live second = @order.first_where(pit => pit == @chosen_second) else @order[@order.size - 1]
 
   <p>
     if @first == @second {
@@ -51,7 +53,7 @@ view Caution(first: Pit, second: Pit) {
 
 view PitField(label: Str, pit: Pit, on.pick: Pit) {
   <select aria-label={label} value={pit} on.change={on.pick(value)}>
-    for choice in Pit.all { <option value={choice.name}>{choice.title}</option> }
+    for choice in all_but(game.notebook.aside) { <option value={choice.name}>{choice.title}</option> }
   </select>
 }
 

@@ -12,7 +12,11 @@ pub view Publish() {
 action publish() {
   skip if running
 
-  detail = loose_end() else "You won't be able to change it afterward."
+  var detail = loose_end() else "You won't be able to change it afterward."
+  if game.season.is_disturbed() and game.notebook.aside is none {
+    detail = "One pit is mixed, but no pit is aside. {detail}"
+  }
+
   is_sure = await dialog.confirm(
     "Publish this order?",
     detail: detail,
