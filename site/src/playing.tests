@@ -4,6 +4,7 @@ import test_tabs { BrowserTab, css, open_blank_tab, role }
 import ./rules/journal { Entry, Journal }
 import ./rules/pit { Pit }
 import ./rules/season { Move }
+import ./rules/village { VillageNumber }
 
 pub const true_order: List<Text> = [
   "Heron", "Elm", "Fox", "Dock", "Jay", "Alder", "Crow", "Kite", "Gorse", "Badger", "Lark", "Ivy",
@@ -12,6 +13,8 @@ pub const true_order: List<Text> = [
 pub fn swapped(names: [Text], first: Str, second: Str) -> List<Text> {
   names.map(name => "{if name == first { second } else if name == second { first } else { name }}")
 }
+
+pub fn result(tab: BrowserTab) -> List<Text> { tab.texts(css("#result > :is(h2, p)")) }
 
 pub fn order(tab: BrowserTab) -> List<Text> { tab.texts(css(".rows .pit-name")) }
 
@@ -28,14 +31,15 @@ pub fn place(tab: BrowserTab, name: Str, row: Int) {
 }
 
 // Opens a saved season whose pits are already in this order, which is quicker than moving each one.
-pub fn open_arranged(names: [Text]) -> BrowserTab {
-  var moves = List<Move>()
+// A pit that isn't named is aside.
+pub fn open_arranged(names: [Text], village: VillageNumber = 1) -> BrowserTab {
+  var moves = Pit.all.filter(pit => not names.has(pit.title)).map(pit => Move.set_aside(pit))
   for row, name in names {
     moves.push(:place(Pit.from_name(name.lower_ascii()) else panic("{name} isn't a pit"), row))
   }
 
   tab = open_blank_tab()
-  tab.store(:local, "journal", json.encode(Journal { entries: [Entry { village: 1, moves }] }))
+  tab.store(:local, "journal", json.encode(Journal { entries: [Entry { village, moves }] }))
   tab.visit("/")
   tab
 }

@@ -1,13 +1,11 @@
 import test_tabs { BrowserTab, css, open_tab, wait }
 import ./playing {
-  declined_warning, dig, open_arranged, place, publish, style_of, swapped, true_order,
+  declined_warning, dig, open_arranged, place, publish, result, style_of, swapped, true_order,
 }
 import ./rules/chronicle
 import ./rules/village { Village }
 
 with test_tabs
-
-fn result(tab: BrowserTab) -> List<Text> { tab.texts(css("#result > :is(h2, p)")) }
 
 test "the true order is flawless" {
   tab = open_arranged(true_order)

@@ -4,7 +4,23 @@ import ./notebook { Notebook }
 import ./pit { Pit, pit_count }
 import ./village { Village }
 
-pub const pair_count = pit_count * (pit_count - 1) / 2
+// Catching the mixed pit is worth the pairs that it would have been in, so both kinds of village
+// are scored out of the same number.
+pub const top_score = pit_count * (pit_count - 1) / 2
+pub const catch_points = pit_count - 1
+
+// The order without the mixed pit. The pit that's aside isn't in a notebook's order to begin with.
+pub fn counted(order: [Pit], village: Village) -> List<Pit> {
+  claim result == order.filter(pit => village.mixing?.pit != pit)
+
+  order.filter(pit => not village.is_mixed(pit))
+}
+
+pub fn is_caught(notebook: Notebook, village: Village) -> Bool {
+  claim result == (village.mixing is some(mixing) and notebook.aside == mixing.pit)
+
+  notebook.aside is some(pit) and village.is_mixed(pit)
+}
 
 // How many pairs of pits have the younger one above the older.
 spec fn in_order(order: [Pit], village: Village) -> Int {
@@ -37,16 +53,57 @@ pub fn wrong_pairs(order: [Pit], village: Village) -> Int {
   wrong
 }
 
-// The score, as the result and the menu of villages show it.
-pub fn right_pairs(notebook: Notebook, village: Village) -> Int {
-  claim result == in_order(notebook.order, village)
-  claim 0 <= result <= 66
-  claim (result == 66) == (notebook.order == village.true_order())
+pub fn counted_pairs(notebook: Notebook, village: Village) -> Int {
+  claim result
+    == if village.mixing is none and notebook.aside is none {
+      66
+    } else if village.mixing is none or notebook.aside is none or is_caught(notebook, village) {
+      55
+    } else {
+      45
+    }
 
-  proof permutation_distinct(notebook.order, Pit.all, pit => village.date(pit))
-  proof every_pair_is_right_or_wrong(notebook.order, village)
+  pits = counted(notebook.order, village).size
+  pits * (pits - 1) / 2
+}
+
+pub fn right_pairs(notebook: Notebook, village: Village) -> Int {
+  spec pits = counted(notebook.order, village)
+  claim result == in_order(pits, village)
+  claim 0 <= result <= counted_pairs(notebook, village)
+
+  proof every_pair_is_right_or_wrong(pits, village)
+  counted_pairs(notebook, village) - wrong_pairs(counted(notebook.order, village), village)
+}
+
+spec fn points_for(order: [Pit], is_mixed_pit_aside: Bool, village: Village) -> Int {
+  in_order(counted(order, village), village) + (if is_mixed_pit_aside { 11 } else { 0 })
+}
+
+// The score, as the result and the menu of villages show it.
+pub fn points(notebook: Notebook, village: Village) -> Int {
+  claim result == points_for(notebook.order, is_caught(notebook, village), village)
+  claim 0 <= result <= 66
+  claim (result == 66) == (notebook.order == counted(village.true_order(), village))
+
+  // An ordinary village is scored as it always was, and nothing makes up for missing a mixed pit.
+  claim if village.mixing is none { result == in_order(notebook.order, village) }
+  claim if village.mixing is not none and not is_caught(notebook, village) { result <= 55 }
+
   proof only_one_order_is_right(notebook.order, village)
-  pair_count - wrong_pairs(notebook.order, village)
+  right_pairs(notebook, village) + bonus(notebook, village)
+}
+
+// The result tells a player whose order is upside down what it would have scored if flipped.
+pub fn points_if_flipped(notebook: Notebook, village: Village) -> Int {
+  claim result == points_for(notebook.order.reversed(), is_caught(notebook, village), village)
+
+  proof flipping_rights_the_wrong_pairs(counted(notebook.order, village), village)
+  wrong_pairs(counted(notebook.order, village), village) + bonus(notebook, village)
+}
+
+pub fn bonus(notebook: Notebook, village: Village) -> Int {
+  if is_caught(notebook, village) { catch_points } else { 0 }
 }
 
 // Every pit that's in a smallest set that could be moved to put the order right. A pit is in one
@@ -74,7 +131,7 @@ fn most_that_can_stay(order: [Pit], village: Village) -> Int {
   most
 }
 
-pub type Grade = flawless | close | fair | muddled | upside_down
+pub type Grade = flawless | close | fair | muddled | upside_down | slipped_past
 
 pub table grade(wrong: Int) -> Grade {
   0       => :flawless
@@ -84,7 +141,21 @@ pub table grade(wrong: Int) -> Grade {
   else    => :upside_down
 }
 
-// The result tells a player whose order is upside down what it would have scored if flipped.
+pub fn outcome(notebook: Notebook, village: Village) -> Grade {
+  spec right = right_pairs(notebook, village)
+  spec has_slipped = village.mixing is not none and not is_caught(notebook, village)
+  claim (result == :upside_down) == (right <= 12)
+  claim (result == :slipped_past) == (right > 12 and has_slipped)
+  claim if village.mixing is none or (right > 12 and not has_slipped) {
+    result == grade(66 - points(notebook, village))
+  }
+
+  // Which way up the order is goes by its pairs alone.
+  if grade(top_score - right_pairs(notebook, village)) == :upside_down { return :upside_down }
+  if village.mixing is not none and not is_caught(notebook, village) { return :slipped_past }
+  grade(top_score - points(notebook, village))
+}
+
 pub proof fn flipping_rights_the_wrong_pairs(order: [Pit], village: Village) {
   claim in_order(order.reversed(), village) == out_of_order(order, village)
 

@@ -1,4 +1,6 @@
+import ./helpers { notebook_of, steady_change }
 import ./notebook { Row }
+import ./season
 
 test "a pit costs one pair for each row that it has strayed" (number: village.VillageNumber) {
   truth = Village(number)
@@ -51,4 +53,51 @@ test "the marks are every smallest set of pits that would mend the order" (
   if is_flipped { order.reverse() }
   mends = smallest_mends(order, truth.true_order())
   expect misplaced(order, truth) == order.filter(pit => mends.any(moved => moved.has(pit)))
+}
+
+// Village 100001 with its clean pits upside down, but for this many pairs.
+fn nearly_upside_down(right: Int, aside: Pit?) -> Notebook {
+  village = Village(100_001)
+  var notebook = notebook_of(steady_change)
+  if aside is some(pit) { notebook.set_aside(pit) }
+  for pit in counted(village.true_order(), village).filter(pit => pit != aside) {
+    notebook.place(pit, 0)
+  }
+
+  notebook.place(:kite, notebook.row_of(:kite) - 8)
+  notebook.place(:alder, notebook.row_of(:alder) - (right - 8))
+  expect right_pairs(notebook, village) == right
+  notebook
+}
+
+test "twelve right pairs are upside down, and thirteen aren't, whichever pit is aside" {
+  village = Village(100_001)
+  for aside in [none, some(Pit.heron), some(Pit.elm)] {
+    expect outcome(nearly_upside_down(12, aside), village) == :upside_down
+    expect outcome(nearly_upside_down(13, aside), village)
+      == if aside == :heron { Grade.muddled } else { Grade.slipped_past }
+  }
+}
+
+test "the score is what the rule gives for each pair in turn" (
+  number: village.VillageNumber,
+  moves: List<season.Move>,
+) {
+  truth = Village(number)
+  notebook = season.replay(truth, moves).notebook
+  mixed = truth.mixing?.pit
+  var expected = if mixed is not none and mixed == notebook.aside { 11 } else { 0 }
+  for young in Pit.all {
+    for elder in Pit.all {
+      if [young, elder].any(pit => pit == mixed or pit == notebook.aside) { continue }
+      if truth.date(young) > truth.date(elder) and notebook.row_of(young) < notebook.row_of(elder) {
+        expected += 1
+      }
+    }
+  }
+
+  expect points(notebook, truth) == expected
+  var flipped = copy notebook
+  flipped.flip()
+  expect points_if_flipped(notebook, truth) == points(flipped, truth)
 }

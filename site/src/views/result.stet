@@ -1,6 +1,6 @@
 // How well the published order did.
 import ../game
-import ../rules/score { Grade, pair_count }
+import ../rules/score { Grade, catch_points, top_score }
 import ../rules/swell
 import ../rules/village { Village }
 
@@ -10,30 +10,47 @@ table headline(grade: Grade) -> Str {
   :fair        => "The broad story is there"
   :muddled     => "The centuries are muddled"
   :upside_down => "History, upside down"
+  :slipped_past => "The mixed pit slipped past"
 }
 
 pub view Result(village: Village) {
-  live right = score.right_pairs(game.notebook, village)
-  live wrong = score.wrong_pairs(game.notebook.order, village)
+  live points = score.points(game.notebook, village)
+  live grade = score.outcome(game.notebook, village)
 
   <section class="sheet result" id="result" aria-label="Result" tabindex="-1">
-    <h2>{headline(score.grade(@wrong))}</h2>
+    <h2>{headline(@grade)}</h2>
     <p class="score">
-      <strong>{@right}</strong> " of {pair_count} pairs of pits in the right order"
+      <strong>{@points}</strong>
+      if village.mixing is none {
+        " of {top_score} pairs of pits in the right order"
+      } else {
+        " of {top_score} points: {breakdown(village)}"
+      }
     </p>
-    <p id="lesson">{lesson(village, @wrong)}</p>
+    <p id="lesson">{lesson(village, @grade)}</p>
   </section>
 }
 
-// Says whether a mistake came from the direction, the arranging or the luck of the samples.
-fn lesson(village: Village, wrong: Int) -> Text {
+fn breakdown(village: Village) -> Text {
+  notebook = game.notebook
+  pairs = "{score.right_pairs(notebook, village)} of {score.counted_pairs(notebook, village)}"
+  "{pairs} clean pairs in the right order, and {score.bonus(notebook, village)} for the mixed pit"
+}
+
+// Says whether a mistake came from the direction, the mixed pit, the arranging or the luck of the
+// samples.
+fn lesson(village: Village, grade: Grade) -> Text {
   notebook = game.notebook
   yours = swell.smoothness(notebook, notebook.order)
-  truth = swell.smoothness(notebook, village.true_order())
-  if wrong == 0 {
+  truth = swell.smoothness(notebook, score.counted(village.true_order(), village))
+  if grade == :flawless {
     "You read it all from {notebook.finds.sum(found => found.size)} of the 1,200 fragments in the ground."
-  } else if score.grade(wrong) == :upside_down {
-    "Flipped, it would have had {wrong} right. Pottery can't say which way time runs."
+  } else if grade == :upside_down {
+    flipped = score.points_if_flipped(notebook, village)
+    earned = if village.mixing is none { "had {flipped} right" } else { "scored {flipped}" }
+    "Flipped, it would have {earned}. Pottery can't say which way time runs."
+  } else if grade == :slipped_past {
+    "Catching it was worth {catch_points}. Look for a pit whose styles were never common at the same time."
   } else if truth > yours {
     "Your order was {yours}% smooth. The true one would have been {truth}%, so the clues were there."
   } else {

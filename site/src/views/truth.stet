@@ -54,7 +54,7 @@ pub view Truth(village: Village) {
 // A thread joins each pit's published row to its true date, so that mistakes cross.
 view Comparison(village: Village) {
   live truth = village.true_order()
-  live misplaced = score.misplaced(game.notebook.order, village)
+  live misplaced = score.misplaced(score.counted(game.notebook.order, village), village)
 
   <ol class="plot names" id="your-order" aria-label="Your order">
     for row, pit in game.notebook.order key pit {

@@ -6,7 +6,7 @@ import widgets/menus
 import widgets/toasts
 import ../game
 import ../rules/journal { Entry }
-import ../rules/score { pair_count }
+import ../rules/score { top_score }
 import ../rules/season { replay }
 import ../rules/village { Village, village_label }
 
@@ -45,7 +45,7 @@ pub view Onward() {
 fn progress(entry: Entry) -> Text {
   season = replay(Village(entry.village), entry.moves)
   village = season.revealed() else return "{season.days_left().with_noun("day", "days")} left"
-  "{score.right_pairs(season.notebook, village)} of {pair_count} right"
+  "{score.points(season.notebook, village)} of {top_score} right"
 }
 
 fn go_to_new_village() {
