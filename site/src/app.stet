@@ -12,6 +12,7 @@ import ./views/diary { Diary }
 import ./views/help { Help }
 import ./views/laboratory { Laboratory }
 import ./views/landscape { Landscape }
+import ./views/mixed { MixedPit }
 import ./views/notices { Notices }
 import ./views/pottery { Paints }
 import ./views/publish { Publish }
@@ -81,6 +82,7 @@ view Reveal(village: Village) {
   <Truth village={village}/>
   <aside class="margin">
     <Result village={village}/>
+    if village.mixing is some(mixing) { <MixedPit village={village} mixing={mixing}/> }
     <Fashions village={village}/>
     <Onward/>
   </aside>

@@ -1,6 +1,6 @@
 // The score and the reveal of a disturbed village. Most of these play village 100001.
-import test_tabs { BrowserTab, css }
-import ./playing { declined_warning, open_arranged, publish, result, swapped }
+import test_tabs { BrowserTab, css, open_tab }
+import ./playing { declined_warning, open_arranged, publish, result, style_of, swapped }
 
 with test_tabs
 
@@ -76,4 +76,66 @@ test "a clean pit that's aside loses its pairs too" {
   expect result(flipped)[0] == "History, upside down"
     and flipped.texts(css(".score strong")) == ["0"]
   expect flipped.has_text(css("#lesson"), "Flipped, it would have scored 45.")
+}
+
+test "the reveal names the mixed pit, and gives both of its dates and what came from each" {
+  tab = published(clean)
+  expect tab.texts(css("#mixed-pit :is(h2, p)")) == [
+    "Heron was the mixed pit",
+    "You set Heron aside.",
+    "50 fragments from 1910 BC, its own date",
+    "28 Comb, 12 Wave, 10 Cord",
+    "50 fragments from 2180 BC, 270 years earlier",
+    "27 Lattice, 22 Zigzag, 1 Cord",
+  ]
+  expect tab.texts(css("#your-order li")) == clean and tab.count(css("#thread-heron")) == 0
+  expect tab.texts(css("#true-order li"))[4..7] == ["Elm 1900", "Heron 1910", "Crow 1920"]
+  expect tab.texts(css("#true-order .mixed")) == ["Heron 1910", "Heron 2180"]
+
+  // The two dates are 31 and 58 of 60 decades before the end.
+  expect style_of(tab, ".centuries .mixed-date:nth-of-type(1)").starts_with("top: 51.6")
+  expect style_of(tab, ".centuries .mixed-date:nth-of-type(2)").starts_with("top: 96.6")
+
+  // Elm's name is moved up two decades. Its thread goes to the name, and a line from there to 1900.
+  expect tab.attribute(css("#thread-elm"), "d") == "M0 40.9C5 40.9 5 46.7 10 46.7"
+  expect tab.attribute(css(".leader:nth-child(5)"), "d") == "M0 46.7L7 50.0H10"
+
+  tab.type("Year", "60")
+  expect tab.count(css("#site-heron .ware-lattice")) == 5
+    and tab.count(css("#site-heron .ware-comb")) == 6
+}
+
+test "the reveal names a clean pit that was aside, or says that none was" {
+  (names, words) = each(
+    (clean[1..] + ["Heron"], "You set Kite aside."),
+    (clean + ["Heron"], "You set no pit aside."),
+  )
+  tab = published(names)
+  expect tab.texts(css("#mixed-pit > :is(h2, p)")) == ["Heron was the mixed pit", words]
+  expect tab.texts(css("#your-order .mixed")) == ["Heron"] and tab.count(css(".thread.mixed")) == 2
+  expect tab.count(css("#true-order li")) == 13
+}
+
+// Village 102397 has pits in the first and last decades, and two dates in one. No village's names
+// have to move further than those of 129486.
+test "every name and date can be read, however close the pits are in time" {
+  set_time_limit(180s)
+  tab = open_tab("/?village={each(100_001, 102_397, 129_486, 199_999)}")
+  publish(tab)
+  for width in [360, 700, 1280] {
+    tab.resize(width, 800)
+    (head, styles) = (tab.bounding_box(css(".heads")), tab.bounding_box(css(".future")))
+    var taken = head.y + head.height
+    for at in 1..=13 {
+      name = tab.bounding_box(css("#true-order li:nth-child({at})"))
+      date = tab.bounding_box(css("#true-order li:nth-child({at}) small"))
+      expect taken <= min(name.y, date.y)
+      expect date.height >= 9.0 and date.x + date.width <= styles.x
+      expect not tab.overflows_horizontally(css("#true-order li:nth-child({at})"))
+      taken = max(name.y + name.height, date.y + date.height)
+    }
+
+    expect taken <= tab.bounding_box(css(".legend span:first-child")).y
+    expect not tab.overflows_horizontally(css("html"))
+  }
 }

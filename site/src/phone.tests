@@ -1,5 +1,5 @@
-import test_tabs { BrowserTab, css, open_blank_tab, wait }
-import ./playing { days_left, order, publish }
+import test_tabs { BrowserTab, css, open_blank_tab, role, wait }
+import ./playing { aside, days_left, order, publish }
 
 with test_tabs
 
@@ -22,8 +22,32 @@ test "the dig and the reveal both fit a phone, and the days stay in sight" {
   expect not tab.overflows_horizontally(css("html"))
 }
 
+test "a finger sets a pit aside, digs it and brings it back, and the page never scrolls sideways" {
+  tab = open_phone()
+  tab.visit("/?village=199999")
+  for target in ["Set a pit aside", role(:menuitem, "Badger"), "Dig Badger"] {
+    tab.tap(target)
+    wait(1s)
+    expect not tab.overflows_horizontally(css("html"))
+  }
+
+  expect aside(tab) == ["Badger"] and tab.texts(css(".aside .sample-size")) == ["10"]
+  for target in ["Bring Badger back", "Publish and see the truth", "Publish"] {
+    tab.tap(target)
+    wait(1s)
+    expect not tab.overflows_horizontally(css("html"))
+  }
+
+  expect tab.texts(css("#your-order li"))[11] == "Badger"
+  expect tab.texts(css("#true-order small"))[..2] == ["2820", "2840"]
+}
+
 test "the menu's button is whole on a phone, with the longest number or name" {
-  (number, label) = each((99_999, "Reedcombe (99999)"), (99_952, "Cinderthorpe (99952)"))
+  (number, label) = each(
+    (99_999, "Reedcombe (99999)"),
+    (99_952, "Cinderthorpe (99952)"),
+    (199_909, "Cinderthorpe (199909)"),
+  )
   tab = open_phone()
   tab.visit("/?village={number}")
   button = css(".masthead [aria-haspopup]")

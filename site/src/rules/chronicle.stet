@@ -1,11 +1,15 @@
 // What a visitor would have seen of the village's pottery in one decade.
 import ./history { Decade, History }
-import ./style { Style }
+import ./style { Mix, Style }
 
 // Twenty jars that stand for the hundred in use, with the oldest style first.
 pub fn twenty_jars(history: History, decade: Decade) -> List<Style> {
-  hundred =
-    history.succession().flat_map(style => List.filled(history.popularity(style, decade), style))
+  one_in_five(history, history.mixes[decade])
+}
+
+// The same for any mix of a hundred, such as a pit's.
+pub fn one_in_five(history: History, mix: Mix) -> List<Style> {
+  hundred = history.succession().flat_map(style => List.filled(mix[Int(style)], style))
   List.filled_by(20, jar => hundred[5 * jar + 2])
 }
 

@@ -21,7 +21,8 @@ pub view Laboratory() {
 }
 
 view Request() {
-  // Until the player picks a pit, and while that one is aside, its field follows one end of the order.
+  // Until the player picks a pit, and while that one is aside, its field follows one end of the
+  // order.
   var chosen_first: Pit? = none
   var chosen_second: Pit? = none
   live order = game.notebook.order
@@ -53,7 +54,9 @@ view Caution(first: Pit, second: Pit) {
 
 view PitField(label: Str, pit: Pit, on.pick: Pit) {
   <select aria-label={label} value={pit} on.change={on.pick(value)}>
-    for choice in all_but(game.notebook.aside) { <option value={choice.name}>{choice.title}</option> }
+    for choice in all_but(game.notebook.aside) {
+      <option value={choice.name}>{choice.title}</option>
+    }
   </select>
 }
 

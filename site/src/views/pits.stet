@@ -46,7 +46,7 @@ pub view Midden(pit: Pit, village: Village, decade: Decade) {
   <div class="pit" class.unborn={decade < @date} id="site-{pit.name}">
     <svg viewBox="0 0 80 44" preserveAspectRatio="none" aria-hidden="true">
       <path class="rubbish" d={bowl}/>
-      for index, style in chronicle.twenty_jars(village.history, @date) key index {
+      for index, style in chronicle.one_in_five(village.history, village.inventory(pit)) key index {
         <Speck index={index} class="known ware-{style.name}"/>
       }
     </svg>

@@ -5,11 +5,11 @@ import ../rules/swell
 import ../rules/village { Village }
 
 table headline(grade: Grade) -> Str {
-  :flawless    => "Six centuries, all in order"
-  :close       => "Very nearly right"
-  :fair        => "The broad story is there"
-  :muddled     => "The centuries are muddled"
-  :upside_down => "History, upside down"
+  :flawless     => "Six centuries, all in order"
+  :close        => "Very nearly right"
+  :fair         => "The broad story is there"
+  :muddled      => "The centuries are muddled"
+  :upside_down  => "History, upside down"
   :slipped_past => "The mixed pit slipped past"
 }
 

@@ -3,6 +3,8 @@ import ../rules/style { Mix, Style }
 
 pub fn tally(finds: [Style]) -> Text { listed(style => finds.count(found => found == style), "") }
 
+pub fn counts(mix: Mix) -> Text { listed(style => mix[Int(style)], "") }
+
 // For a mix of a hundred.
 pub fn percentages(mix: Mix) -> Text { listed(style => mix[Int(style)], "%") }
 

@@ -2,7 +2,8 @@
 import ../game
 import ../playback
 import ../rules/history { Decade, last_decade }
-import ../rules/pit { Pit, pit_count }
+import ../rules/labels { labels }
+import ../rules/pit { Pit }
 import ../rules/score
 import ../rules/style { Style }
 import ../rules/village { Village }
@@ -15,12 +16,16 @@ import ./tally { percentages, tally }
 fn depth(decade: Decade) -> F64 { 100.0 * F64(last_decade - decade) / F64(last_decade) }
 
 // The same for the middle of a row of the player's order.
-fn row_depth(row: Int) -> F64 { 100.0 * (F64(row) + 0.5) / F64(pit_count) }
+fn row_depth(row: Int) -> F64 { 100.0 * (F64(row) + 0.5) / F64(game.notebook.order.size) }
 
 pub view Truth(village: Village) {
   live succession = village.history.succession()
 
-  <section class="sheet truth" aria-label="The true history">
+  <section
+    class="sheet truth"
+    class.disturbed={village.mixing is not none}
+    aria-label="The true history"
+  >
     <Timeline village={village}/>
     <div class="truth-row heads">
       <p>"Your order"</p>
@@ -36,6 +41,12 @@ pub view Truth(village: Village) {
             <Popularity village={village} style={style}/>
           </div>
         }
+        if village.mixing is some(mixing) {
+          <Leaders village={village}/>
+          for date in [mixing.date, mixing.earlier] {
+            <i class="mixed-date" style.top="{depth(date)}%"></i>
+          }
+        }
         <div class="future" style.height="{depth(playback.decade)}%"></div>
       </div>
       <div class="plot" aria-hidden="true">
@@ -47,45 +58,69 @@ pub view Truth(village: Village) {
     <p class="legend">
       <span><i class="swatch"></i>"How popular each style really was"</span>
       <span><i class="sample"></i>"Its share of your sample"</span>
+      if village.mixing is not none {
+        <span><i class="mixed-date"></i>"The mixed pit's two dates"</span>
+      }
     </p>
   </section>
 }
 
 // A thread joins each pit's published row to its true date, so that mistakes cross.
 view Comparison(village: Village) {
-  live truth = village.true_order()
+  live truth = labels(village)
   live misplaced = score.misplaced(score.counted(game.notebook.order, village), village)
 
   <ol class="plot names" id="your-order" aria-label="Your order">
     for row, pit in game.notebook.order key pit {
-      <li class.misplaced={@misplaced.has(pit)} style.top="{row_depth(row)}%">{pit.title}</li>
+      <li
+        class.misplaced={@misplaced.has(pit)}
+        class.mixed={village.is_mixed(pit)}
+        style.top="{row_depth(row)}%"
+      >
+        {pit.title}
+      </li>
     }
   </ol>
   <div class="plot">
     <svg viewBox="0 0 10 100" preserveAspectRatio="none" aria-hidden="true">
       for row, pit in game.notebook.order key pit {
-        (from, to) = (row_depth(row).to_fixed(1), depth(village.date(pit)).to_fixed(1))
-        <path
-          class="thread"
-          class.misplaced={@misplaced.has(pit)}
-          id="thread-{pit.name}"
-          d="M0 {from}C5 {from} 5 {to} 10 {to}"
-        />
+        for label in @truth.filter(it => it.pit == pit) key label.date {
+          (from, to) = (row_depth(row).to_fixed(1), depth(label.level).to_fixed(1))
+          <path
+            class="thread"
+            class.misplaced={@misplaced.has(pit)}
+            class.mixed={village.is_mixed(pit)}
+            id="thread-{pit.name}{if label.date == village.date(pit) { "" } else { "-earlier" }}"
+            d="M0 {from}C5 {from} 5 {to} 10 {to}"
+          />
+        }
       }
     </svg>
   </div>
   <ol class="plot names" id="true-order" aria-label="True order">
-    for pit in @truth {
+    for label in @truth key label.level {
+      pit = label.pit
       <li
         class.misplaced={@misplaced.has(pit)}
-        style.top="{depth(village.date(pit))}%"
+        class.mixed={village.is_mixed(pit)}
+        style.top="{depth(label.level)}%"
         tabindex="0"
         data-tip="{pit.title} was {percentages(village.inventory(pit))}. You found {tally(game.notebook.finds[Int(pit)])}."
       >
-        {pit.title} <small>" {village.year_bc(village.date(pit))}"</small>
+        {pit.title} <small>" {village.year_bc(label.date)}"</small>
       </li>
     }
   </ol>
+}
+
+// A name may have been moved to make room, so a line leads from each to its date.
+view Leaders(village: Village) {
+  <svg class="leaders" viewBox="0 0 10 100" preserveAspectRatio="none" aria-hidden="true">
+    for label in labels(village) key label.level {
+      (from, to) = (depth(label.level).to_fixed(1), depth(label.date).to_fixed(1))
+      <path class="leader" class.mixed={village.is_mixed(label.pit)} d="M0 {from}L7 {to}H10"/>
+    }
+  </svg>
 }
 
 view Popularity(village: Village, style: Style) {

@@ -1,0 +1,4 @@
+.fifty { display: grid; gap: 0.15rem; }
+.band { display: flex; height: 0.7rem; border-radius: 2px; overflow: hidden; }
+.band span { background: var(--ware); }
+.note { white-space: nowrap; }
