@@ -22,14 +22,14 @@ test "the keys can show a pit's counts, which the mouse reads from its bars" {
 
 test "Tab reaches every pit's counts, and after publishing what it really held" {
   set_time_limit(180s)
-  number = each(1, 99_999)
+  number = each(1, 99_999, 100_001)
   village = Village(number)
   notebook = replay(village, [:dig(:elm), :dig(:elm)]).notebook
   tab = open_tab("/?village={number}")
   dig(tab, "Elm", days: 2)
   while_digging = tips_on_the_way(tab, "Move Alder", "Flip")
   publish(tab)
-  afterward = tips_on_the_way(tab, "Year", "Dig a new village")
+  afterward = tips_on_the_way(tab, "Year", "Dig a new ordinary village")
 
   for pit in Pit.all {
     digging = while_digging.filter(tip => tip.starts_with(pit.title)).join("")

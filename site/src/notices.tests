@@ -162,7 +162,7 @@ test "both notices can show, and each stays until it's dismissed or its village 
   tab.visit("/?village=5.")
   expect notices(tab) == [not_a_village]
   tab.click(css(".masthead [aria-haspopup]"))
-  tab.click("New village")
+  tab.click("New ordinary village")
   expect notices(tab).is_empty()
   tab.back()
   expect tab.address() == "/?village=2" and notices(tab).is_empty()

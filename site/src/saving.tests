@@ -1,10 +1,10 @@
 import json
 import test_tabs { css, open_blank_tab, open_tab }
-import ./playing { days_left, dig, order, publish }
+import ./playing { aside, days_left, dig, order, publish, set_aside }
 import ./rules/journal { Journal }
 import ./rules/pit { Pit }
 import ./rules/score { wrong_pairs }
-import ./rules/village { Village, village_name }
+import ./rules/village { Village, VillageNumber, village_name }
 
 with test_tabs
 
@@ -73,7 +73,7 @@ test "a new village starts afresh, and the menu leads back to the old one" {
   dig(tab, "Elm", days: 2)
   tab.type("Second pit", "Jay")
   tab.click("Marlmere (1), and other villages")
-  tab.click("New village")
+  tab.click("New ordinary village")
   expect tab.address() != "/?village=1" and days_left(tab) == "24 days left"
   expect tab.value("Second pit") == "lark"
 
@@ -86,7 +86,7 @@ test "a published village keeps its score, and Back returns to its reveal" {
   tab = open_tab("/")
   publish(tab)
   tab.type("Year", "40")
-  tab.click("Dig a new village")
+  tab.click("Dig a new ordinary village")
   expect days_left(tab) == "24 days left"
   tab.click(css(".masthead [aria-haspopup]"))
   expect tab.texts(css("a[role=menuitem]")) == ["Marlmere (1) 37 of 66 right"]
@@ -146,7 +146,7 @@ test "a save from the first release opens the same season in a browser" {
 test "going Back from the question publishes neither village" {
   tab = open_tab("/")
   tab.click("Marlmere (1), and other villages")
-  tab.click("New village")
+  tab.click("New ordinary village")
   tab.click("Publish and see the truth")
   expect tab.count(css("dialog")) == 1
   tab.back()
@@ -171,7 +171,7 @@ test "the menu still leads back to a season after nine more villages" {
   dig(tab, "Elm", days: 2)
   for _ in 0..9 {
     tab.click(css(".masthead [aria-haspopup]"))
-    tab.click("New village")
+    tab.click("New ordinary village")
     tab.click("Flip")
   }
 
@@ -251,4 +251,52 @@ test "no two rows of the menu look alike, even with more villages than names" {
   tab.visit("/?village=2")
   tab.click(css(".masthead [aria-haspopup]"))
   expect Set.of(tab.texts(css("a[role=menuitem]"))).size == 150
+}
+
+test "the menu and the reveal of either kind of village lead to a new one of either kind" {
+  set_time_limit(180s)
+  here = each(1, 100_001)
+  tab = open_tab("/?village={here}")
+  publish(tab)
+  for (kind, first, last) in [("ordinary", 1, 99_999), ("disturbed", 100_001, 199_999)] {
+    for is_by_menu in [false, true] {
+      tab.visit("/?village={here}")
+      if is_by_menu { tab.click(css(".masthead [aria-haspopup]")) }
+      tab.click(if is_by_menu { "New {kind} village" } else { "Dig a new {kind} village" })
+      number = tab.address().strip_prefix("/?village=")?.to_int() else 0
+      expect first <= number <= last and number != here and days_left(tab) == "24 days left"
+    }
+  }
+}
+
+test "the fifty published villages that are kept are of both kinds together" {
+  set_time_limit(400s)
+  tab = open_tab("/?village=100001")
+  dig(tab, "Fox", days: 2)
+  set_aside(tab, "Elm")
+  var rows = List<Text>()
+  for turn in 1..=51 {
+    village = VillageNumber(if turn <= 25 { turn } else { 100_002 + turn - 26 })
+    tab.visit("/?village={village}")
+    if turn > 48 { set_aside(tab, Village(village).mixing?.pit.title else "") }
+    publish(tab)
+    score = tab.texts(css(".score strong"))[0]
+    rows.insert(0, "{village_name(village)} ({village}) {score} of 66 right")
+  }
+
+  tab.visit("/?village=100001")
+  expect days_left(tab) == "22 days left" and aside(tab) == ["Elm"]
+  tab.visit("/?village=1")
+  expect days_left(tab) == "24 days left"
+  tab.click(css(".masthead [aria-haspopup]"))
+  expect tab.texts(css("a[role=menuitem]")) == rows[..50] + ["Sedgeholt (100001) 22 days left"]
+}
+
+test "a disturbed village is rescued from a damaged save, with its pit aside" {
+  tab = open_blank_tab()
+  record = `{"village":100001,"moves":[{"set_aside":"fox"},"bring_back",{"set_aside":"elm"}]}`
+  tab.store(:local, "journal", `{"entries":[` + record + `,{"village":100000,"moves":["fl`)
+  tab.visit("/")
+  expect tab.address() == "/?village=100001" and aside(tab) == ["Elm"] and order(tab)[10] == "Fox"
+  expect tab.is_visible("Some of your saved work couldn't be read.")
 }

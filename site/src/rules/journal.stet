@@ -2,7 +2,7 @@
 // rules as a live one, and can't hold anything that they forbid.
 import json { Json, RawJson }
 import ./season { Move }
-import ./village { VillageNumber, villages_of_a_kind }
+import ./village { Kind, VillageNumber, kind_of, villages_of_a_kind }
 
 const published_kept = 50
 
@@ -75,11 +75,15 @@ pub fn Journal.moves_at(self, village: VillageNumber) -> List<Move> {
   entry.moves
 }
 
-// The other villages that are undug, or all of the others if none is.
-pub fn Journal.villages_to_try(self, here: VillageNumber) -> List<VillageNumber> {
+// The other villages of a kind that are undug, or all of the others if none is.
+pub fn Journal.villages_to_try(self, here: VillageNumber, kind: Kind) -> List<VillageNumber> {
+  claim not result.is_empty()
+    and every village in result { kind_of(village) == kind and village != here }
+
   known = Set.of(@entries.map(entry => entry.village))
-  others =
-    List.filled_by(villages_of_a_kind, index => VillageNumber(index + 1)).filter(it => it != here)
+  others = List
+    .filled_by(villages_of_a_kind, index => VillageNumber(kind.first_number + index))
+    .filter(it => it != here)
   undug = others.filter(village => not known.has(village))
   if undug.is_empty() { others } else { undug }
 }

@@ -36,10 +36,17 @@ test "there's always another village to try, and it's undug if any is" {
     entries: List.filled_by(99_998, index => Entry { village: index + 1, moves: [:flip] }),
   }
 
-  expect journal.villages_to_try(1) == [99_999]
+  expect journal.villages_to_try(1, :ordinary) == [99_999]
   journal.record(99_999, :flip)
   expect journal.entries.size == 99_999
-  expect journal.villages_to_try(1).size == 99_998 and not journal.villages_to_try(1).has(1)
+  expect journal.villages_to_try(1, :ordinary).size == 99_998
+    and not journal.villages_to_try(1, :ordinary).has(1)
+}
+
+test "a new disturbed village is any undug one from 100001 to 199999" {
+  journal = Journal { entries: [Entry { village: 100_002, moves: [:flip] }] }
+  choices = journal.villages_to_try(1, :disturbed)
+  expect choices.size == 99_998 and choices[..2] == [100_001, 100_003] and choices.last() == 199_999
 }
 
 // There are few, so that a save often lists one twice.

@@ -8,7 +8,7 @@ import ../game
 import ../rules/journal { Entry }
 import ../rules/score { top_score }
 import ../rules/season { replay }
-import ../rules/village { Village, village_label }
+import ../rules/village { Kind, Village, kind_of, village_label }
 
 pub view VillageMenu() {
   live others = game.journal.entries.filter(entry => entry.village != game.number)
@@ -17,9 +17,11 @@ pub view VillageMenu() {
     view label() {
       <Icon name={icons.map_pin}/>{village_label(game.number)}<Icon name={icons.chevron_down}/>
     }
-    <menus.MenuItem on.click={go_to_new_village()}>
-      <Icon name={icons.shovel}/>"New village"
-    </menus.MenuItem>
+    for kind in Kind.all {
+      <menus.MenuItem on.click={go_to_new_village(kind)}>
+        <Icon name={icons.shovel}/>"New {kind.name} village"
+      </menus.MenuItem>
+    }
     <menus.MenuItem on.click={copy_link()}>
       <Icon name={icons.link}/>"Copy a link to {game.name}"
     </menus.MenuItem>
@@ -34,9 +36,11 @@ pub view VillageMenu() {
 
 // What's offered once a season is over.
 pub view Onward() {
-  <button class="primary" on.click={go_to_new_village()}>
-    <Icon name={icons.shovel}/>"Dig a new village"
-  </button>
+  for kind in Kind.all {
+    <button class.primary={kind == kind_of(game.number)} on.click={go_to_new_village(kind)}>
+      <Icon name={icons.shovel}/>"Dig a new {kind.name} village"
+    </button>
+  }
   <button on.click={copy_link()}>
     <Icon name={icons.link}/>"Challenge a friend to {game.name}"
   </button>
@@ -48,8 +52,8 @@ fn progress(entry: Entry) -> Text {
   "{score.points(season.notebook, village)} of {top_score} right"
 }
 
-fn go_to_new_village() {
-  choices = game.journal.villages_to_try(game.number)
+fn go_to_new_village(kind: Kind) {
+  choices = game.journal.villages_to_try(game.number, kind)
   router.push("?village={choices[Random.below(choices.size)]}")
 }
 
