@@ -20,23 +20,49 @@ pub data Mixing { pit: Pit, date: Decade, earlier: Decade } where 20 <= date - e
 // Eleven dates, from the oldest, that span at least 450 years. Each is 20 to 90 years from the
 // next, and at least two of those gaps are 20.
 pub spec fn is_uneven(dates: [Decade]) -> Bool {
-  dates.size == 11
-    and dates[10] - dates[0] >= 45
-    and (every at in 0..10 { 2 <= dates[at + 1] - dates[at] <= 9 })
-    and range_list(0, 10).count(at => dates[at + 1] - dates[at] == 2) >= 2
+  dates.size == 11 and dates[10] - dates[0] >= 45 and are_uneven(gaps_between(dates))
+}
+
+spec fn gaps_between(dates: [Decade]) -> [Int] {
+  range_list(0, dates.size - 1).map(at => dates[at + 1] - dates[at])
+}
+
+spec fn are_uneven(gaps: [Int]) -> Bool {
+  gaps.count_of(2) >= 2 and every gap in gaps { 2 <= gap <= 9 }
 }
 
 pub fn invent_clean_dates(edit rng: Rng) -> List<Decade> {
   claim is_uneven(result)
+  claim every later in 0..result.size {
+    every at in 0..later { result[later] - result[at] >= 2 }
+  }
 
   gaps = invent_gaps(edit rng)
-  oldest = rng.between(0, last_decade - gaps.sum())
-  List.filled_by(gap_count + 1, at => Decade(oldest + gaps[..at].sum()))
+  var dates: List<Decade> = [rng.between(0, last_decade - gaps.sum())]
+  for done, gap in gaps {
+    invariant dates.size == done + 1 and dates[done] == dates[0] + gaps[..done].sum()
+    invariant dates[0] + gaps.sum() <= last_decade
+    invariant every at in 0..done { dates[at + 1] - dates[at] == gaps[at] }
+    invariant every later in 0..dates.size {
+      every at in 0..later { dates[later] - dates[at] >= 2 }
+    }
+
+    dates.push(dates[done] + gap)
+  }
+
+  prove gaps_between(dates) == gaps
+  dates
 }
 
 fn invent_gaps(edit rng: Rng) -> List<Int> {
+  claim result.size == 10 and 45 <= result.sum() <= 60 and are_uneven(result)
+
   var gaps: List<Int> = [shortest_gap, shortest_gap]
   while gaps.size < gap_count {
+    invariant gaps.size <= gap_count and are_uneven(gaps)
+    invariant gaps.sum() + longest_gap * (gap_count - gaps.size) >= shortest_span
+    invariant gaps.sum() + shortest_gap * (gap_count - gaps.size) <= last_decade
+
     // Whatever this gap is, those to come can still bring the span within its limits.
     to_come = gap_count - gaps.size - 1
     least = max(shortest_gap, shortest_span - gaps.sum() - longest_gap * to_come)
@@ -49,7 +75,10 @@ fn invent_gaps(edit rng: Rng) -> List<Int> {
 }
 
 pub fn invent_mixing(clean_dates: [Decade], edit rng: Rng) -> Mixing {
-  proved require is_uneven(clean_dates)
+  proved require every later in 0..clean_dates.size {
+    every at in 0..later { clean_dates[later] - clean_dates[at] >= 2 }
+  }
+
   claim not clean_dates.has(result.date)
 
   lag = rng.between(shortest_lag, longest_lag)

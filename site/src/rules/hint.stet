@@ -2,6 +2,7 @@
 import ./gradient { Estimate }
 import ./notebook { Notebook, all_but }
 import ./pit { Pit }
+import ./style { Style }
 
 // The pit in `row` and the one below it, and how certain their order is.
 pub data Hint { row: Int, upper: Pit, lower: Pit, certainty: Int }
@@ -25,13 +26,16 @@ pub fn least_certain(notebook: Notebook) -> Hint {
   neighbors.min_by(pair => pair.certainty) else panic("eleven pits have neighbors")
 }
 
+spec fn samples_of(notebook: Notebook) -> [List<Style>] {
+  all_but(notebook.aside).map(pit => notebook.finds[Int(pit)])
+}
+
 // The pit that's aside is left out of the analysis, since its finds would pull on all the others.
 fn estimates_by_row(notebook: Notebook) -> List<Estimate> {
-  spec samples = all_but(notebook.aside).map(pit => notebook.finds[Int(pit)])
   claim result.size == notebook.order.size
   claim every row, pit in notebook.order {
     any at, same in all_but(notebook.aside) {
-      same == pit and identical(result[row], gradient.estimates(samples)[at])
+      same == pit and identical(result[row], gradient.estimates(samples_of(notebook))[at])
     }
   }
 
@@ -78,6 +82,12 @@ pub proof fn rests_on_the_finds(first: Notebook, second: Notebook) {
   require identical(first.order, second.order)
   require every pit in first.order { identical(first.finds[Int(pit)], second.finds[Int(pit)]) }
   claim least_certain(first) == least_certain(second)
+
+  prove every pit: Pit { first.order.has(pit) == (pit != first.aside) }
+  prove every pit: Pit { second.order.has(pit) == (pit != second.aside) }
+  prove first.aside == second.aside
+  prove identical(samples_of(first), samples_of(second))
+  prove identical(estimates_by_row(first), estimates_by_row(second))
 }
 
 // The hint never calls an order settled while two neighbors have given the very same fragments.

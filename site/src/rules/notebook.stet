@@ -61,6 +61,7 @@ pub fn Notebook.row_of(self, pit: Pit) -> Row {
   require pit != @aside
   claim @order[result] == pit
 
+  prove all_but(@aside).has(pit) and @order.has(pit)
   @order.find(pit) else panic("every other pit is in the order")
 }
 

@@ -1,6 +1,6 @@
 // Marks an order against the true dates. Counting pairs means that one stray pit costs only as much
 // as it has strayed, though it shifts every pit that it passes.
-import ./notebook { Notebook }
+import ./notebook { Notebook, all_but }
 import ./pit { Pit, pit_count }
 import ./village { Village }
 
@@ -63,6 +63,7 @@ pub fn counted_pairs(notebook: Notebook, village: Village) -> Int {
       45
     }
 
+  proof one_pit_goes_uncounted(notebook, village)
   pits = counted(notebook.order, village).size
   pits * (pits - 1) / 2
 }
@@ -90,7 +91,7 @@ pub fn points(notebook: Notebook, village: Village) -> Int {
   claim if village.mixing is none { result == in_order(notebook.order, village) }
   claim if village.mixing is not none and not is_caught(notebook, village) { result <= 55 }
 
-  proof only_one_order_is_right(notebook.order, village)
+  proof only_one_order_is_right(notebook, village)
   right_pairs(notebook, village) + bonus(notebook, village)
 }
 
@@ -98,6 +99,7 @@ pub fn points(notebook: Notebook, village: Village) -> Int {
 pub fn points_if_flipped(notebook: Notebook, village: Village) -> Int {
   claim result == points_for(notebook.order.reversed(), is_caught(notebook, village), village)
 
+  proof counting_either_way_up(notebook.order, village)
   proof flipping_rights_the_wrong_pairs(counted(notebook.order, village), village)
   wrong_pairs(counted(notebook.order, village), village) + bonus(notebook, village)
 }
@@ -166,6 +168,29 @@ pub proof fn flipping_rights_the_wrong_pairs(order: [Pit], village: Village) {
   }
 }
 
+proof fn one_pit_goes_uncounted(notebook: Notebook, village: Village) {
+  spec is_in_order = village.mixing is some(mixing) and mixing.pit != notebook.aside
+  claim counted(notebook.order, village).size
+    == notebook.order.size - (if is_in_order { 1 } else { 0 })
+
+  if village.mixing is some(mixing) {
+    permutation_count_of(notebook.order, all_but(notebook.aside), mixing.pit)
+    prove all_but(notebook.aside).count_of(mixing.pit) == (if is_in_order { 1 } else { 0 })
+    prove counted(notebook.order, village).size
+      == notebook.order.size - notebook.order.count_of(mixing.pit)
+  }
+}
+
+proof fn counting_either_way_up(order: [Pit], village: Village) {
+  claim counted(order.reversed(), village) == counted(order, village).reversed()
+
+  if order.last() is some(bottom) {
+    above = order[..order.size - 1]
+    counting_either_way_up(above, village)
+    filter_join([bottom], above.reversed(), pit => village.mixing?.pit != pit)
+  }
+}
+
 proof fn pairs_with_the_top(top: Pit, below: [Pit], village: Village) {
   claim in_order([top] + below, village)
     == in_order(below, village) + below.count(pit => village.date(pit) < village.date(top))
@@ -184,15 +209,38 @@ proof fn every_pair_is_right_or_wrong(order: [Pit], village: Village) {
   }
 }
 
-proof fn only_one_order_is_right(order: [Pit], village: Village) {
-  require is_permutation(order, Pit.all)
-  claim if every row in 1..order.size { village.date(order[row - 1]) >= village.date(order[row]) } {
-    order == village.true_order()
-  } by {
-    permutation_sorted(
-      order,
-      village.true_order(),
-      (upper, lower) => village.date(upper) > village.date(lower),
-    )
+proof fn only_one_order_is_right(notebook: Notebook, village: Village) {
+  spec order = notebook.order
+  spec truth = counted(village.true_order(), village)
+  spec has_the_right_pits = notebook.aside == village.mixing?.pit
+  claim if has_the_right_pits { counted(order, village) == order }
+  claim (order == truth) == (has_the_right_pits and is_youngest_first(order, village))
+
+  prove every pit: Pit { order.has(pit) == (pit != notebook.aside) }
+  prove every pit: Pit { truth.has(pit) == (pit != village.mixing?.pit) }
+  counting_keeps_the_order(village.true_order(), village)
+  if has_the_right_pits {
+    filter_all(order, pit => village.mixing?.pit != pit)
+    permutation_filter(village.true_order(), Pit.all, pit => village.mixing?.pit != pit)
+    filter_same(Pit.all, pit => village.mixing?.pit != pit, pit => pit != notebook.aside)
+    prove is_permutation(truth, all_but(notebook.aside))
+    prove is_permutation(order, truth)
+    permutation_distinct(truth, all_but(notebook.aside), pit => village.date(pit))
+    if is_youngest_first(order, village) {
+      permutation_sorted(order, truth, (upper, lower) => village.date(upper) > village.date(lower))
+    }
   }
+}
+
+spec fn is_youngest_first(order: [Pit], village: Village) -> Bool {
+  every row in 0..order.size {
+    every above in 0..row { village.date(order[above]) >= village.date(order[row]) }
+  }
+}
+
+proof fn counting_keeps_the_order(order: [Pit], village: Village) {
+  require is_youngest_first(order, village)
+  claim is_youngest_first(counted(order, village), village)
+
+  if order.size > 0 { counting_keeps_the_order(order[..order.size - 1], village) }
 }

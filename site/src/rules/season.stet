@@ -1,7 +1,9 @@
 // One season at the dig. Everything that a player can do is a Move, and goes through `play`.
 import random
 import ./deposit { Deposit, fragments_in_a_pit }
-import ./notebook { Notebook, Row, is_placed, is_swapped, two_placings_swap, with_bottom_row }
+import ./notebook {
+  Notebook, Row, all_but, is_placed, is_swapped, two_placings_swap, with_bottom_row,
+}
 import ./pit { Pit, pit_count }
 import ./style { Style }
 import ./village { Village, kind_of }
@@ -233,6 +235,8 @@ fn Season.date(edit self, first: Pit, second: Pit) {
 
 // A claim can't call a method that edits, so claims play a move through this.
 fn after(take season: Season, move: Move) -> Season {
+  claim never panics
+
   season.play(move)
   season
 }
@@ -290,6 +294,8 @@ pub proof fn a_swap_moves_two_pits(season: Season, first: Pit, second: Pit) {
   claim swapped.days_left() == season.days_left()
   claim is_swapped(notebook.order, a, b, swapped.notebook.order)
 
+  permutation_distinct(notebook.order, all_but(notebook.aside), pit => pit)
+  permutation_distinct(halfway.notebook.order, all_but(notebook.aside), pit => pit)
   two_placings_swap(notebook.order, a, b, halfway.notebook.order, swapped.notebook.order)
 }
 

@@ -59,8 +59,13 @@ pub fn Village.new(number: VillageNumber) -> Village {
 
   var dates = disturbance.invent_clean_dates(edit rng)
   mixing = disturbance.invent_mixing(dates, edit rng)
+  spec in_time = dates
   rng.shuffle(edit dates)
+  proof permutation_distinct(dates, in_time, date => date)
+  proof permutation_sorted(dates.sorted(), in_time, (earlier, later) => earlier < later)
+  spec clean = dates
   dates.insert(Int(mixing.pit), mixing.date)
+  prove dates.without(Int(mixing.pit)) == clean
   Village { number, history, founded_bc, dates, mixing }
 }
 

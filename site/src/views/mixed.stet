@@ -22,7 +22,10 @@ view Fifty(village: Village, decade: Decade, note: Str) {
   live fifty = fifty_from(village.history, decade)
 
   <div class="fifty">
-    <p><strong>"{@fifty.sum()} fragments from {village.year_bc(decade)} BC,"</strong> " " <span class="note">{note}</span></p>
+    <p>
+      <strong>"{@fifty.sum()} fragments from {village.year_bc(decade)} BC,"</strong> " "
+      <span class="note">{note}</span>
+    </p>
     <div class="band" aria-hidden="true">
       for style in village.history.succession() {
         <span class="ware-{style.name}" style.flex-grow={@fifty[Int(style)]}></span>
