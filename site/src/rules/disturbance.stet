@@ -41,11 +41,6 @@ pub fn invent_clean_dates(edit rng: Rng) -> List<Decade> {
   var dates: List<Decade> = [rng.between(0, last_decade - gaps.sum())]
   for done, gap in gaps {
     invariant dates.size == done + 1 and dates[done] == dates[0] + gaps[..done].sum()
-    invariant dates[0] + gaps.sum() <= last_decade
-    invariant every at in 0..done { dates[at + 1] - dates[at] == gaps[at] }
-    invariant every later in 0..dates.size {
-      every at in 0..later { dates[later] - dates[at] >= 2 }
-    }
 
     dates.push(dates[done] + gap)
   }

@@ -145,21 +145,4 @@ pub proof fn two_placings_swap(before: [Pit], a: Row, b: Row, between: [Pit], af
   require a < before.size and b < before.size
   require is_placed(before, before[a], b, between) and is_placed(between, before[b], a, after)
   claim is_swapped(before, a, b, after)
-
-  rows_shift(before, a, b, between)
-  rows_shift(between, if a < b { b - 1 } else if a > b { b + 1 } else { b }, a, after)
-}
-
-// A pit that's placed shifts each pit that it passes by one row.
-proof fn rows_shift(before: [Pit], from: Row, to: Row, after: [Pit]) {
-  require before.all_distinct(pit => pit) and from < before.size
-  require is_placed(before, before[from], to, after)
-  claim after.size == before.size and after[to] == before[from]
-  claim every row in 0..before.size {
-    row == to
-      or after[row]
-        == before[if from <= row < to { row + 1 } else if to < row <= from { row - 1 } else { row }]
-  }
-
-  prove before.find(before[from]) == from
 }

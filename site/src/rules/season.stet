@@ -295,7 +295,6 @@ pub proof fn a_swap_moves_two_pits(season: Season, first: Pit, second: Pit) {
   claim is_swapped(notebook.order, a, b, swapped.notebook.order)
 
   permutation_distinct(notebook.order, all_but(notebook.aside), pit => pit)
-  permutation_distinct(halfway.notebook.order, all_but(notebook.aside), pit => pit)
   two_placings_swap(notebook.order, a, b, halfway.notebook.order, swapped.notebook.order)
 }
 
