@@ -275,8 +275,7 @@ pub fn Verdict.agreement(self, notebook: Notebook) -> Agreement {
   if notebook.row_of(@older) > notebook.row_of(@younger) { :agrees } else { :disagrees }
 }
 
-// A swap isn't a Move of its own, because a tab that still has the first release open would take
-// the whole save for unreadable, and write over it.
+// A swap isn't a Move of its own, so that every release can read an ordinary village's moves.
 pub fn swapping(notebook: Notebook, first: Pit, second: Pit) -> [Move; 2] {
   [:place(first, notebook.row_of(second)), :place(second, notebook.row_of(first))]
 }
