@@ -39,6 +39,23 @@ its first readable record counts. A notice stays until it's dismissed, or you go
 
 It's written in Stet, whose pages are experimental. This one has only been tried in Chromium.
 
+## Undo
+
+"Undo", beside "Flip", takes back your last step, for free. Pressing it again takes back the one
+before, as far as the start of the season, and then it's disabled. There's no redo. Ctrl+Z or Cmd+Z
+does the same, except while a dialog or a menu is open, or a row is being moved.
+
+- **A step is one thing that you did to the rows, the columns or the pit that's aside:** a drag, a
+  move by the keys, a flip, a swap, "Line up styles", or setting a pit aside or bringing it back. If
+  it changed nothing, it isn't a step.
+- **Digging, the test and publishing aren't steps,** since you can't unsee what they showed. Undo
+  goes past a dig or the test to the step before it, and your finds, days and verdict stay as they
+  are. Nothing can be undone once you've published.
+- **Each village has its own steps,** which are saved with its moves, and shared by every tab. An
+  Undo counts as working on that village.
+- **Seasons that were saved before there was an Undo have their steps too,** though a swap in one may
+  take two presses.
+
 ## Disturbed villages
 
 Villages 1 to 99999 are ordinary, and 100001 to 199999 are disturbed. The menu and the reveal offer a
@@ -71,8 +88,9 @@ uneven, and the page says from the start that one pit is mixed.
 ## Limits
 
 - **Two tabs that save at one instant may lose work,** even at different villages.
-- **So may a tab that's left open on an older release.** It can't read a disturbed village's moves, and
-  drops them when it next saves. The first release then drops every other village too.
+- **So may a tab that's left open on an older release.** It can't read the moves of a village where
+  you've since used Undo or "Swap the two", or of a disturbed one if it's older than those, and drops
+  them when it next saves. The first release then drops every other village too.
 - **One verdict can't settle whether to swap or to flip.** The advice goes only by the rows between
   the two pits. A swap won't right an order that's upside down, and a flip will still ruin a good one
   in which a tested pit has strayed far. "Your order agrees" is only about those two pits.
@@ -95,6 +113,9 @@ These must always hold:
 - In both kinds of village, fragments are drawn without replacement from fixed whole-number
   inventories, and each style's popularity has a single peak.
 - Nothing can be set aside in an ordinary village, even by an edited save.
+- Undo leaves the rows, the columns and the pit that's aside exactly as they were before the step.
+- Undo at one village changes nothing at another.
+- Undo never gives back a day or the test, or takes away a fragment or the verdict.
 
 | Rule | Proved | Only tested |
 |-|-|-|
