@@ -86,6 +86,18 @@ pub fn Notebook.place(edit self, pit: Pit, row: Row) {
   @order.insert(row, pit)
 }
 
+// Each of the two pits is where the other was, and no other has moved.
+pub spec fn is_swapped(before: [Pit], first: Pit, second: Pit, after: [Pit]) -> Bool {
+  after == before.map(pit => if pit == first { second } else if pit == second { first } else { pit })
+}
+
+pub fn Notebook.swap(edit self, first: Pit, second: Pit) {
+  require first != @aside and second != @aside
+  claim is_swapped(old @order, first, second, @order) and @finds == old @finds
+
+  @order.swap(@row_of(first), @row_of(second))
+}
+
 pub fn Notebook.flip(edit self) {
   claim @order == (old @order).reversed() and @finds == old @finds
 
@@ -131,18 +143,4 @@ fn Notebook.middle_row(self, style: Style) -> Int {
   }
 
   1000 * moment / max(total, 1)
-}
-
-// The pits in two rows have changed places, and the others haven't moved.
-pub spec fn is_swapped(before: [Pit], a: Row, b: Row, after: [Pit]) -> Bool {
-  after.size == before.size and every row in 0..before.size {
-    after.get(row) == before.get(if row == a { b } else if row == b { a } else { row })
-  }
-}
-
-pub proof fn two_placings_swap(before: [Pit], a: Row, b: Row, between: [Pit], after: [Pit]) {
-  require before.all_distinct(pit => pit) and between.all_distinct(pit => pit)
-  require a < before.size and b < before.size
-  require is_placed(before, before[a], b, between) and is_placed(between, before[b], a, after)
-  claim is_swapped(before, a, b, after)
 }

@@ -1,9 +1,7 @@
 // One season at the dig. Everything that a player can do is a Move, and goes through `play`.
 import random
 import ./deposit { Deposit, fragments_in_a_pit }
-import ./notebook {
-  Notebook, Row, all_but, is_placed, is_swapped, two_placings_swap, with_bottom_row,
-}
+import ./notebook { Notebook, Row, is_placed, is_swapped, with_bottom_row }
 import ./pit { Pit, pit_count }
 import ./style { Style }
 import ./village { Village, kind_of }
@@ -22,6 +20,7 @@ pub type Move =
   | publish
   | set_aside(Pit)
   | bring_back
+  | swap(Pit, Pit)
 
 // What the laboratory reported.
 pub data Verdict { older: Pit, younger: Pit }
@@ -138,6 +137,7 @@ spec fn allows(season: Season, move: Move) -> Bool {
       are_two_in_order(season.notebook, first, second) and season.verdict is none
     :place(pit, row) => season.notebook.aside != pit and row < season.notebook.order.size
     :set_aside(_) => season.village.number >= 100_001
+    :swap(first, second) => season.notebook.aside != first and season.notebook.aside != second
     else => true
   }
 }
@@ -154,6 +154,7 @@ spec fn is_rearranged(before: Notebook, move: Move, after: [Pit]) -> Bool {
     :set_aside(pit) =>
       after == with_bottom_row(before.order, before.aside).filter(other => other != pit)
     :bring_back => after == with_bottom_row(before.order, before.aside)
+    :swap(first, second) => is_swapped(before.order, first, second, after)
     else => after == before.order
   }
 }
@@ -212,6 +213,9 @@ pub fn Season.play(edit self, move: Move) {
     :publish => @is_published = true
     :set_aside(pit) => if @is_disturbed() { @notebook.set_aside(pit) }
     :bring_back => @notebook.bring_back()
+    :swap(first, second) => if @notebook.aside != first and @notebook.aside != second {
+      @notebook.swap(first, second)
+    }
   }
 }
 
@@ -273,28 +277,6 @@ pub type Agreement = agrees | disagrees | one_is_aside
 pub fn Verdict.agreement(self, notebook: Notebook) -> Agreement {
   if notebook.aside == @older or notebook.aside == @younger { return :one_is_aside }
   if notebook.row_of(@older) > notebook.row_of(@younger) { :agrees } else { :disagrees }
-}
-
-// A swap isn't a Move of its own, so that every release can read an ordinary village's moves.
-pub fn swapping(notebook: Notebook, first: Pit, second: Pit) -> [Move; 2] {
-  [:place(first, notebook.row_of(second)), :place(second, notebook.row_of(first))]
-}
-
-// A swap is free, puts each of the two pits where the other was, and moves no other.
-pub proof fn a_swap_moves_two_pits(season: Season, first: Pit, second: Pit) {
-  require not season.is_published
-  require season.notebook.aside != first and season.notebook.aside != second
-
-  spec notebook = season.notebook
-  spec a = notebook.row_of(first)
-  spec b = notebook.row_of(second)
-  spec halfway = after(season, swapping(notebook, first, second)[0])
-  spec swapped = after(halfway, swapping(notebook, first, second)[1])
-  claim swapped.days_left() == season.days_left()
-  claim is_swapped(notebook.order, a, b, swapped.notebook.order)
-
-  permutation_distinct(notebook.order, all_but(notebook.aside), pit => pit)
-  two_placings_swap(notebook.order, a, b, halfway.notebook.order, swapped.notebook.order)
 }
 
 // All that a page can read from a season before it's published.

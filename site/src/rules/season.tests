@@ -65,6 +65,16 @@ test "a pit that's aside can be dug, but not tested or placed, and leaves no twe
   expect season.notebook.order == Pit.all.filter(pit => pit != :elm)
 }
 
+test "a swap moves just its two pits, for free, unless one of them is aside" {
+  season = replay(Village(1), [:swap(:elm, :crow), :swap(:fox, :fox)])
+  expect season.notebook.order
+    == [Pit.alder, Pit.badger, Pit.elm, Pit.dock, Pit.crow] + Pit.all[5..]
+  expect season.days_left() == 24
+
+  refused: List<Move> = [:set_aside(:elm), :swap(:elm, :crow), :swap(:fox, :elm)]
+  expect replay(Village(100_001), refused).notebook.order == Pit.all.filter(pit => pit != :elm)
+}
+
 test "the test goes by the mixed pit's own date" {
   // Heron is mixed. Its date is between Elm's and Crow's, and its earlier one is long before both.
   village = Village(100_001)

@@ -3,7 +3,7 @@ import icons { Icon }
 import ../game
 import ../rules/notebook { all_but }
 import ../rules/pit { Pit }
-import ../rules/season { Verdict, swapping, test_days }
+import ../rules/season { Verdict, test_days }
 
 pub view Laboratory() {
   <section class="sheet laboratory" id="laboratory" aria-label="Dating test" tabindex="-1">
@@ -74,7 +74,7 @@ view Report(verdict: Verdict) {
   if @agreement == :disagrees {
     <div class="row remedies">
       if game.notebook.are_close(verdict.older, verdict.younger) {
-        <button class="small" on.click={swap(verdict)}>
+        <button class="small" on.click={game.play(:swap(verdict.older, verdict.younger))}>
           <Icon name={icons.shuffle}/>"Swap the two"
         </button>
       }
@@ -83,8 +83,4 @@ view Report(verdict: Verdict) {
       </button>
     </div>
   }
-}
-
-fn swap(verdict: Verdict) {
-  for move in swapping(game.notebook, verdict.older, verdict.younger) { game.play(move) }
 }
