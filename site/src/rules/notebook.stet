@@ -17,6 +17,14 @@ pub type Notebook {
 }
   claim is_permutation(@order, all_but(@aside)) and is_permutation(@columns, Style.all)
 
+// How a notebook was laid out at some time. It has no finds, so going back to it loses none.
+pub type Arrangement {
+  pub readonly order: List<Pit>,
+  pub readonly aside: Pit?,
+  pub readonly columns: List<Style>,
+}
+  claim is_permutation(@order, all_but(@aside)) and is_permutation(@columns, Style.all)
+
 // The pits from west to east, without the one that's aside.
 pub fn all_but(aside: Pit?) -> List<Pit> {
   claim every pit: Pit { result.has(pit) == (pit != aside) }
@@ -36,6 +44,20 @@ pub fn Notebook.record(edit self, pit: Pit, found: [Style]) {
   claim every other in 0..pit_count { other == Int(pit) or @finds[other] == old @finds[other] }
 
   @finds[Int(pit)] = found
+}
+
+pub fn Notebook.arrangement(self) -> Arrangement {
+  claim result.order == @order and result.aside == @aside and result.columns == @columns
+
+  Arrangement { order: @order, aside: @aside, columns: @columns }
+}
+
+pub fn Notebook.restore(edit self, earlier: Arrangement) {
+  claim @arrangement() == earlier and @finds == old @finds
+
+  @order = earlier.order
+  @aside = earlier.aside
+  @columns = earlier.columns
 }
 
 pub fn Notebook.sample_size(self, pit: Pit) -> Size { @finds[Int(pit)].size }

@@ -1,7 +1,7 @@
 // One season at the dig. Everything that a player can do is a Move, and goes through `play`.
 import random
 import ./deposit { Deposit, fragments_in_a_pit }
-import ./notebook { Notebook, Row, is_placed, is_swapped, with_bottom_row }
+import ./notebook { Arrangement, Notebook, Row, is_placed, is_swapped, with_bottom_row }
 import ./pit { Pit, pit_count }
 import ./style { Style }
 import ./village { Village, kind_of }
@@ -21,6 +21,7 @@ pub type Move =
   | set_aside(Pit)
   | bring_back
   | swap(Pit, Pit)
+  | undo
 
 // What the laboratory reported.
 pub data Verdict { older: Pit, younger: Pit }
@@ -30,6 +31,8 @@ pub type Season {
   village: Village,
   deposits: List<Deposit>,
   pub readonly notebook: Notebook,
+  // The chart as it was before each step that hasn't been taken back. The latest is last.
+  before_steps: List<Arrangement> = [],
   pub readonly days_dug: Size = 0,
   pub readonly last_dug: Pit? = none,
   pub readonly verdict: Verdict? = none,
@@ -49,6 +52,7 @@ pub type Season {
   }
   // Nothing is ever aside in an ordinary village, whatever a save says.
   claim @notebook.aside is none or @village.number >= 100_001
+  claim every earlier in @before_steps { earlier.aside is none or @village.number >= 100_001 }
 
 // A season begins with a few fragments from the surface of each pit.
 pub fn Season.new(take village: Village) -> Season {
@@ -58,7 +62,7 @@ pub fn Season.new(take village: Village) -> Season {
 
   // The chart starts the same at every village, so it gives nothing away.
   claim result.notebook.order == Pit.all and result.notebook.columns == Style.all
-  claim result.notebook.aside is none
+  claim result.notebook.aside is none and result.before_steps.is_empty()
 
   deposits = Pit.all.map(pit => surveyed(village, pit))
   var notebook = Notebook([List<Style>(); pit_count])
@@ -96,6 +100,12 @@ pub fn Season.can_date(self) -> Bool {
   }
 
   not @is_published and @verdict is none and @days_left() >= test_days
+}
+
+pub fn Season.can_undo(self) -> Bool {
+  claim result == allows(self, :undo)
+
+  not @is_published and not @before_steps.is_empty()
 }
 
 pub fn Season.is_disturbed(self) -> Bool { kind_of(@village.number) == :disturbed }
@@ -138,6 +148,7 @@ spec fn allows(season: Season, move: Move) -> Bool {
     :place(pit, row) => season.notebook.aside != pit and row < season.notebook.order.size
     :set_aside(_) => season.village.number >= 100_001
     :swap(first, second) => season.notebook.aside != first and season.notebook.aside != second
+    :undo => season.before_steps.size > 0
     else => true
   }
 }
@@ -172,9 +183,21 @@ pub fn Season.play(edit self, move: Move) {
   spec is_allowed = allows(old self, move)
   claim if not is_allowed { identical(self, old self) }
   claim if is_allowed { @days_left() == old @days_left() - days_for(move) }
-  claim if is_allowed { is_rearranged(old @notebook, move, @notebook.order) }
-  claim if is_allowed { @notebook.aside == aside_after(old @notebook.aside, move) }
-  claim move == :line_up_columns or @notebook.columns == old @notebook.columns
+  claim if is_allowed and move != :undo {
+    is_rearranged(old @notebook, move, @notebook.order)
+      and @notebook.aside == aside_after(old @notebook.aside, move)
+  }
+
+  claim move is :line_up_columns | :undo or @notebook.columns == old @notebook.columns
+
+  // Any other move is one step if it changes the chart, and an undo takes back the latest.
+  claim if is_allowed and move == :undo {
+    old @before_steps == @before_steps + [@notebook.arrangement()]
+  } else if @notebook.arrangement() == old @notebook.arrangement() {
+    @before_steps == old @before_steps
+  } else {
+    @before_steps == old @before_steps + [old @notebook.arrangement()]
+  }
 
   // A dig adds six fragments from its own pit. Nothing else touches a pit, or what it'll give next.
   claim every pit: Pit {
@@ -202,6 +225,7 @@ pub fn Season.play(edit self, move: Move) {
   claim if old @is_published { identical(self, old self) }
 
   if @is_published { return }
+  before = @notebook.arrangement()
   match move {
     :dig(pit) => @dig(pit)
     :date(first, second) => @date(first, second)
@@ -216,7 +240,11 @@ pub fn Season.play(edit self, move: Move) {
     :swap(first, second) => if @notebook.aside != first and @notebook.aside != second {
       @notebook.swap(first, second)
     }
+    // Dropping the step and replaying the rest could refuse a later test, and give back its days.
+    :undo => if @before_steps.pop() is some(earlier) { @notebook.restore(earlier) }
   }
+
+  if move != :undo and @notebook.arrangement() != before { @before_steps.push(before) }
 }
 
 fn Season.dig(edit self, pit: Pit) {
@@ -279,9 +307,10 @@ pub fn Verdict.agreement(self, notebook: Notebook) -> Agreement {
   if notebook.row_of(@older) > notebook.row_of(@younger) { :agrees } else { :disagrees }
 }
 
-// All that a page can read from a season before it's published.
+// All that a page can read from a season before it's published, now or by undoing.
 spec fn look_alike(first: Season, second: Season) -> Bool {
   identical(first.notebook, second.notebook)
+    and first.before_steps == second.before_steps
     and (first.days_dug, first.last_dug, first.verdict)
       == (second.days_dug, second.last_dug, second.verdict)
     and (first.is_published, first.is_disturbed()) == (second.is_published, second.is_disturbed())

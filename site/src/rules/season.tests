@@ -88,3 +88,61 @@ test "an ordinary village takes no notice of a save that sets pits aside" (moves
   (edited, plain) = (replay(Village(99_999), moves), replay(Village(99_999), usual))
   expect edited.notebook == plain.notebook and edited.verdict == plain.verdict
 }
+
+test "undo goes past digs and the test, and gives back neither" {
+  spent: List<Move> = [:dig(:elm), :date(:elm, :fox), :dig(:fox)]
+  expect not replay(Village(1), spent).can_undo()
+
+  season = replay(Village(1), [Move.flip] + spent + [Move.undo, Move.undo, Move.date(:ivy, :jay)])
+  expect season.notebook == replay(Village(1), spent).notebook and not season.can_undo()
+  expect season.verdict == Verdict { older: :fox, younger: :elm } and season.days_left() == 18
+}
+
+test "undo can put a tested pit aside again, and the verdict stays" {
+  season = replay(Village(100_001), [:set_aside(:elm), :bring_back, :date(:heron, :elm), :undo])
+  expect season.notebook.aside == :elm and season.days_left() == 20
+  expect season.verdict == Verdict { older: :heron, younger: :elm }
+}
+
+test "undo gives the columns that there were, though lining up would now give others" {
+  lined_up = replay(Village(1), [:line_up_columns]).notebook.columns
+  moves = [Move.line_up_columns] + digs(:alder, 8) + digs(:lark, 8) + [Move.line_up_columns]
+  expect replay(Village(1), moves).notebook.columns != lined_up
+  expect replay(Village(1), moves + [Move.undo]).notebook.columns == lined_up
+}
+
+test "a move that changes nothing isn't a step" {
+  idle: List<Move> = [:place(:fox, 5), :swap(:elm, :elm), :bring_back, :set_aside(:elm), :undo]
+  expect not replay(Village(1), idle).can_undo()
+  expect not replay(Village(1), idle[..4]).can_undo()
+  expect not replay(Village(100_001), [:set_aside(:elm), :set_aside(:elm), :undo]).can_undo()
+}
+
+test "nothing is undone after publishing" {
+  expect not replay(Village(1), [:flip, :publish]).can_undo()
+  season = replay(Village(1), [:flip, :publish, :undo])
+  expect season.is_published and season.notebook.order == Pit.all.reversed()
+}
+
+test "after any moves, undo retraces each chart that was shown, back to the first" (
+  moves: List<Move>,
+) {
+  var season = Season(Village(each(1, 100_001)))
+  var shown = [chart_of(season)].list()
+  for move in moves.filter(it => it != :publish) + List.filled(moves.size, Move.undo) {
+    season.play(move)
+    if move == :undo {
+      if shown.size > 1 { _ = shown.pop() }
+    } else if shown.last() != chart_of(season) {
+      shown.push(chart_of(season))
+    }
+
+    expect shown.last() == chart_of(season) and season.can_undo() == (shown.size > 1)
+  }
+
+  expect chart_of(season) == (Pit.all.list(), Style.all.list(), none)
+}
+
+fn chart_of(season: Season) -> (List<Pit>, List<Style>, Pit?) {
+  (season.notebook.order, season.notebook.columns, season.notebook.aside)
+}
