@@ -1,5 +1,5 @@
-import test_tabs { BrowserTab, css, open_tab, wait }
-import ./playing { days_left, dig, open_arranged, order, place, style_of, true_order }
+import test_tabs { BrowserTab, css, open_tab }
+import ./playing { days_left, dig, drag_to_row, open_arranged, order, place, style_of, true_order }
 
 with test_tabs
 
@@ -67,17 +67,6 @@ test "a pit stays where it's dropped" {
 }
 
 fn lattice_swell(tab: BrowserTab) -> Text? { tab.attribute(css(".ware-lattice .swell path"), "d") }
-
-// Leaves the pointer down.
-fn drag_to_row(tab: BrowserTab, pit: Str, row: Int) {
-  height = tab.bounding_box(css("#row-{pit}")).height
-  tab.point_at(css("#row-{pit}"), 20.0, height / 2.0)
-  tab.pointer_down()
-  for nudge in [4.0, 0.0] {
-    tab.point_at(css(".rows"), 50.0, height * (F64(row) + 0.5) + nudge)
-    wait(300ms)
-  }
-}
 
 test "Flip turns the order over, and the styles line up with it" {
   tab = open_arranged(true_order)

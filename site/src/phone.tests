@@ -42,6 +42,41 @@ test "a finger sets a pit aside, digs it and brings it back, and the page never 
   expect tab.texts(css("#true-order small"))[..2] == ["2820", "2840"]
 }
 
+test "a finger undoes a season that was saved before Undo, and all four buttons can be read" {
+  tab = open_phone()
+  moves = `[{"place":["lark",0]},{"set_aside":"elm"}]`
+  tab.store(:local, "journal", `{"entries":[{"village":100001,"moves":` + moves + "}]}")
+  tab.visit("/?village=100001")
+  (above, below): (List<Text>, List<Text>) =
+    (["Alder", "Badger", "Crow", "Dock"], ["Fox", "Gorse", "Heron", "Ivy", "Jay", "Kite"])
+  expect order(tab) == ["Lark"] + above + below and aside(tab) == ["Elm"]
+  expect_whole_tools(tab)
+
+  tab.tap("Undo")
+  wait(1s)
+  expect order(tab) == ["Lark"] + above + ["Elm"] + below and aside(tab).is_empty()
+  expect_whole_tools(tab)
+
+  tab.tap("Undo")
+  expect order(tab) == above + ["Elm"] + below + ["Lark"] and tab.is_disabled("Undo")
+  expect_whole_tools(tab)
+}
+
+// Each button is within the window, has room for its words, and comes after the one before it.
+fn expect_whole_tools(tab: BrowserTab) {
+  labels: List<Text> = ["Undo", "Flip", "Line up styles", "Set a pit aside"]
+  expect tab.texts(css(".tools button")) == labels and not tab.overflows_horizontally(css("html"))
+  boxes = labels.map(label => tab.bounding_box(label))
+  for at, box in boxes {
+    expect 0.0 <= box.x
+      and box.x + box.width <= 360.0
+      and not tab.overflows_horizontally(labels[at])
+    expect boxes[..at].all(
+      other => other.x + other.width <= box.x or other.y + other.height <= box.y
+    )
+  }
+}
+
 test "the menu's button is whole on a phone, with the longest number or name" {
   (number, label) = each(
     (99_999, "Reedcombe (99999)"),

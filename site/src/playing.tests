@@ -1,6 +1,6 @@
 // What the page tests share. They play village 1, Marlmere, whose pits are in this order.
 import json
-import test_tabs { BrowserTab, css, open_blank_tab, role }
+import test_tabs { BrowserTab, css, open_blank_tab, role, wait }
 import ./rules/journal { Entry, Journal }
 import ./rules/pit { Pit }
 import ./rules/season { Move }
@@ -28,6 +28,17 @@ pub fn place(tab: BrowserTab, name: Str, row: Int) {
   }
 
   tab.press("space")
+}
+
+// Leaves the pointer down.
+pub fn drag_to_row(tab: BrowserTab, pit: Str, row: Int) {
+  height = tab.bounding_box(css("#row-{pit}")).height
+  tab.point_at(css("#row-{pit}"), 20.0, height / 2.0)
+  tab.pointer_down()
+  for nudge in [4.0, 0.0] {
+    tab.point_at(css(".rows"), 50.0, height * (F64(row) + 0.5) + nudge)
+    wait(300ms)
+  }
 }
 
 // Opens a saved season whose pits are already in this order, which is quicker than moving each one.

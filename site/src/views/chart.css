@@ -105,16 +105,20 @@
 
 .finds-label { padding-left: 0.2rem; }
 
+/* The tools take a line of their own before they'd squeeze out the smoothness. */
 .chart-foot {
-  grid-template-columns: calc(var(--handle) + var(--name)) 1fr auto;
+  display: flex;
+  flex-wrap: wrap;
+  justify-content: end;
   padding-top: 0.4rem;
   align-items: center;
 }
 
-.chart-foot .end-label { align-self: start; }
+.chart-foot .end-label { align-self: start; width: calc(var(--handle) + var(--name)); }
 
 .smoothness {
   display: flex;
+  flex: 1 1 15rem;
   align-items: center;
   gap: 0.75rem;
   font-size: 0.85rem;
@@ -145,5 +149,6 @@
   .pit-action button { width: 2.1rem; min-width: 0; height: 2.1rem; min-height: 0; padding: 0; }
   .sample-size, .end-label { font-size: 0.68rem; gap: 0.1rem; }
   .dig-word, .end-label :global(svg) { display: none; }
-  .tools { grid-column: 1 / -1; justify-content: center; }
+  .smoothness { flex-basis: 0; min-width: 0; }
+  .tools { flex-basis: 100%; justify-content: center; }
 }

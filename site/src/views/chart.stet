@@ -43,7 +43,7 @@ pub view Chart() {
         }
       </sortable.Column>
     </div>
-    <div class="chart-row chart-foot">
+    <div class="chart-foot">
       <p class="end-label"><Icon name={icons.arrow_down}/>"Oldest"</p>
       <Smoothness percent={swell.smoothness(game.notebook, @order)}/>
       <Tools/>
@@ -182,6 +182,14 @@ view Smoothness(percent: Int) {
 
 view Tools() {
   <div class="tools">
+    <button
+      class="small ghost"
+      data-tip="Take back your last change to the rows or columns"
+      disabled={not game.season.can_undo()}
+      on.click={game.play(:undo)}
+    >
+      <Icon name={icons.undo}/>"Undo"
+    </button>
     <button
       class="small ghost"
       data-tip="Turn the whole order upside down"
