@@ -1,5 +1,6 @@
 // Jars Go Out of Fashion: a game of putting rubbish pits in time order by their pottery.
 import widgets/dialog
+import widgets/shortcuts
 import widgets/toasts
 import widgets/tooltips
 import ./game
@@ -32,8 +33,22 @@ claim never uses Village.new except [game.hidden_village, villages.progress]
 // Nor may it dig or publish a copy of the season, to see what would come up.
 claim never uses Season.play except [season.replay]
 
+// Dialogs and menus are only drawn while they're open.
+const busy_parts = "dialog, [role=menu], .is-moving-row"
+
+// The shortcuts that work just now.
+fn commands() -> List<shortcuts.Command<Text>> {
+  if not game.season.can_undo() or not Window.find(busy_parts, "id").is_empty() { return [] }
+  [shortcuts.Command { id: "undo", label: "Undo", keys: "mod+z" }]
+}
+
 view Page() {
-  <div class="page">
+  var listener = shortcuts.Listener()
+
+  <div
+    class="page"
+    on.keydown={if @listener.press(event, commands()) is not none { game.play(:undo) }}
+  >
     <Paints/>
     <Landscape><Masthead/></Landscape>
     <Notices/>

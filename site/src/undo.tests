@@ -1,6 +1,6 @@
 // Taking back a step, in both kinds of village.
 import test_tabs { BrowserTab, css, open_blank_tab, open_tab }
-import ./playing { aside, days_left, dig, drag_to_row, order, set_aside, style_of }
+import ./playing { aside, days_left, dig, drag_to_row, order, place, publish, set_aside, style_of }
 import ./rules/style { Style }
 
 with test_tabs
@@ -38,6 +38,101 @@ test "Undo takes back a flip and then a drag, and is disabled at the start" {
   expect order(tab) == alder_to_lark and tab.is_visible("45% smooth")
   expect tab.texts(css("#hint strong")) == ["Elm and Fox."] and days_left(tab) == "24 days left"
   expect tab.is_disabled("Undo")
+
+  saved = tab.stored(:local, "journal")
+  tab.press("ctrl+z")
+  expect order(tab) == alder_to_lark and tab.stored(:local, "journal") == saved
+}
+
+test "a move by the keys is one step, a drop in place is none, and the guide keeps Ctrl+Z out" {
+  tab = open_tab("/?village=1")
+  place(tab, "Alder", 3)
+  tab.press_in("Move Fox", "space")
+  tab.press("space")
+  tab.click("How to play")
+  expect tab.has_text(css("dialog"), "Ctrl+Z or Cmd+Z")
+  tab.press("ctrl+z")
+  tab.click("Back to the dig")
+  expect order(tab) == ["Badger", "Crow", "Dock", "Alder"] + alder_to_lark[4..]
+
+  tab.press("ctrl+z")
+  expect order(tab) == alder_to_lark and tab.is_disabled("Undo")
+}
+
+test "Ctrl+Z and Cmd+Z work wherever the focus is, and no other Z does" {
+  keys = each("ctrl+z", "meta+z")
+  tab = open_tab("/?village=1")
+  for _ in 0..3 { tab.click("Flip") }
+
+  tab.reload()
+  for other in ["z", "ctrl+shift+z", "meta+shift+z", "ctrl+alt+z"] {
+    tab.press(other)
+    expect order(tab)[0] == "Lark"
+  }
+
+  tab.press(keys)
+  expect order(tab) == alder_to_lark
+  tab.press_in("First pit", keys)
+  expect order(tab)[0] == "Lark"
+  tab.press_in("Move Crow", keys)
+  expect order(tab) == alder_to_lark and tab.is_focused("Move Crow")
+}
+
+test "Ctrl+Z goes on working when it takes away the button that has the focus" {
+  tab = open_tab("/?village=100001")
+  tab.click("Flip")
+  set_aside(tab, "Elm")
+  tab.press_in("Bring Elm back", "ctrl+z")
+  tab.press("ctrl+z")
+  expect order(tab) == alder_to_lark
+}
+
+test "Ctrl+Z waits until a menu or a question is closed" {
+  opener =
+    each("Set a pit aside", "Sedgeholt (100001), and other villages", "Publish and see the truth")
+  tab = open_tab("/?village=100001")
+  tab.click("Flip")
+  tab.click(opener)
+  tab.press("ctrl+z")
+  tab.press("escape")
+  expect order(tab)[0] == "Lark"
+  tab.press("ctrl+z")
+  expect order(tab) == alder_to_lark
+}
+
+test "Ctrl+Z waits while the browser's own list of pits is open" {
+  tab = open_tab("/?village=1")
+  tab.click("Flip")
+  tab.click("First pit")
+  expect tab.count(css("select:open")) == 1
+  tab.press("ctrl+z")
+  expect order(tab)[0] == "Lark"
+}
+
+test "Ctrl+Z waits while a row is held, even one that hasn't left its place" {
+  set_time_limit(120s)
+  tab = open_tab("/?village=1")
+  tab.click("Flip")
+  match each("keys", "click", "drag") {
+    "keys" => tab.press_in("Move Fox", "space")
+    "click" => tab.click("Move Fox")
+    else => drag_to_row(tab, "fox", 2)
+  }
+
+  tab.press("ctrl+z")
+  tab.press("escape")
+  expect order(tab) == alder_to_lark.reversed()
+  tab.press("ctrl+z")
+  expect order(tab) == alder_to_lark
+}
+
+test "Ctrl+Z does nothing after publishing" {
+  tab = open_tab("/?village=1")
+  tab.click("Flip")
+  publish(tab)
+  saved = tab.stored(:local, "journal")
+  tab.press("ctrl+z")
+  expect tab.texts(css(".score strong")) == ["29"] and tab.stored(:local, "journal") == saved
 }
 
 test "lining up the styles twice is one step" {

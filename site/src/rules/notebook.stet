@@ -110,7 +110,8 @@ pub fn Notebook.place(edit self, pit: Pit, row: Row) {
 
 // Each of the two pits is where the other was, and no other has moved.
 pub spec fn is_swapped(before: [Pit], first: Pit, second: Pit, after: [Pit]) -> Bool {
-  after == before.map(pit => if pit == first { second } else if pit == second { first } else { pit })
+  after
+    == before.map(pit => if pit == first { second } else if pit == second { first } else { pit })
 }
 
 pub fn Notebook.swap(edit self, first: Pit, second: Pit) {

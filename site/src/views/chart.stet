@@ -29,7 +29,7 @@ pub view Chart() {
       <ColumnHeads columns={game.notebook.columns}/>
       <p class="end-label finds-label">"Finds"</p>
     </div>
-    <div class="rows">
+    <div class="rows" class.is-moving-row={@board.holding is not none}>
       <div class="chart-row backdrop">
         <div class="plot">
           for style in Style.all { <Swell style={style} outline={@outlines[Int(style)]}/> }
@@ -185,6 +185,7 @@ view Tools() {
     <button
       class="small ghost"
       data-tip="Take back your last change to the rows or columns"
+      aria-keyshortcuts="Control+Z Meta+Z"
       disabled={not game.season.can_undo()}
       on.click={game.play(:undo)}
     >

@@ -41,6 +41,10 @@ view Steps() {
       <strong>"Arrange."</strong>
       " Drag the rows, or use a row's handle with Space and the arrow keys. Once they're roughly right, the hint shows where more digging would help."
     </li>
+    <li>
+      <strong>"Undo"</strong>
+      " takes back your changes to the rows and columns, one at a time, for free. So does Ctrl+Z or Cmd+Z. It can't take back digging, the test or publishing."
+    </li>
     if game.season.is_disturbed() {
       <li>
         <strong>"Catch the mixed pit."</strong>
