@@ -53,6 +53,12 @@ pub type Season {
   // Nothing is ever aside in an ordinary village, whatever a save says.
   claim @notebook.aside is none or @village.number >= 100_001
   claim every earlier in @before_steps { earlier.aside is none or @village.number >= 100_001 }
+  // Taking back every step leads to the chart that the season began with.
+  claim is_unarranged(@before_steps.first() else @notebook.arrangement())
+
+spec fn is_unarranged(chart: Arrangement) -> Bool {
+  chart.order == Pit.all and chart.columns == Style.all and chart.aside is none
+}
 
 // A season begins with a few fragments from the surface of each pit.
 pub fn Season.new(take village: Village) -> Season {
@@ -305,6 +311,33 @@ pub type Agreement = agrees | disagrees | one_is_aside
 pub fn Verdict.agreement(self, notebook: Notebook) -> Agreement {
   if notebook.aside == @older or notebook.aside == @younger { return :one_is_aside }
   if notebook.row_of(@older) > notebook.row_of(@younger) { :agrees } else { :disagrees }
+}
+
+spec fn have_same_chart(first: Season, second: Season) -> Bool {
+  (one, other) = (first.notebook, second.notebook)
+  one.order == other.order and one.columns == other.columns and one.aside == other.aside
+}
+
+// One undo leaves no trace of a slip, however much later it comes, if no step stands after it.
+pub proof fn undo_mends_a_slip(season: Season, slip: Move, later: Season) {
+  require slip != :undo and not have_same_chart(after(season, slip), season)
+  require later.before_steps == after(season, slip).before_steps and not later.is_published
+
+  spec mended = after(later, :undo)
+  claim have_same_chart(mended, season) and mended.before_steps == season.before_steps
+}
+
+pub proof fn only_arranging_is_a_step(season: Season, move: Move) {
+  require move is :dig(_) | :date(_, _) | :publish
+  claim after(season, move).before_steps == season.before_steps
+}
+
+// Nobody can look at fragments, a verdict or the truth, and then undo to get back what it cost.
+pub proof fn undo_refunds_nothing(season: Season) {
+  spec undone = after(season, :undo)
+  claim undone.days_left() == season.days_left() and undone.verdict == season.verdict
+  claim undone.notebook.finds == season.notebook.finds
+  claim undone.is_published == season.is_published
 }
 
 // All that a page can read from a season before it's published, now or by undoing.
