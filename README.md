@@ -89,8 +89,9 @@ uneven, and the page says from the start that one pit is mixed.
 
 - **Two tabs that save at one instant may lose work,** even at different villages.
 - **So may a tab that's left open on an older release.** It can't read the moves of a village where
-  you've since used Undo or "Swap the two", or of a disturbed one if it's older than those, and drops
-  them when it next saves. The first release then drops every other village too.
+  you've since used Undo or "Swap the two", and drops them when it next saves. One from before
+  disturbed villages drops all of those as well, and the first release then drops every other village
+  too.
 - **One verdict can't settle whether to swap or to flip.** The advice goes only by the rows between
   the two pits. A swap won't right an order that's upside down, and a flip will still ruin a good one
   in which a tested pit has strayed far. "Your order agrees" is only about those two pits.
@@ -122,14 +123,15 @@ These must always hold:
 | Fragments are drawn without replacement from fixed whole-number inventories | A pit holds 100 fragments, and its inventory never changes. For each style, those found and those still buried add up to the inventory. The notebook has exactly those found. | Every buried fragment is equally likely to come up. |
 | Each style's popularity has a single peak | In every decade, the styles share exactly 100 jars. None is ever scarcer in one decade than it is both earlier and later, or commoner than at its peak. A clean pit's inventory is the popularity of its decade. | Each style has a real peak at a time of its own, and is scarce long before and after it. |
 | A disturbed village has uneven dates and one mixed pit | Just the villages from 100001 have a mixed pit. Their clean pits span at least 450 years, in gaps of 20 to 90, of which at least two are 20. The mixed pit has a date of its own, and one that's 200 to 300 years earlier, within the village's life. It holds 50 fragments from each, in which a style's count is half its popularity, rounded up or down. | Any pit is about as likely as another to be mixed. Each village has its own fashions. |
-| Nothing else tells you which pit is mixed | Two disturbed villages start with the same chart. For as long as the same moves give the same fragments and verdict, they have the same order, columns, days and pit aside, whichever pits are mixed. | Publishing asks the same question whether or not the right pit is aside. |
+| Nothing else tells you which pit is mixed | Two disturbed villages start with the same chart. For as long as the same moves give the same fragments and verdict, they have the same order, columns, days, pit aside and steps to undo, whichever pits are mixed. | Publishing asks the same question whether or not the right pit is aside. |
 | The hint uses only collected fragments, and points to the least certain neighbors | The same finds in the same order give the same hint, whatever has come from a pit that's aside. It names two neighboring rows, no other neighbors have a lower certainty, and it offers to dig the smaller of their samples. If any neighbors have given the same fragments in the same sequence, it reports a coin toss. | The measure of certainty. It matches a case worked by hand, its positions match an exact analysis of generated seasons, and pits that no style links are a coin toss. With ten fragments from each pit, its words match how often they mislead, though with four they're a little too sure. Following it late in a season beats digging evenly. |
-| A move does what it names, and no more | A dig costs 1 day, and adds 6 fragments from its own pit. Arranging and setting aside are free, and nothing else changes the order, which always has each pit once, but for the one that's aside. A pit that's moved or set aside leaves the others in order, one that comes back takes the bottom row, and a swap moves no other pit. Nothing is ever aside in an ordinary village. No more than 24 days are spent. A move that's allowed is always made, and any other changes nothing. | Each button makes the move that it names, for the pits that it names. The order in which "Line up styles" puts the columns, and that it and the swells leave out a pit that's aside. |
+| A move does what it names, and no more | A dig costs 1 day, and adds 6 fragments from its own pit. Arranging, setting aside and undoing are free, and nothing else changes the order, which always has each pit once, but for the one that's aside. A pit that's moved or set aside leaves the others in order, one that's brought back takes the bottom row, and a swap exchanges two pits and moves no other. Nothing is ever aside in an ordinary village. No more than 24 days are spent. A move that's allowed is always made, and any other changes nothing. | Each button makes the move that it names, for the pits that it names. The order in which "Line up styles" puts the columns, and that it and the swells leave out a pit that's aside. |
+| Undo takes back the last step, and nothing else | Any other move is one step if it changes the rows, the columns or the pit that's aside, and otherwise none. An undo puts all three back as they were before the latest step that stands, and removes that step. It's allowed just when there's such a step in an unpublished season, and with no step left the chart is as it began. It never changes the days, the finds or the verdict, or takes back publishing. | That a drag, a move by the keys or a button makes just one move. When the button is disabled, and when the keys work. That steps outlast a reload, and are found in an old save. That the buttons fit a phone. |
 | One costly test tells which of two pits is older | It costs 4 days. Its verdict is about the two pits that were sent, is true, and never changes. A pit that's aside can't be sent. | Whether your order agrees with it, and when the warning and the swap show, with or without a pit aside. Swapping two pits that are the wrong way round raises the score. |
 | 100% smooth means no dent | A bar is its style's part of the pit's sample, rounded down to a thousandth. A column's outline is the tightest single swell that covers its bars, and is wider than a bar just when there's a longer one both above and below. Smoothness is from 0 to 100, and is 100 just when no column has a dent in those rounded bars. | Its value when it's below 100. |
 | The score counts the clean pairs that are in the right order, and 11 for the mixed pit | It does, for every order and any pit aside. It's 66 just for the true order of all the clean pits, and at most 55 if a mixed pit isn't aside. The score that's given for a flip is that of the flipped order. An order is upside down just when at most 12 pairs are right, and otherwise the mixed pit has slipped past just when it isn't aside. | The other headlines, and the lessons. The pits that are marked, against a search of all 4,096 sets. |
 | The reveal is fair | A season gives out its village just when its moves include publishing, and nothing changes after that. The page only publishes after you've said yes. A decade's favorite is its commonest style. Of the others that are in use, however rare, the commonest that's past its peak is going out, and the commonest that's short of it is coming in. The names on the time line are placed at least 30 years apart, and within it. | The twenty jars that stand for the hundred. That each name has the right date, and that 30 years leaves room to read both, at 360, 700 and 1280 pixels. |
-| A save or a link opens the same season | A move is added to the end of its own village's moves. Every unfinished village keeps its moves. So do the 50 published ones that were worked on last, and the rest are forgotten. A save that's been read lists no village twice, and no move makes it do so. Replaying makes every move in turn, by the rules above. | A number gives the village and the fragments that it gave in the first release, for 103 of the 99,999 ordinary numbers, and 102 disturbed ones are pinned in the same way. A save from the first release still opens. Which records are read from a save, and that damage to one village's moves costs no other, even if the save is no longer JSON. The notices, reloads, two tabs and full storage. |
+| A save or a link opens the same season | A move, even an undo, is added to the end of its own village's moves, and rewrites no other's. Every unfinished village keeps its moves. So do the 50 published ones that were worked on last, and the rest are forgotten. A save that's been read lists no village twice, and no move makes it do so. Replaying makes every move in turn, by the rules above. | A number gives the village and the fragments that it gave in the first release, for 103 of the 99,999 ordinary numbers, and 102 disturbed ones are pinned in the same way. A save from the first release still opens. Which records are read from a save, and that damage to one village's moves costs no other, even if the save is no longer JSON. The notices, reloads, two tabs and full storage. |
 
 The compiler also checks that only `game.play` records a move, that only two private functions
 invent a village, and that only a replay plays a move. So a view can't look at the dates by making a
@@ -152,11 +154,13 @@ checked when they're read.
   the fragments, and `gradient.stet` and `hint.stet` work out the hint.
 - `site/src/game.stet` and `playback.stet` have the state. Only moves are saved, and they're replayed
   through the rules, so a change to how villages are invented changes saved seasons too.
-  `rules/links.tests` is there to catch that.
+  `rules/links.tests` is there to catch that. An undo is saved as a move too, and the replay works out
+  the steps.
 - `site/src/views/` has the views, each with its style sheet.
 
-The page uses Stet's look, `extra/sortable`, icons, and the dialog, menus, toasts and tooltips
-widgets. It leaves `extra/data_table`, because the chart is a drawing whose rows are ordered by hand,
-and the combobox, because a plain select is enough for twelve pits. The notices use the look's
-`alert`, because a toast that stayed would cover the diary on a phone. A pit is set aside from a
-menu, and not dragged to a second `sortable` list, because it can't be dropped back into just any row.
+The page uses Stet's look, `extra/sortable`, icons, and the dialog, menus, shortcuts, toasts and
+tooltips widgets. It leaves `extra/data_table`, because the chart is a drawing whose rows are ordered
+by hand, and the combobox, because a plain select is enough for twelve pits. The notices use the
+look's `alert`, because a toast that stayed would cover the diary on a phone. A pit is set aside from
+a menu, and not dragged to a second `sortable` list, because it can't be dropped back into just any
+row.
