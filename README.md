@@ -118,34 +118,106 @@ These must always hold:
 - Undo at one village changes nothing at another.
 - Undo never gives back a day or the test, or takes away a fragment or the verdict.
 
-| Rule | Proved | Only tested |
-|-|-|-|
-| Fragments are drawn without replacement from fixed whole-number inventories | A pit holds 100 fragments, and its inventory never changes. For each style, those found and those still buried add up to the inventory. The notebook has exactly those found. | Every buried fragment is equally likely to come up. |
-| Each style's popularity has a single peak | In every decade, the styles share exactly 100 jars. None is ever scarcer in one decade than it is both earlier and later, or commoner than at its peak. A clean pit's inventory is the popularity of its decade. | Each style has a real peak at a time of its own, and is scarce long before and after it. |
-| A disturbed village has uneven dates and one mixed pit | Just the villages from 100001 have a mixed pit. Their clean pits span at least 450 years, in gaps of 20 to 90, of which at least two are 20. The mixed pit has a date of its own, and one that's 200 to 300 years earlier, within the village's life. It holds 50 fragments from each, in which a style's count is half its popularity, rounded up or down. | Any pit is about as likely as another to be mixed. Each village has its own fashions. |
-| Nothing else tells you which pit is mixed | Two disturbed villages start with the same chart. For as long as the same moves give the same fragments and verdict, they have the same order, columns, days, pit aside and steps to undo, whichever pits are mixed. | Publishing asks the same question whether or not the right pit is aside. |
-| The hint uses only collected fragments, and points to the least certain neighbors | The same finds in the same order give the same hint, whatever has come from a pit that's aside. It names two neighboring rows, no other neighbors have a lower certainty, and it offers to dig the smaller of their samples. If any neighbors have given the same fragments in the same sequence, it reports a coin toss. | The measure of certainty. It matches a case worked by hand, its positions match an exact analysis of generated seasons, and pits that no style links are a coin toss. With ten fragments from each pit, its words match how often they mislead, though with four they're a little too sure. Following it late in a season beats digging evenly. |
-| A move does what it names, and no more | A dig costs 1 day, and adds 6 fragments from its own pit. Arranging, setting aside and undoing are free, and nothing else changes the order, which always has each pit once, but for the one that's aside. A pit that's moved or set aside leaves the others in order, one that's brought back takes the bottom row, and a swap exchanges two pits and moves no other. Nothing is ever aside in an ordinary village. No more than 24 days are spent. A move that's allowed is always made, and any other changes nothing. | Each button makes the move that it names, for the pits that it names. The order in which "Line up styles" puts the columns, and that it and the swells leave out a pit that's aside. |
-| Undo takes back the last step, and nothing else | Any other move is one step if it changes the rows, the columns or the pit that's aside, and otherwise none. An undo puts all three back as they were before the latest step that stands, and removes that step. It's allowed just when there's such a step in an unpublished season, and with no step left the chart is as it began. It never changes the days, the finds or the verdict, or takes back publishing. | That a drag, a move by the keys or a button makes just one move. When the button is disabled, and when the keys work. That steps outlast a reload, and are found in an old save. That the buttons fit a phone. |
-| One costly test tells which of two pits is older | It costs 4 days. Its verdict is about the two pits that were sent, is true, and never changes. A pit that's aside can't be sent. | Whether your order agrees with it, and when the warning and the swap show, with or without a pit aside. Swapping two pits that are the wrong way round raises the score. |
-| 100% smooth means no dent | A bar is its style's part of the pit's sample, rounded down to a thousandth. A column's outline is the tightest single swell that covers its bars, and is wider than a bar just when there's a longer one both above and below. Smoothness is from 0 to 100, and is 100 just when no column has a dent in those rounded bars. | Its value when it's below 100. |
-| The score counts the clean pairs that are in the right order, and 11 for the mixed pit | It does, for every order and any pit aside. It's 66 just for the true order of all the clean pits, and at most 55 if a mixed pit isn't aside. The score that's given for a flip is that of the flipped order. An order is upside down just when at most 12 pairs are right, and otherwise the mixed pit has slipped past just when it isn't aside. | The other headlines, and the lessons. The pits that are marked, against a search of all 4,096 sets. |
-| The reveal is fair | A season gives out its village just when its moves include publishing, and nothing changes after that. The page only publishes after you've said yes. A decade's favorite is its commonest style. Of the others that are in use, however rare, the commonest that's past its peak is going out, and the commonest that's short of it is coming in. The names on the time line are placed at least 30 years apart, and within it. | The twenty jars that stand for the hundred. That each name has the right date, and that 30 years leaves room to read both, at 360, 700 and 1280 pixels. |
-| A save or a link opens the same season | A move, even an undo, is added to the end of its own village's moves, and rewrites no other's. Every unfinished village keeps its moves. So do the 50 published ones that were worked on last, and the rest are forgotten. A save that's been read lists no village twice, and no move makes it do so. Replaying makes every move in turn, by the rules above. | A number gives the village and the fragments that it gave in the first release, for 103 of the 99,999 ordinary numbers, and 102 disturbed ones are pinned in the same way. A save from the first release still opens. Which records are read from a save, and that damage to one village's moves costs no other, even if the save is no longer JSON. The notices, reloads, two tabs and full storage. |
+### What's proved, and what's only tested
 
-The compiler also checks that only `game.play` records a move, that only two private functions
-invent a village, and that only a replay plays a move. So a view can't look at the dates by making a
-village of its own, or by digging or publishing a copy of the season. The warning and the remedies
-are worked out from just the notebook, the chosen pits and the verdict.
+The proofs are about the rules, and not about the screen or the browser's storage. So for every rule
+below, it's only tested that a button, a drag or a key makes the one move that it names, that the page
+hands the rules the right village and moves, and that it draws their answers.
 
-Inventing a village and replaying any list of moves are proved never to panic. The other proofs are
-about calls that return, so they don't rule out a panic in the hint, the smoothness, the score, the
-marks, the journal or a view.
+**Fragments are drawn without replacement from fixed whole-number inventories.**
+- Proved: A pit holds 100 fragments, and what it holds never changes. For each style, those found and
+  those still buried add up to what it held. Your finds are exactly those that came out.
+- Only tested: Every buried fragment is equally likely to come up.
 
-The proofs stop at the values that the rules give. That the page hands them the right village, moves
-and order, and draws their answers, is only tested. Page tests read back the bars, swells, days, hint,
-score and reveal, and cover dragging, touch and the keys. A save's shape and a link's number are
-checked when they're read.
+**Each style's popularity has a single peak.**
+- Proved: In every decade, the styles share exactly 100 jars. No style falls and then rises again, or
+  is ever commoner than at its peak. A clean pit holds just the mixture of its decade.
+- Only tested: Each style really does peak, at a time of its own, and is scarce long before and after.
+
+**A disturbed village has uneven dates and one mixed pit.**
+- Proved: Villages from 100001 have a mixed pit, and no others do. The clean pits' span and gaps, and
+  the mixed pit's two dates and its 50 fragments from each, are as "Disturbed villages" gives them.
+- Only tested: Any pit is about as likely as another to be mixed. Each village has its own fashions.
+
+**Only your fragments and your verdict can tell you which pit is mixed.**
+- Proved: Make the same moves in two disturbed villages. For as long as they give the same fragments
+  and verdict, they have the same order, columns, days, pit aside and steps to undo, whichever pits
+  are mixed.
+- Only tested: Publishing asks the same question whether or not the right pit is aside. No proof says
+  that the rest of the page gives nothing away.
+
+**The hint uses only collected fragments, and points to the least certain neighbors.**
+- Proved: The hint depends only on your order and on the finds of the pits in it. It names the two
+  neighbors that its own measure rates least certain, and offers to dig the one with fewer finds. If
+  any two neighbors have given the same fragments in the same sequence, it reports a coin toss.
+- Only tested: That the measure is a good one. It matches a case worked by hand and a separate
+  calculation, and calls two pits a coin toss if no shared styles lead from one to the other. With ten
+  fragments from each pit, words such as "shaky" match how often it's wrong, and following it late in
+  a season beats digging evenly. Those two tests use only ordinary villages. Its words are a little
+  too sure in disturbed ones, or with four fragments.
+
+**A move does what it names, and no more.**
+- Proved: A dig costs 1 day, and adds 6 fragments from its own pit. No more than 24 days are spent.
+  Arranging, setting aside and undoing are free, and nothing else changes the order. Every pit is in
+  the order once, unless it's aside, and nothing is ever aside in an ordinary village. Moving a pit or
+  setting it aside leaves the others in order, a pit that comes back takes the bottom row, a flip
+  reverses the order, and a swap moves just its two pits. A move that the rules allow is always made,
+  and any other changes nothing.
+- Only tested: How "Line up styles" sorts the columns, and that it and the swells leave out a pit
+  that's aside.
+
+**Undo takes back the last step, and nothing else.**
+- Proved: A move is one step if it changes the rows, the columns or the pit that's aside, and
+  otherwise it's none. Undo puts all three back as they were before the last step that you haven't
+  already undone. It's allowed whenever there's such a step, until you publish. Undoing every step
+  gives the order and columns that you began with. It never changes the days, finds or verdict.
+- Only tested: When the button is disabled, and when Ctrl+Z works.
+
+**One costly test tells which of two pits is older.**
+- Proved: It costs 4 days. Its verdict is about the two pits that were sent, is true, and never
+  changes. A pit that's aside can't be sent.
+- Only tested: Whether the page says that your order agrees, and when it warns or offers a swap.
+  Swapping two pits that are the wrong way round raises the score.
+
+**100% smooth means no dent.**
+- Proved: A bar is its style's share of the pit's finds, rounded down to a thousandth. A swell is the
+  tightest one that covers its column's bars, and a bar has a dent just when there's a longer one both
+  above and below it. Smoothness is from 0 to 100, and is 100 just when there's no dent.
+- Only tested: Its value when it's below 100.
+
+**The score counts the clean pairs that are in the right order, and 11 for the mixed pit.**
+- Proved: It does, for every order and any pit aside. You get 66 just when all the clean pits are in
+  their true order and any mixed pit is aside. Missing the mixed pit leaves you at most 55. The score
+  that's quoted for a flip is right. The headline is "History, upside down" just when at most 12
+  pairs are right, and otherwise "The mixed pit slipped past" just when that pit isn't aside.
+- Only tested: The other headlines, the lessons, and which pits are marked as ones to move.
+
+**The reveal is fair.**
+- Proved: A season gives out the true history once it's published, and not before, and no move changes
+  it after that. The page only publishes after you've said yes. The style that's "all the rage" is the
+  decade's commonest. Of the others in use, however rare, the commonest that's past its peak is "going
+  out", and the commonest that's yet to peak is "coming in". The names are written within the time
+  line, and at least 30 years apart.
+- Only tested: The twenty jars that stand for the hundred. That the names are in their true order,
+  with the right dates, and can all be read at 360, 700 and 1280 pixels.
+
+**A save or a link opens the same season.**
+- Proved: A move, even an undo, is added to its own village's moves, and rewrites no other's. Making
+  one never drops an unfinished village, or any of the 50 published ones that you worked on last, and
+  only the rest are forgotten. No village is listed twice. Opening a season replays its moves in turn,
+  by the rules above.
+- Only tested: That your moves are saved, and read back, at all. The tests cover reloads, old saves
+  and their steps to undo, two tabs, full storage, the notices, and that damage to one village's moves
+  costs no other. They check that a link still gives the village and fragments that it first did, for
+  103 of the 99,999 ordinary numbers, and 102 of the disturbed ones.
+
+The compiler also checks that only `game.play` records a move, that only a replay plays one, and that
+only `game.hidden_village` and the menu's `progress` invent a village. So no other code can peek by
+making a village of its own, or by digging or publishing a copy of the season. Those two do hold the
+true dates, and no proof says that they keep them hidden.
+
+Inventing a village and replaying any list of moves are proved never to crash. Nothing else is, so a
+crash isn't ruled out in the hint, the smoothness, the score, the marks, saving or drawing.
 
 ## The code
 
