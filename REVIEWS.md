@@ -54,3 +54,61 @@ styles that peak together or two pits that hold the same mixture.
   ordinary villages (3,000 of each).
 - **The styles' names overlap at 320 pixels,** by up to 6, in the chart and the reveal. At 360 they at
   most touch.
+
+## 2027-01-09, of 27cbb37
+
+The code is the same as in the review above, so its findings stand, and I looked elsewhere. These
+went right in the released page, in Chromium:
+
+- Storage that's blocked or cleared, a frozen tab, a page restored by Back, and 30,000 saved moves.
+- Held keys, Ctrl+Z on other keyboard layouts, and the test's two fields through 168 random picks,
+  flips, undos and pits set aside.
+- Drops outside the chart, two fingers, dragging at the screen's edge, tablets, phones on their
+  sides, and the reveal in dark mode.
+- 120 random reveals, whose dates, peaks, samples and scores matched a native build's villages. In
+  20,000 native villages, each style is the favorite in its turn, and all but the first and last both
+  rise and fall.
+
+### Bugs
+
+1. **After one failed save, a tab can stop saving for good, and lose the rest of its season.** It
+   takes storage that's full for a while, and a second tab, so it'll be rare.
+   - Input: at village 1, dig Alder. Fill the site's local storage under another key, and dig Elm.
+     Dismiss "Your changes couldn't be saved on this device", and remove the filler. In a second tab,
+     dig Fox at village 2. Back in the first, dig Elm five more times, publish, and reload.
+   - Right: village 1 is published, with a score of 37. There was room for those six moves, and
+     README.md says that the browser keeps your moves. Without the dig at village 2 they're all saved,
+     as is the one that failed. So a move at one village has cost a season at another, which README.md
+     rules out. Neither of its limits applies, since the tabs are of one release and save seconds apart.
+   - Seen: the first tab plays on to the reveal with no further warning. After the reload, village 1
+     is unpublished, with 23 days left and only Alder dug. If the warning isn't dismissed it stays,
+     and the moves are lost just the same.
+
+2. **In high-contrast mode the bars and dents aren't drawn, and the chart reads backward.**
+   - Input: turn on forced colors, as a Windows contrast theme does. I used Chromium's emulation of
+     `forced-colors: active`, both light and dark. Open village 100001, and set Heron aside.
+   - Right: bars that can be seen, since SPEC.md's game is to order the pits by them. README.md also
+     says that "Hatching marks the dents", and that the pit that's aside "shows its bars apart".
+   - Seen: every bar is the color of the background, so it's a hole in its faint swell, and there's no
+     hatching. A column is colored where a pit has none of that style, and blank where it has most.
+     Heron's three bars can't be seen at all. In the reveal, the lines for your samples are missing too.
+
+### For the owner to decide
+
+- **The lesson can blame the samples for an order that's upside down.** At village 17, undug, order
+  the pits Dock, Badger, Elm, Crow, Gorse, Fox, Heron, Ivy, Lark, Kite, Alder, Jay, which is 96% smooth.
+  Test the two ends, which disagrees, and publish. It scores 13, and says "The samples were too small
+  to lead you further", though a flip scores 53. Direction is only mentioned at 12 or less. A script
+  that just smoothed the first finds, with no test, ended with 13 to 22 right in 21 villages of 150.
+- **A finger can't read the counts.** Neither tapping nor holding a bar or a row's number of finds
+  shows them. Nor does tapping a name or a sample in the reveal, so on a phone you can't read the
+  percentages that a pit really held. README.md only promises them to the mouse and the keys.
+- **With full storage, a damaged save isn't put aside.** Store
+  `{"entries":[{"village":2,"moves":[{"dig":"oak"}]},{"village":1,"moves":[{"dig":"elm"}]}]}` under
+  `journal`, fill the rest, and dig at village 1. The move is saved over it, and there's no
+  `journal.replaced`, which README.md promises. The notice of damage does show.
+- **Some mixed pits fit a row almost perfectly,** though "How to play" says that one "fits no row
+  well". Going by all 1,200 fragments, the mixed pit has a row that leaves the chart 99% smooth in 104
+  of the first 10,000 disturbed villages, such as 100060. None reaches 100%.
+- **Large text crowds a narrow window.** With a default font of 24 pixels, at 390 wide, the title is
+  cut off, the styles' names run together, and both of the test's fields show only an initial.
