@@ -1,6 +1,12 @@
 // What becomes of the moves that a tab makes while the browser's storage is full.
-import test_tabs { BrowserTab, css, open_tab }
+import json
+import random
+import test_tabs { BrowserTab, css, open_blank_tab, open_tab }
 import ./playing { days_left, dig, order, publish }
+import ./rules/journal { Entry, Journal }
+import ./rules/pit { Pit }
+import ./rules/season { Move, replay }
+import ./rules/village { Village, VillageNumber, village_label }
 
 with test_tabs
 
@@ -51,4 +57,81 @@ test "one move saves all that couldn't be saved before, and ends the warning" {
   first.click("Undo")
   expect order(first)[0] == "Alder"
   expect days_left(open_tab("/?village=2")) == "23 days left"
+}
+
+// What one tab should have. Its lists of moves are those of villages 1, 2 and 3.
+data ModelTab {
+  village: VillageNumber = 1,
+  unsaved: [List<Move>; 3] = [List<Move>(); 3],
+  is_warning: Bool = false,
+  notices: List<Text> = [],
+}
+
+data Model { saved: [List<Move>; 3], tabs: [ModelTab; 2], is_full: Bool = false }
+
+fn Model.play(edit self, who: Int, move: Move) {
+  @tabs[who].unsaved[@tabs[who].village - 1].push(move)
+  @tabs[who].is_warning = @is_full
+  if @is_full { return }
+  for at in 0..3 {
+    moves = replace(edit @tabs[who].unsaved[at], [])
+    @saved[at] += moves
+    edit other = @tabs[1 - who]
+    if moves.is_empty() or other.unsaved[at].is_empty() { continue }
+    other.unsaved[at] = []
+    if not other.notices.has(dropped(at + 1)) { other.notices.push(dropped(at + 1)) }
+  }
+}
+
+fn dropped(village: VillageNumber) -> Text {
+  "Another tab saved at {village_label(village)}, so the moves that this tab couldn't save there were dropped."
+}
+
+fn saved_moves(tab: BrowserTab) -> List<List<Move>> {
+  journal = json.decode<Journal>(tab.stored(:local, "journal") else "")
+  List.filled_by(3, at => journal.moves_at(at + 1))
+}
+
+test "however two tabs take turns and storage fills, a move is saved, warned of or said to be dropped" {
+  set_time_limit(300s)
+  var dice = random.new(each(1, 2, 3))
+  entries = List.filled_by(3, at => Entry { village: at + 1, moves: [:flip] })
+  open_blank_tab().store(:local, "journal", json.encode(Journal { entries }))
+  tabs = [open_tab("/?village=1"), open_tab("/?village=1")]
+  var model = Model { saved: [List.filled(1, Move.flip); 3], tabs: [ModelTab {}; 2] }
+  for _ in 0..40 {
+    who = dice.below(2)
+    match dice.below(8) {
+      0 | 1 => {
+        model.is_full = not model.is_full
+        tabs[who].set_storage_full(model.is_full)
+      }
+      2 | 3 => {
+        village = VillageNumber((model.tabs[who].village + dice.below(2)) % 3 + 1)
+        tabs[who].click(css(".masthead [aria-haspopup]"))
+        tabs[who].click(css("a[href='?village={village}']"))
+        model.tabs[who].village = village
+        model.tabs[who].notices = []
+      }
+      4 => {
+        tabs[who].click("Flip")
+        model.play(who, :flip)
+      }
+      else => {
+        pit = Pit.all[dice.below(12)]
+        dig(tabs[who], pit.title)
+        model.play(who, :dig(pit))
+      }
+    }
+
+    expect saved_moves(tabs[who]) == model.saved
+    for at, tab in tabs {
+      ModelTab { village, unsaved, notices, .. } = copy model.tabs[at]
+      season = replay(Village(village), model.saved[village - 1] + unsaved[village - 1])
+      expect days_left(tab) == "{season.days_left()} days left"
+      expect order(tab) == season.notebook.order.map(pit => pit.title.text())
+      expect is_warning(tab) == model.tabs[at].is_warning
+        and tab.texts(css(".notices p")) == notices
+    }
+  }
 }
