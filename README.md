@@ -28,6 +28,11 @@ The browser keeps your moves at every unfinished village, and at the 50 publishe
 worked on last, of both kinds together. The village menu lists them all, each with its number, since
 names repeat. An older published village is forgotten, however often you look at it, and opens undug.
 
+If storage is full, a warning says so, and the tab keeps your moves for as long as it stays open.
+Once there's room, its next move saves them all, at every village, beside whatever other tabs have
+saved, and the warning goes. **If another tab saves at the same village first, the saved season
+stands.** The moves that this tab couldn't save there are dropped, and a notice names the village.
+
 If a village's saved moves can't be read, only that village opens undug. A notice says that some work
 couldn't be read, at each visit until a later move has been saved. If a save lists a village twice,
 its first readable record counts. A notice stays until it's dismissed, or you go to another village.
@@ -206,10 +211,16 @@ hands the rules the right village and moves, and that it draws their answers.
   one never drops an unfinished village, or any of the 50 published ones that you worked on last, and
   only the rest are forgotten. No village is listed twice. Opening a season replays its moves in turn,
   by the rules above.
-- Only tested: That your moves are saved, and read back, at all. The tests cover reloads, old saves
-  and their steps to undo, two tabs, full storage, the notices, and that damage to one village's moves
-  costs no other. They check that a link still gives the village and fragments that it first did, for
-  103 of the 99,999 ordinary numbers, and 102 of the disturbed ones.
+- Proved, of unfinished seasons: Moves that a tab couldn't save are added in turn to the season that
+  they went on from, and change no other village. They're never added to a season that another tab
+  has changed.
+- Proved: Those moves are only dropped if their village's saved moves have changed, and each such
+  village is reported to the page.
+- Only tested: That your moves are saved, and read back, at all, and that a season that you published
+  while storage was full is saved later. The tests cover reloads, old saves and their steps to undo,
+  two tabs that take turns while storage fills and empties, the notices, and that damage to one
+  village's moves costs no other. They check that a link still gives the village and fragments that
+  it first did, for 103 of the 99,999 ordinary numbers, and 102 of the disturbed ones.
 
 The compiler also checks that only `game.play` records a move, that only a replay plays one, and that
 only `game.hidden_village` and the menu's `progress` invent a village. So no other code can peek by
@@ -227,7 +238,7 @@ crash isn't ruled out in the hint, the smoothness, the score, the marks, saving 
 - `site/src/game.stet` and `playback.stet` have the state. Only moves are saved, and they're replayed
   through the rules, so a change to how villages are invented changes saved seasons too.
   `rules/links.tests` is there to catch that. An undo is saved as a move too, and the replay works out
-  the steps.
+  the steps. `rules/backlog.stet` holds the moves that a tab hasn't been able to save.
 - `site/src/views/` has the views, each with its style sheet.
 
 The page uses Stet's look, `extra/sortable`, icons, and the dialog, menus, shortcuts, toasts and

@@ -4,6 +4,7 @@ import widgets/shortcuts
 import widgets/toasts
 import widgets/tooltips
 import ./game
+import ./rules/backlog { Backlog }
 import ./rules/journal { Journal }
 import ./rules/season { Season }
 import ./rules/village { Village }
@@ -24,7 +25,8 @@ import ./views/villages { Onward, VillageMenu }
 
 // Publishing can't be undone, so no handler does it without asking.
 claim before game.play(move) { move != :publish or dialog.confirm returned true }
-claim never uses Journal.record except [game.play]
+claim never uses Backlog.add except [game.play]
+claim never uses Journal.record except [Backlog.added_to]
 
 // A view could work out the truth from the village's number, so only these two may invent one.
 // Both hand it straight to `replay`.

@@ -135,3 +135,58 @@ test "however two tabs take turns and storage fills, a move is saved, warned of 
     }
   }
 }
+
+test "where another tab has saved, its season stands, and the tab whose moves are dropped says so" {
+  (first, second) = (open_tab("/?village=1"), open_tab("/?village=1"))
+  first.set_storage_full(true)
+  dig(first, "Elm")
+  publish(first)
+  first.set_storage_full(false)
+  dig(second, "Fox")
+  expect days_left(first) == "23 days left" and first.texts(css(".notices p")) == [dropped(1)]
+
+  dig(first, "Jay")
+  expect not is_warning(first) and saved_moves(first)[0] == [:dig(:fox), :dig(:jay)]
+  first.click("Dismiss")
+  expect first.count(css(".notices p")) == 0 and second.count(css(".notices p")) == 0
+}
+
+test "a tab that missed another's save finds out at its next move" {
+  tab = open_tab("/?village=1")
+  tab.set_storage_full(true)
+  dig(tab, "Elm")
+  tab.set_storage_full(false)
+  save = `{"entries":[{"village":1,"moves":[{"dig":"elm"}]},{"village":2,"moves":["flip"]}]}`
+  tab.store(:local, "journal", save, is_heard: false)
+  dig(tab, "Jay")
+  expect saved_moves(tab)[..2] == [[:dig(:elm), :dig(:jay)], [:flip]]
+  expect tab.texts(css(".notices p")) == [dropped(1)]
+}
+
+test "clearing the save to make room doesn't cost the season that couldn't be saved" {
+  tab = open_tab("/?village=1")
+  dig(tab, "Alder")
+  tab.set_storage_full(true)
+  dig(tab, "Elm")
+  tab.set_storage_full(false)
+  tab.store(:local, "journal", none)
+  dig(tab, "Jay")
+  expect saved_moves(tab)[0] == [:dig(:alder), :dig(:elm), :dig(:jay)]
+  expect tab.count(css(".notices p")) == 0
+}
+
+test "a save that's damaged while moves wait is rescued and put aside like any other" {
+  (save, key, rescued) = each(
+    (`{"entries":[{"village":2,"moves":["flip"]},`, "journal.replaced", 1),
+    ("pots", "journal.unread", 0),
+  )
+  tab = open_tab("/?village=1")
+  tab.set_storage_full(true)
+  dig(tab, "Elm")
+  tab.set_storage_full(false)
+  tab.store(:local, "journal", save)
+  dig(tab, "Jay")
+  expect saved_moves(tab)[..2] == [[:dig(:elm), :dig(:jay)], List.filled(rescued, Move.flip)]
+  expect tab.texts(css(".notices p")) == ["Some of your saved work couldn't be read."]
+  expect tab.stored(:local, key) == save
+}

@@ -2,6 +2,7 @@
 import router
 import storage
 import widgets/dialog
+import ./rules/backlog { Backlog }
 import ./rules/hint { least_certain }
 import ./rules/journal { Journal, read_save }
 import ./rules/pit { Pit }
@@ -9,9 +10,18 @@ import ./rules/season { Move, replay, test_days }
 import ./rules/village { Village, VillageNumber, village_name }
 
 const first_village = 1
+const save_key = "journal"
 
-live saved = storage.slot("journal", Journal {}, from_text: read_save)
-pub live journal = @saved.value
+live slot = storage.slot(save_key, Journal {}, from_text: read_save)
+
+// Once a save has failed, the slot stops hearing other tabs, and can't add to what they save. So
+// until one succeeds, this tab reads the save for itself, and keeps its own moves in a backlog.
+var last_read = Journal {}
+var backlog = Backlog()
+live other_tabs = storage.watch(save_key, on.outside_change: catch_up())
+
+live saved = if @slot.has_failed { @last_read } else { @slot.value }
+pub live journal = @backlog.added_to(@saved)
 
 live linked_number = VillageNumber.of(router.query("village")?.to_int() else 0)
 
@@ -28,7 +38,7 @@ pub live season = replay(@village, @journal.moves_at(@number))
 pub live notebook = @season.notebook
 pub live hint = least_certain(@notebook)
 
-pub type Notice = bad_link | unread_save
+pub type Notice = bad_link | unread_save | dropped_moves(VillageNumber)
 
 // Each notice that's showing, and the village at which it came up.
 pub var notices = Map<Notice, VillageNumber>()
@@ -42,7 +52,7 @@ task name_village_in_address {
 }
 
 task report_damage {
-  run while @saved.is_unreadable or @journal.is_damaged
+  run while @slot.is_unreadable or @saved.is_damaged
 
   @notices[:unread_save] = @number
 }
@@ -56,8 +66,24 @@ task leave_notices_behind {
 pub fn dismiss(notice: Notice) { _ = @notices.swap_remove(notice) }
 
 pub fn play(move: Move) {
-  here = @number
-  @saved.change(it => it.record(here, move))
+  // A tab that was frozen may not have heard of the latest save.
+  catch_up()
+  @backlog.add(@saved, @number, move)
+  @slot.set(@journal)
+  if not @slot.has_failed { @backlog = Backlog() }
+}
+
+fn catch_up() {
+  if not @slot.has_failed {
+    @slot.read_again()
+    @last_read = @slot.value
+  } else if Storage.get(:local, save_key) is some(text) {
+    @last_read = read_save(text) else Journal { is_damaged: true }
+  } else {
+    @last_read = Journal {}
+  }
+
+  for village in @backlog.drop_overtaken(@saved) { @notices[:dropped_moves(village)] = @number }
 }
 
 pub action dig(pit: Pit) {

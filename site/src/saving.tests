@@ -184,7 +184,7 @@ test "every village that's kept can be opened from the menu" {
   set_time_limit(120s)
   worked_on = each(1, 9, 50, 60)
   var journal = Journal {}
-  for village in 1..=worked_on { journal.record(village, :dig(:elm)) }
+  for village in 1..=worked_on { journal.record(village, [:dig(:elm)]) }
 
   tab = open_blank_tab()
   tab.resize(360, 640)
@@ -244,7 +244,7 @@ test "the menu tells two villages of the same name apart" {
 test "no two rows of the menu look alike, even with more villages than names" {
   set_time_limit(120s)
   var journal = Journal {}
-  for index in 0..150 { journal.record(1 + 671 * index, :flip) }
+  for index in 0..150 { journal.record(1 + 671 * index, [:flip]) }
 
   tab = open_blank_tab()
   tab.store(:local, "journal", json.encode(journal))

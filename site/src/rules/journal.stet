@@ -88,12 +88,12 @@ pub fn Journal.villages_to_try(self, here: VillageNumber, kind: Kind) -> List<Vi
   if undug.is_empty() { others } else { undug }
 }
 
-pub fn Journal.record(edit self, village: VillageNumber, move: Move) {
+pub fn Journal.record(edit self, village: VillageNumber, made: [Move]) {
   spec others = (old @entries).filter(entry => entry.village != village)
   spec finished = others.filter(entry => entry.moves.has(:publish))
-  spec places = if (old @moves_at(village) + [move]).has(:publish) { 49 } else { 50 }
+  spec places = if (old @moves_at(village) + made).has(:publish) { 49 } else { 50 }
   spec kept = finished[..min(finished.size, places)]
-  claim @entries[0].village == village and @moves_at(village) == old @moves_at(village) + [move]
+  claim @entries[0].village == village and @moves_at(village) == old @moves_at(village) + made
   claim @entries[1..] == others.filter(entry => not entry.moves.has(:publish) or kept.has(entry))
   claim if lists_each_once(old self) { lists_each_once(self) }
 
@@ -117,7 +117,7 @@ pub fn Journal.record(edit self, village: VillageNumber, move: Move) {
   }
 
   @is_damaged = false
-  moves = @moves_at(village) + [move]
+  moves = @moves_at(village) + made
   proof filtering(@entries, entry => entry.village != village)
   @entries.retain(entry => entry.village != village)
 

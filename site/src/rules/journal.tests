@@ -1,8 +1,8 @@
 test "each village keeps its own moves" {
   var journal = Journal {}
-  journal.record(7, :flip)
-  journal.record(8, :dig(:elm))
-  journal.record(7, :publish)
+  journal.record(7, [:flip])
+  journal.record(8, [:dig(:elm)])
+  journal.record(7, [:publish])
   expect journal.entries.map(entry => entry.village) == [7, 8]
   expect journal.moves_at(7) == [:flip, :publish] and journal.moves_at(8) == [:dig(:elm)]
   expect journal.moves_at(9).is_empty()
@@ -10,24 +10,24 @@ test "each village keeps its own moves" {
 
 test "the village that was left longest ago is the one that's forgotten" {
   var journal = Journal {}
-  journal.record(1, :flip)
-  for village in 2..=50 { journal.record(village, :publish) }
+  journal.record(1, [:flip])
+  for village in 2..=50 { journal.record(village, [:publish]) }
 
-  journal.record(1, :publish)
-  journal.record(51, :publish)
+  journal.record(1, [:publish])
+  journal.record(51, [:publish])
   expect journal.entries.size == 50 and journal.moves_at(2).is_empty()
   expect journal.moves_at(1).size == 2
 }
 
 test "a published village is remembered through 49 others, and forgotten at the fiftieth" {
   var journal = Journal {}
-  for village in 1..=50 { journal.record(village, :publish) }
+  for village in 1..=50 { journal.record(village, [:publish]) }
 
   // Unfinished ones don't count.
-  for village in 51..=150 { journal.record(village, :flip) }
+  for village in 51..=150 { journal.record(village, [:flip]) }
 
   expect journal.moves_at(1) == [:publish] and journal.entries.size == 150
-  journal.record(51, :publish)
+  journal.record(51, [:publish])
   expect journal.moves_at(1).is_empty() and journal.entries.size == 149
 }
 
@@ -37,7 +37,7 @@ test "there's always another village to try, and it's undug if any is" {
   }
 
   expect journal.villages_to_try(1, :ordinary) == [99_999]
-  journal.record(99_999, :flip)
+  journal.record(99_999, [:flip])
   expect journal.entries.size == 99_999
   expect journal.villages_to_try(1, :ordinary).size == 99_998
     and not journal.villages_to_try(1, :ordinary).has(1)
