@@ -69,11 +69,45 @@ function fail(message) {
 const solid = share => share > 0.8;
 const hatched = share => 0.1 < share && share < 0.5;
 const seen = share => share > 0;
+const hollow = share => 0 < share && share < 0.5;
 
 async function expectLook(tab, scheme, selector, look) {
   const shares = await ink(tab, selector);
   if (shares.length === 0 || !shares.every(look)) {
     fail(`${scheme}: ${selector} isn't ${look.name}: ${[...new Set(shares.map(it => it.toFixed(2)))]}`);
+  }
+}
+
+// This runs in the page. A mark is whatever is painted and has no words, outside the scenery and the
+// controls. It gives each the name of its kind, and lists the kinds.
+function findMarks() {
+  for (const mark of document.querySelectorAll("[data-mark]")) delete mark.dataset.mark;
+  const kinds = new Set();
+  const part = document.querySelector("dialog") ?? document.querySelector("main");
+  for (const element of part.querySelectorAll(":not(button, button *, input, svg *), .plot path")) {
+    const style = getComputedStyle(element);
+    const isPainted = style.backgroundImage !== "none" || style.backgroundColor !== "rgba(0, 0, 0, 0)"
+      || style.borderTopStyle !== "none" || element.matches("path, progress");
+    if (!isPainted || element.textContent !== "") continue;
+    element.dataset.mark = element.classList[0]?.replace(/^ware-.*/, "") || element.parentElement.classList[0];
+    kinds.add(element.dataset.mark);
+  }
+
+  return [...kinds];
+}
+
+// Whatever shows at all in the usual colors has to stand out in forced ones.
+async function expectEveryMark(tab, scheme) {
+  await setColors(tab, "none", scheme);
+  const usual = new Map();
+  for (const kind of await tab.run(findMarks)) usual.set(kind, await ink(tab, `[data-mark=${kind}]`, 1.05));
+  if (usual.size === 0) fail(`${scheme}: no marks were found`);
+
+  await setColors(tab, "active", scheme);
+  for (const [kind, before] of usual) {
+    const after = await ink(tab, `[data-mark=${kind}]`);
+    const lost = before.filter((share, at) => seen(share) && !seen(after[at]));
+    if (lost.length > 0) fail(`${scheme}: ${lost.length} of ${before.length} marks of the kind ${kind} can't be seen`);
   }
 }
 
@@ -89,5 +123,21 @@ await withTab(async tab => {
 
     await openSeason(tab, 100001, [{ set_aside: "heron" }, "publish"]);
     await expectLook(tab, scheme, ".centuries .sample", seen);
+
+    for (const village of [1, 100001]) {
+      const moves = [{ set_aside: "heron" }, { dig: "elm" }, { dig: "fox" }];
+      await openSeason(tab, village, moves);
+      await expectEveryMark(tab, scheme);
+      await expectLook(tab, scheme, ".bar, .day.free", solid);
+      await expectLook(tab, scheme, ".cell:not(:has(.bar)) .dent, .key .dent", hatched);
+      await expectLook(tab, scheme, ".swell path, .day.dug", hollow);
+
+      await tab.run(() => document.querySelector(".masthead button").click());
+      await tab.waitFor("dialog");
+      await expectEveryMark(tab, scheme);
+
+      await openSeason(tab, village, [...moves, "publish"]);
+      await expectEveryMark(tab, scheme);
+    }
   }
 });
