@@ -37,8 +37,13 @@ If a village's saved moves can't be read, only that village opens undug. A notic
 couldn't be read, at each visit until a later move has been saved. If a save lists a village twice,
 its first readable record counts. A notice stays until it's dismissed, or you go to another village.
 
+With forced colors on, as in a Windows contrast theme, the marks are drawn in the theme's own ink. Bars
+and samples are solid, dents are hatched, swells are outlined, and spent days are hollow. The reveal
+underlines the pits to move.
+
     stet run --watch    # serves it at http://127.0.0.1:8080
     stet test           # needs Node 22.15 or later, and Chromium
+    stet test --scripts # also checks the contrast themes
     stet prove
     stet release        # writes the site to site/dist
 
@@ -221,6 +226,10 @@ hands the rules the right village and moves, and that it draws their answers.
   two tabs that take turns while storage fills and empties, the notices, and that damage to one
   village's moves costs no other. They check that a link still gives the village and fragments that
   it first did, for 103 of the 99,999 ordinary numbers, and 102 of the disturbed ones.
+
+**The marks can be seen in a contrast theme.**
+- Only tested: `test/contrast.mjs` compares pictures from Chromium's emulation of a light and a dark
+  theme. It hasn't been tried on Windows.
 
 The compiler also checks that only `game.play` records a move, that only a replay plays one, and that
 only `game.hidden_village` and the menu's `progress` invent a village. So no other code can peek by

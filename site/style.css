@@ -110,6 +110,18 @@ html, body { background: var(--paper); }
   .masthead { padding-inline: 0.75rem; row-gap: 0.4rem; }
 }
 
+/* A contrast theme erases backgrounds, so each mark that is one opts out, and takes the theme's ink.
+   Shape then tells them apart: bars are solid, dents are hatched, and swells are outlined. */
+@media (forced-colors: active) {
+  /* Unlike a stroke, this draws nothing where a swell has no width. */
+  :root { --outlined: drop-shadow(1px 0 CanvasText) drop-shadow(-1px 0 CanvasText); }
+
+  .dent {
+    forced-color-adjust: none;
+    background: repeating-linear-gradient(135deg, CanvasText 0 1.5px, transparent 2px 6px);
+  }
+}
+
 @media (prefers-reduced-motion: reduce) {
   *, ::before, ::after { animation: none !important; transition: none !important; }
 }

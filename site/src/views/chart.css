@@ -152,3 +152,14 @@
   .smoothness { flex-basis: 0; min-width: 0; }
   .tools { flex-basis: 100%; justify-content: center; }
 }
+
+@media (forced-colors: active) {
+  .swell { filter: var(--outlined); }
+  .swell path { fill: color-mix(in srgb, var(--ware) 30%, Canvas); opacity: 1; }
+  .bar { forced-color-adjust: none; background: CanvasText; }
+  .dent, .key .dent { opacity: 1; }
+  .smoothness progress { forced-color-adjust: none; border: 1px solid CanvasText; background: none; }
+  .smoothness progress::-webkit-progress-bar { background: none; }
+  .smoothness progress::-webkit-progress-value { background: CanvasText; }
+  .smoothness progress::-moz-progress-bar { background: CanvasText; }
+}

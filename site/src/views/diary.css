@@ -56,5 +56,11 @@
   #latest-finds { grid-column: 1 / -1; min-height: 0; font-size: 0.78rem; }
 }
 
+@media (forced-colors: active) {
+  .day { forced-color-adjust: none; border: 1px solid CanvasText; background: none; }
+  .free { background: CanvasText; }
+  .kept_for_test { background: Highlight; border-radius: 50%; }
+}
+
 @keyframes shake { 20%, 60% { translate: -3px; } 40%, 80% { translate: 3px; } }
 @keyframes land { from { opacity: 0; translate: 0 -1rem; scale: 1.4; } }

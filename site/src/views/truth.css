@@ -118,3 +118,17 @@ path.mixed { stroke: var(--doubt); }
     white-space: normal;
   }
 }
+
+@media (forced-colors: active) {
+  .column svg { filter: var(--outlined); }
+  .popularity { fill: color-mix(in srgb, var(--ware) 30%, Canvas); }
+
+  .swatch {
+    forced-color-adjust: none;
+    border: 1px solid CanvasText;
+    background: color-mix(in srgb, #cb6232 30%, Canvas);
+  }
+
+  .sample { forced-color-adjust: none; --foreground: CanvasText; opacity: 1; }
+  li.misplaced { text-decoration: underline wavy; }
+}
