@@ -12,7 +12,7 @@ test "the keys can show a pit's counts, which the mouse reads from its bars" {
   tab = open_tab("/")
   tab.hover(css("#row-dock .ware-dotted .bar"))
   wait(1s)
-  expect tab.texts(css("[role=tooltip]")) == ["Dotted: 2 of 4"]
+  expect tab.texts(css("[role=tooltip]")) == ["Dock, Dotted: 2 of 4"]
 
   tab.press_in("Move Dock", "tab")
   wait(1s)

@@ -166,7 +166,7 @@ view Bar(pit: Pit, style: Style, swell_width: Int) {
         style.width="{F64(@share) / 10.0}%"
         role="img"
         aria-label="{@count} {style.title}"
-        data-tip="{style.title}: {@count} of {game.notebook.sample_size(pit)}"
+        data-tip="{pit.title}, {style.title}: {@count} of {game.notebook.sample_size(pit)}"
       ></span>
     }
   </div>
