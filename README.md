@@ -9,7 +9,8 @@ village, so the first needn't be seen to rise, nor the last to fall.
 - **Arrange.** Drag the rows, or use a row's handle with Space and the arrows, until each style's
   bars make one swell. Hatching marks the dents. The hint frames the two neighbors that are hardest
   to tell apart. If some pits share no style with the rest, their place is a coin toss. Point at a
-  bar, or Tab to a row's number of finds, for its counts.
+  bar, or Tab to a row's number of finds, for its counts. They name the pit, and the mouse goes
+  through them to whatever they cover.
 - **Test.** Swells look as smooth upside down. Once, for 4 days, you can learn which of two pits is
   older. Two pits are close when at most one row lies between them. While the chosen or tested pits
   are close, the page warns that they can't show which way up the order goes. If your order disagrees
@@ -226,6 +227,10 @@ hands the rules the right village and moves, and that it draws their answers.
   two tabs that take turns while storage fills and empties, the notices, and that damage to one
   village's moves costs no other. They check that a link still gives the village and fragments that
   it first did, for 103 of the 99,999 ordinary numbers, and 102 of the disturbed ones.
+
+**The counts are those of the thing that you point at.**
+- Only tested: The mouse comes to every tip in one village's chart and reveal, from each side, and
+  drags a row from under one.
 
 **The marks can be seen in a contrast theme.**
 - Only tested: `test/contrast.mjs` compares pictures from Chromium's emulation of a light and a dark

@@ -72,6 +72,9 @@ html, body { background: var(--paper); }
 
 .dent { background: repeating-linear-gradient(135deg, var(--dent) 0 1px, transparent 1px 5px); }
 
+/* A tip lies over its neighbors, so the mouse has to go through it to them. */
+.tip { pointer-events: none; }
+
 .doubt-mark {
   display: grid;
   place-items: center;

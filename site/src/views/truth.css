@@ -80,6 +80,9 @@ path.mixed { stroke: var(--doubt); }
 
 .column .sample { position: absolute; left: 50%; translate: -50% -50%; }
 
+/* The mixed pit may be one decade from another, and their boxes mustn't share a pixel. */
+.disturbed .column .sample { height: calc(100% / 60 - 1px); }
+
 .legend {
   display: flex;
   flex-wrap: wrap;
