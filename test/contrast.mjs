@@ -124,6 +124,12 @@ await withTab(async tab => {
     await openSeason(tab, 100001, [{ set_aside: "heron" }, "publish"]);
     await expectLook(tab, scheme, ".centuries .sample", seen);
 
+    // The story starts at the founding, with every sample under the veil of the years to come.
+    await tab.run(() => document.querySelector(".timeline input").focus());
+    await tab.send("Input.dispatchKeyEvent", { type: "keyDown", key: "Home", windowsVirtualKeyCode: 36 });
+    await tab.waitFor(".future[style*='100%']");
+    await expectLook(tab, scheme, ".centuries .sample", seen);
+
     for (const village of [1, 100001]) {
       const moves = [{ set_aside: "heron" }, { dig: "elm" }, { dig: "fox" }];
       await openSeason(tab, village, moves);

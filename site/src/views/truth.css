@@ -133,5 +133,6 @@ path.mixed { stroke: var(--doubt); }
   }
 
   .sample { forced-color-adjust: none; --foreground: CanvasText; opacity: 1; }
+  .future { background: color-mix(in srgb, Canvas 40%, transparent); }
   li.misplaced { text-decoration: underline wavy; }
 }
