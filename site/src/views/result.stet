@@ -1,5 +1,6 @@
 // How well the published order did.
 import ../game
+import ../rules/lesson { Lesson, lessons, true_smoothness }
 import ../rules/score { Grade, catch_points, top_score }
 import ../rules/swell
 import ../rules/village { Village }
@@ -16,6 +17,7 @@ table headline(grade: Grade) -> Str {
 pub view Result(village: Village) {
   live points = score.points(game.notebook, village)
   live grade = score.outcome(game.notebook, village)
+  live learned = lessons(game.notebook, game.season.verdict, village)
 
   <section class="sheet result" id="result" aria-label="Result" tabindex="-1">
     <h2>{headline(@grade)}</h2>
@@ -27,7 +29,7 @@ pub view Result(village: Village) {
         " of {top_score} points: {breakdown(village)}"
       }
     </p>
-    <p id="lesson">{lesson(village, @grade)}</p>
+    <p id="lesson">{@learned.map(lesson => wording(lesson, village)).join(" ")}</p>
   </section>
 }
 
@@ -37,23 +39,19 @@ fn breakdown(village: Village) -> Text {
   "{pairs} clean pairs in the right order, and {score.bonus(notebook, village)} for the mixed pit"
 }
 
-// Says whether a mistake came from the direction, the mixed pit, the arranging or the luck of the
-// samples.
-fn lesson(village: Village, grade: Grade) -> Text {
+fn wording(lesson: Lesson, village: Village) -> Text {
   notebook = game.notebook
   yours = swell.smoothness(notebook, notebook.order)
-  truth = swell.smoothness(notebook, score.counted(village.true_order(), village))
-  if grade == :flawless {
-    "You read it all from {notebook.finds.sum(found => found.size)} of the 1,200 fragments in the ground."
-  } else if grade == :upside_down {
-    flipped = score.points_if_flipped(notebook, village)
-    earned = if village.mixing is none { "had {flipped} right" } else { "scored {flipped}" }
-    "Flipped, it would have {earned}. Pottery can't say which way time runs."
-  } else if grade == :slipped_past {
-    "Catching it was worth {catch_points}. Look for a pit whose styles were never common at the same time."
-  } else if truth > yours {
-    "Your order was {yours}% smooth. The true one would have been {truth}%, so the clues were there."
-  } else {
-    "Your order was {yours}% smooth, and the true one {truth}%. The samples were too small to lead you further."
+  truth = true_smoothness(notebook, village)
+  match lesson {
+    :flawless => "You read it all from {notebook.finds.sum(found => found.size)} of the 1,200 fragments in the ground."
+    :flip => {
+      flipped = score.points_if_flipped(notebook, village)
+      earned = if village.mixing is none { "had {flipped} right" } else { "scored {flipped}" }
+      "Flipped, it would have {earned}. Pottery can't say which way time runs."
+    }
+    :mixed_pit => "Catching it was worth {catch_points}. Look for a pit whose styles were never common at the same time."
+    :missed_clues => "Your order was {yours}% smooth. The true one would have been {truth}%, so the clues were there."
+    :small_samples => "Your order was {yours}% smooth, and the true one {truth}%. The samples were too small to lead you further."
   }
 }
