@@ -18,7 +18,9 @@ village, so the first needn't be seen to rise, nor the last to fall.
 - **Publish,** with the oldest pit at the bottom. You score one for each of the 66 pairs that's in
   the right order, and then watch the village's pottery change through six centuries. The reveal
   marks the fewest pits that would have to be moved to put your order right. If several sets are
-  equally small, it marks every pit that's in any of them.
+  equally small, it marks every pit that's in any of them. Before the lesson blames small samples, it
+  checks whether both tested pits are in your order against the verdict, and whether a flip would have
+  scored more. If either is so, it says that instead, and if both are, the test comes first.
 
 The address names the village, so a link gives a friend the same pits. If it gives none, the page
 opens the village that you worked on last, or else the first. It does the same for one that isn't a
@@ -201,7 +203,13 @@ hands the rules the right village and moves, and that it draws their answers.
   their true order and any mixed pit is aside. Missing the mixed pit leaves you at most 55. The score
   that's quoted for a flip is right. The headline is "History, upside down" just when at most 12
   pairs are right, and otherwise "The mixed pit slipped past" just when that pit isn't aside.
-- Only tested: The other headlines, the lessons, and which pits are marked as ones to move.
+- Only tested: The other headlines, and which pits are marked as ones to move.
+
+**The lesson doesn't blame the samples for your own mistake.**
+- Proved: It only blames them if your order doesn't go against the verdict, a flip would have scored
+  no more, and the true order would have been no smoother. Where it would otherwise blame them, it
+  names an ignored verdict and then a better flip, whichever hold, and nothing else.
+- Only tested: The wording, and when the other lessons are given.
 
 **The reveal is fair.**
 - Proved: A season gives out the true history once it's published, and not before, and no move changes
@@ -248,7 +256,7 @@ crash isn't ruled out in the hint, the smoothness, the score, the marks, saving 
 
 - `site/src/rules/` has the rules, with no vars or views. Start at `season.stet`. `history.stet` keeps
   the single peaks, `disturbance.stet` invents the uneven dates and the mixed pit, `deposit.stet` draws
-  the fragments, and `gradient.stet` and `hint.stet` work out the hint.
+  the fragments, `gradient.stet` and `hint.stet` work out the hint, and `lesson.stet` picks the lesson.
 - `site/src/game.stet` and `playback.stet` have the state. Only moves are saved, and they're replayed
   through the rules, so a change to how villages are invented changes saved seasons too.
   `rules/links.tests` is there to catch that. An undo is saved as a move too, and the replay works out

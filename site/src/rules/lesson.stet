@@ -1,13 +1,13 @@
 // Works out whether a mistake came from the direction, the mixed pit, the arranging, an ignored
 // test or the luck of the samples.
-import ./notebook { Notebook }
+import ./notebook { Notebook, all_but }
 import ./pit { Pit }
 import ./score { counted, outcome, points, points_if_flipped }
-import ./season { Verdict }
+import ./season { Season, Verdict }
 import ./swell { smoothness }
 import ./village { Village }
 
-pub type Lesson = flawless | flip | mixed_pit | missed_clues | small_samples
+pub type Lesson = flawless | flip | mixed_pit | missed_clues | ignored_test(Verdict) | small_samples
 
 // Both tested pits are in the order, and the older is above the younger.
 spec fn is_ignored(verdict: Verdict?, order: [Pit]) -> Bool {
@@ -22,21 +22,57 @@ pub fn true_smoothness(notebook: Notebook, village: Village) -> Int {
   smoothness(notebook, counted(village.true_order(), village))
 }
 
-pub fn lessons(notebook: Notebook, verdict: Verdict?, village: Village) -> List<Lesson> {
+pub fn lessons(season: Season, village: Village) -> List<Lesson> {
+  spec chart = season.notebook
+  spec has_ignored = is_ignored(season.verdict, chart.order)
+  spec is_better_flipped = points_if_flipped(chart, village) > points(chart, village)
+  spec is_smooth_enough = smoothness(chart, chart.order) >= true_smoothness(chart, village)
+
   // The samples are never blamed for what the player could have put right.
   claim if result.has(:small_samples) {
-    not is_ignored(verdict, notebook.order)
-      and points_if_flipped(notebook, village) <= points(notebook, village)
-      and true_smoothness(notebook, village) <= smoothness(notebook, notebook.order)
+    not has_ignored and not is_better_flipped and is_smooth_enough
   }
 
-  match outcome(notebook, village) {
-    :flawless => [:flawless]
-    :upside_down => [:flip]
-    :slipped_past => [:mixed_pit]
-    _ if true_smoothness(notebook, village) > smoothness(notebook, notebook.order) => [
-      :missed_clues,
-    ]
-    else => [:small_samples]
+  // Where no other lesson applies, the player is told just what they missed, if anything.
+  claim if outcome(chart, village) is :close | :fair | :muddled and is_smooth_enough {
+    match season.verdict {
+      some(verdict) if has_ignored => result
+        == (if is_better_flipped {
+          [:ignored_test(verdict), :flip]
+        } else {
+          [:ignored_test(verdict)]
+        })
+      else => result == [if is_better_flipped { Lesson.flip } else { :small_samples }]
+    }
   }
+
+  notebook = season.notebook
+  match outcome(notebook, village) {
+    :flawless => return [:flawless]
+    :upside_down => return [:flip]
+    :slipped_past => return [:mixed_pit]
+    :close | :fair | :muddled => {}
+  }
+
+  if true_smoothness(notebook, village) > smoothness(notebook, notebook.order) {
+    return [:missed_clues]
+  }
+
+  proof disagreeing_is_ignoring(season)
+  var missed = List<Lesson>()
+  if season.verdict is some(verdict) and verdict.agreement(notebook) == :disagrees {
+    missed.push(:ignored_test(verdict))
+  }
+
+  if points_if_flipped(notebook, village) > points(notebook, village) { missed.push(:flip) }
+  if missed.is_empty() { [:small_samples] } else { missed }
+}
+
+proof fn disagreeing_is_ignoring(season: Season) {
+  spec notebook = season.notebook
+  claim is_ignored(season.verdict, notebook.order)
+    == (season.verdict is some(verdict) and verdict.agreement(notebook) == :disagrees)
+
+  permutation_distinct(notebook.order, all_but(notebook.aside), pit => pit)
+  prove every pit: Pit { notebook.order.has(pit) == (pit != notebook.aside) }
 }

@@ -17,7 +17,7 @@ table headline(grade: Grade) -> Str {
 pub view Result(village: Village) {
   live points = score.points(game.notebook, village)
   live grade = score.outcome(game.notebook, village)
-  live learned = lessons(game.notebook, game.season.verdict, village)
+  live learned = lessons(game.season, village)
 
   <section class="sheet result" id="result" aria-label="Result" tabindex="-1">
     <h2>{headline(@grade)}</h2>
@@ -52,6 +52,7 @@ fn wording(lesson: Lesson, village: Village) -> Text {
     }
     :mixed_pit => "Catching it was worth {catch_points}. Look for a pit whose styles were never common at the same time."
     :missed_clues => "Your order was {yours}% smooth. The true one would have been {truth}%, so the clues were there."
+    :ignored_test(verdict) => "The test said that {verdict.older.title} is older than {verdict.younger.title}, but you published them the other way round."
     :small_samples => "Your order was {yours}% smooth, and the true one {truth}%. The samples were too small to lead you further."
   }
 }
