@@ -1,6 +1,6 @@
 // What the page does, and says, when it can't read what it was given.
 import test_tabs { BrowserTab, css, open_blank_tab, open_tab, wait }
-import ./playing { days_left, dig }
+import ./playing { days_left, dig, order }
 import ./rules/village { village_name }
 
 with test_tabs
@@ -166,4 +166,25 @@ test "both notices can show, and each stays until it's dismissed or its village 
   expect notices(tab).is_empty()
   tab.back()
   expect tab.address() == "/?village=2" and notices(tab).is_empty()
+}
+
+test "one wrong letter at the start of a save costs no village, and the player is told" {
+  records = `{"village":2,"moves":[{"dig":"elm"}]},{"village":1,"moves":[{"dig":"elm"},"flip"]}`
+  tab = open_saved(`{"entrier":[` + records + "]}", "/?village=1")
+  expect notices(tab) == [unread] and days_left(tab) == "23 days left" and order(tab)[0] == "Lark"
+  dig(tab, "Fox")
+  tab.reload()
+  expect notices(tab).is_empty() and days_left(tab) == "22 days left"
+  tab.visit("/?village=2")
+  expect days_left(tab) == "23 days left"
+}
+
+test "the player is told of that letter even if no record is whole" {
+  tab = open_saved(`{"entrier":[{"village":2,"moves":[{"dig":"oak"}]}]}`, "/?village=2")
+  expect notices(tab) == [unread] and days_left(tab) == "24 days left"
+}
+
+test "an empty save isn't damaged, and nor is a missing one" {
+  expect notices(open_tab("/")).is_empty()
+  expect notices(open_saved(`{"entries":[]}`, "/")).is_empty()
 }
