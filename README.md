@@ -36,9 +36,11 @@ Once there's room, its next move saves them all, at every village, beside whatev
 saved, and the warning goes. **If another tab saves at the same village first, the saved season
 stands.** The moves that this tab couldn't save there are dropped, and a notice names the village.
 
-If a village's saved moves can't be read, only that village opens undug. A notice says that some work
+If a village's saved moves can't be read, only that village opens undug. Every whole record is
+rescued, however the text around it is damaged. Even if none is whole, a notice says that some work
 couldn't be read, at each visit until a later move has been saved. If a save lists a village twice,
-its first readable record counts. A notice stays until it's dismissed, or you go to another village.
+its first readable record counts, and one in the save's own list counts ahead of one that has strayed
+from it. A notice stays until it's dismissed, or you go to another village.
 
 With forced colors on, as in a Windows contrast theme, the marks are drawn in the theme's own ink. Bars
 and samples are solid, dents are hatched, swells are outlined, and spent days are hollow. The reveal
@@ -233,8 +235,9 @@ hands the rules the right village and moves, and that it draws their answers.
 - Only tested: That your moves are saved, and read back, at all, and that a season that you published
   while storage was full is saved later. The tests cover reloads, old saves and their steps to undo,
   two tabs that take turns while storage fills and empties, the notices, and that damage to one
-  village's moves costs no other. They check that a link still gives the village and fragments that
-  it first did, for 103 of the 99,999 ordinary numbers, and 102 of the disturbed ones.
+  village's moves, or to the text around them, costs no other. They check that a link still gives the
+  village and fragments that it first did, for 103 of the 99,999 ordinary numbers, and 102 of the
+  disturbed ones.
 
 **The counts are those of the thing that you point at.**
 - Only tested: The mouse comes to every tip in one village's chart and reveal, from each side, and

@@ -30,7 +30,7 @@ spec fn lists_each_once(journal: Journal) -> Bool {
 pub fn read_save(text: Str) -> Journal? {
   claim if result is some(journal) { lists_each_once(journal) }
 
-  found = json.try_decode<Journal>(text) else try salvage(text)
+  found = as_written(text) else try salvage(text)
   var firsts = Map<VillageNumber, Entry>()
   for entry in found.entries {
     if not firsts.has(entry.village) { firsts[entry.village] = entry }
@@ -39,30 +39,45 @@ pub fn read_save(text: Str) -> Journal? {
   Journal { entries: firsts.values(), is_damaged: found.is_damaged }
 }
 
+// Decoding skips what it doesn't know, so it's only trusted if it accounts for every byte.
+fn as_written(text: Str) -> Journal? {
+  journal = try json.try_decode<Journal>(text)
+  if json.encode(journal) == text { journal } else { none }
+}
+
 // A save whose records haven't been read yet.
 data RawJournal is Json { entries: List<RawJson> }
 
-// Reads each record by itself, so that damage to one costs no other.
+// Reads each record by itself, so that damage to one costs no other. Those in the save's own list
+// come first, and so count ahead of any that are found elsewhere.
 fn salvage(text: Str) -> Journal? {
-  records = match json.try_decode<RawJournal>(text) {
-    some(raw) => raw.entries.map(record => record.json())
-    none => braced_parts(text)
+  var entries = whole_records(text)
+  if json.try_decode<RawJournal>(text) is some(raw) {
+    listed = raw.entries.filter_map(record => json.try_decode<Entry>(record.json()))
+    if listed.size == raw.entries.size and listed.size >= entries.size {
+      return Journal { entries: listed }
+    }
+
+    entries = listed + entries
   }
 
-  entries = records.filter_map(record => json.try_decode<Entry>(record))
   if entries.is_empty() { none } else { Journal { entries, is_damaged: true } }
 }
 
-// Each stretch from a brace to its match. In a save that's no longer JSON, every record that's
-// still whole is among them. Quotes are ignored, since the damage may have unpaired them.
-fn braced_parts(text: Str) -> List<Text> {
-  var parts = List<Text>(), opened = List<Int>()
+// Tries each stretch from a brace to its match, so it finds a record whatever is around it. Quotes
+// are ignored, since the damage may have unpaired them.
+fn whole_records(text: Str) -> List<Entry> {
+  var entries = List<Entry>(), opened = List<Int>()
   for at, byte in text.bytes {
     if byte == '{' { opened.push(at) }
-    if byte == '}' and opened.pop() is some(start) { parts.push(text[start..at + 1]) }
+    if byte == '}'
+        and opened.pop() is some(start)
+        and json.try_decode<Entry>(text[start..at + 1]) is some(entry) {
+      entries.push(entry)
+    }
   }
 
-  parts
+  entries
 }
 
 pub fn Journal.moves_at(self, village: VillageNumber) -> List<Move> {
