@@ -80,8 +80,8 @@ path.mixed { stroke: var(--doubt); }
 
 .column .sample { position: absolute; left: 50%; translate: -50% -50%; }
 
-/* The mixed pit may be one decade from another, and their boxes mustn't share a pixel. */
-.disturbed .column .sample { height: calc(100% / 60 - 1px); }
+/* The mixed pit may be one decade from another, which is 0.5rem. Their boxes mustn't share a pixel. */
+.disturbed .column .sample { clip-path: inset(calc(50% - (0.5rem - 1px) / 2) -1px); }
 
 .legend {
   display: flex;
