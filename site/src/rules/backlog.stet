@@ -64,14 +64,16 @@ pub fn Backlog.added_to(self, take journal: Journal) -> Journal {
       or result.moves_at(village) == old journal.moves_at(village)
   }
 
+  // A season that another tab has changed stands. Any other gets all of this tab's moves.
   claim every draft in @drafts {
-    if draft.is_overtaken(old journal) {
-      (old journal.moves_at(draft.village)).has(:publish)
-        or result.moves_at(draft.village) == old journal.moves_at(draft.village)
+    before = old journal.moves_at(draft.village)
+    after = if before.is_empty() or before == draft.saved {
+      draft.saved + draft.unsaved
     } else {
-      (draft.saved + draft.unsaved).has(:publish)
-        or result.moves_at(draft.village) == draft.saved + draft.unsaved
+      before
     }
+
+    after.has(:publish) or result.moves_at(draft.village) == after
   }
 
   for draft in @drafts {
