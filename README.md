@@ -106,16 +106,22 @@ uneven, and the page says from the start that one pit is mixed.
 - **So may a tab that's left open on an older release.** It can't read the moves of a village where
   you've since used Undo or "Swap the two", and drops them when it next saves. One from before
   disturbed villages drops all of those as well, and the first release then drops every other village
-  too.
+  too. Going back to an older release loses seasons that used Undo.
 - **One verdict can't settle whether to swap or to flip.** The advice goes only by the rows between
   the two pits. A swap won't right an order that's upside down, and a flip will still ruin a good one
   in which a tested pit has strayed far. "Your order agrees" is only about those two pits.
 - **The hint places the pits along a single line.** With very small samples, two that share no style
   can land side by side, and be called a coin toss. That happens on the first screen of about one
-  ordinary village in 220.
+  ordinary village in 220, and one disturbed village in 90.
+- **About one mixed pit in 100 fits a row almost perfectly.**
 - **The page can't restore a damaged village.** The next move puts the old text aside, under
-  `journal.replaced`, or `journal.unread` if none of it could be read.
+  `journal.replaced`, or `journal.unread` if none of it could be read. With storage full, a damaged
+  save may get no copy.
 - **The menu replays every village that it lists,** so with 3,000 it takes a second or two to open.
+- **Undo's button moves by a row** when a pit goes aside or comes back.
+- **A finger can't read the counts.** The mouse can't rest on a tip, and one that's showing doesn't
+  follow another tab's dig.
+- **The styles' names overlap at 320 pixels,** and large text crowds a narrow window.
 
 ## The rules, and how they're checked
 
