@@ -1,5 +1,7 @@
 import test_tabs { BrowserTab, css, open_tab }
-import ./playing { days_left, dig, drag_to_row, open_arranged, order, place, style_of, true_order }
+import ./playing {
+  days_left, declined_warning, dig, drag_to_row, open_arranged, order, place, style_of, true_order,
+}
 
 with test_tabs
 
@@ -228,4 +230,28 @@ test "the hint doesn't take two pits that are centuries apart for a coin toss" {
   // Jay and Kite share no style, and an exact analysis has them 3.34 standard errors apart. The
   // closest neighbors are Ivy and Jay, at 0.44.
   expect tab.texts(css("#hint")) == ["Ivy and Jay. On these finds, their order is shaky."]
+}
+
+test "the hint says when even the least certain neighbors are settled, or nearly" {
+  tab = open_arranged([
+    "Heron", "Crow", "Elm", "Kite", "Fox", "Gorse", "Dock", "Badger", "Jay", "Lark", "Alder", "Ivy",
+  ])
+  expect tab.texts(css("#hint"))
+    == ["Lark and Alder. On these finds, their order is there to be read."]
+  place(tab, "Lark", 0)
+  expect tab.texts(css("#hint"))
+    == ["Jay and Alder. On these finds, their order is nearly settled."]
+}
+
+test "once the test is given up, the diary keeps no days for it, and publishing counts the rest" {
+  set_time_limit(120s)
+  tab = open_tab("/?village=1")
+  dig(tab, "Fox", days: 10)
+  dig(tab, "Elm", days: 11)
+  tab.click("Dig anyway")
+  expect tab.count(css(".day.free")) == 3 and tab.count(css(".day.kept_for_test")) == 0
+  expect declined_warning(tab).contains("You still have 3 days to dig.")
+
+  dig(tab, "Elm", days: 2)
+  expect declined_warning(tab).contains("You still have 1 day to dig.")
 }

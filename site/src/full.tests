@@ -59,6 +59,30 @@ test "one move saves all that couldn't be saved before, and ends the warning" {
   expect days_left(open_tab("/?village=2")) == "23 days left"
 }
 
+test "an Undo saves the moves that wait at every village, in the order that they were worked on" {
+  first = open_tab("/?village=2")
+  dig(first, "Fox")
+  first.visit("/?village=3")
+  dig(first, "Alder")
+  first.set_storage_full(true)
+  dig(first, "Elm")
+  first.click(css(".masthead [aria-haspopup]"))
+  first.click("Ochrestead (2) 23 days left")
+  first.click("Flip")
+  first.set_storage_full(false)
+  dig(open_tab("/?village=4"), "Jay")
+  expect is_warning(first)
+  first.click("Undo")
+  expect not is_warning(first)
+
+  first.reload()
+  expect first.address() == "/?village=2"
+  expect days_left(first) == "23 days left" and order(first)[0] == "Alder"
+  first.click(css(".masthead [aria-haspopup]"))
+  expect first.texts(css("a[role=menuitem]"))
+    == ["Reedwick (3) 22 days left", "Rushgarth (4) 23 days left"]
+}
+
 // What one tab should have. Its lists of moves are those of villages 1, 2 and 3.
 data ModelTab {
   village: VillageNumber = 1,

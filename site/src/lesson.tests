@@ -53,6 +53,20 @@ test "a wrong pair that was tested is put down to ignoring the test" {
   ]
 }
 
+test "an ignored verdict is the whole lesson in a disturbed village too" {
+  names: List<Text> = [
+    "Alder", "Kite", "Lark", "Jay", "Elm", "Crow", "Dock", "Ivy", "Gorse", "Fox", "Badger",
+  ]
+  tab = open_arranged(names, village: 100_001)
+  date(tab, "Alder", "Kite")
+  publish(tab)
+  expect result(tab) == [
+    "Very nearly right",
+    "65 of 66 points: 54 of 55 clean pairs in the right order, and 11 for the mixed pit",
+    "The test said that Alder is older than Kite, but you published them the other way round.",
+  ]
+}
+
 test "a wrong pair that wasn't tested is still put down to the samples" {
   tab = open_arranged(swapped(true_order, "Elm", "Fox"))
   if each(false, true) { date(tab, "Heron", "Ivy") }

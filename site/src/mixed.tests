@@ -62,6 +62,18 @@ test "with no pit aside, the mixed pit slips past, and its row makes no differen
   expect tab.count(css(".misplaced")) == 0
 }
 
+test "an order that's published as it opens misses the mixed pit, whose tip says what it held" {
+  tab = open_tab("/?village=100001")
+  publish(tab)
+  expect result(tab) == [
+    "The mixed pit slipped past",
+    "20 of 66 points: 20 of 55 clean pairs in the right order, and 0 for the mixed pit",
+    "Catching it was worth 11. Look for a pit whose styles were never common at the same time.",
+  ]
+  expect tab.attribute(css("#true-order li", text: "Heron 1910"), "data-tip")
+    == "Heron was 28% Comb, 27% Lattice, 22% Zigzag, 12% Wave, 11% Cord. You found 2 Comb, 1 Zigzag, 1 Lattice."
+}
+
 test "a clean pit that's aside loses its pairs too" {
   names = clean.filter(name => name != "Elm") + ["Heron"]
   upright = published(names)

@@ -184,6 +184,16 @@ test "the player is told of that letter even if no record is whole" {
   expect notices(tab) == [unread] and days_left(tab) == "24 days left"
 }
 
+test "a record in the save's own list counts ahead of one that has strayed from it" {
+  strayed = `{"village":1,"moves":["publish"]},{"village":2,"moves":[{"dig":"elm"}]}`
+  tab = open_saved(`{"lost":[` + strayed + `],"entries":[{"village":1,"moves":["flip"]}]}`, "/")
+  expect tab.address() == "/?village=1" and notices(tab) == [unread]
+  expect tab.count(css("#result")) == 0
+  expect days_left(tab) == "24 days left" and order(tab)[0] == "Lark"
+  tab.click(css(".masthead [aria-haspopup]"))
+  expect tab.texts(css("a[role=menuitem]")) == ["Ochrestead (2) 23 days left"]
+}
+
 test "an empty save isn't damaged, and nor is a missing one" {
   expect notices(open_tab("/")).is_empty()
   expect notices(open_saved(`{"entries":[]}`, "/")).is_empty()

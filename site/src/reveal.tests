@@ -142,6 +142,25 @@ test "the slider stops the clock, and shows that decade's fashions" {
   expect tab.is_visible("“My daughter won't coil anything but Cord.”")
 }
 
+test "the village grows, and its talk changes with the fashion" {
+  tab = open_tab("/?village=1")
+  publish(tab)
+  for (decade, when, huts, talk) in [
+    (
+      0,
+      "3200 BC",
+      1,
+      "We brought Ringed jars over the hills with us. What else would a jar look like?",
+    ),
+    (40, "2800 BC", 5, "Cord? My grandmother kept eels in one of those."),
+    (60, "2600 BC", 6, "Lattice will never go out of fashion."),
+  ] {
+    tab.type("Year", "{decade}")
+    expect year(tab) == when and tab.count(css(".thatch")) == huts
+    expect tab.texts(css(".gossip")) == ["“{talk}”"]
+  }
+}
+
 test "a style that's coming in is shown, though it's still rare" {
   tab = open_tab("/")
   publish(tab)

@@ -105,6 +105,16 @@ test "a friend's link opens the same pits, undug" {
   expect open_tab("/?village=2", browser: "friend").screen() == undug
 }
 
+test "the menu copies a link in the middle of a season, which goes on" {
+  tab = open_tab("/?village=100001")
+  dig(tab, "Elm")
+  tab.click(css(".masthead [aria-haspopup]"))
+  tab.click("Copy a link to Sedgeholt")
+  expect (tab.copied() else "").ends_with("/?village=100001")
+  expect tab.is_visible("Link copied. It opens the same twelve pits, undug.")
+  expect days_left(tab) == "23 days left"
+}
+
 test "going from one reveal to another starts its story from the founding" {
   tab = open_tab("/?village=2")
   publish(tab)
