@@ -4,8 +4,9 @@ import storage
 import widgets/dialog
 import ./rules/backlog { Backlog }
 import ./rules/hint { least_certain }
-import ./rules/journal { Journal, read_save }
+import ./rules/journal { Journal }
 import ./rules/pit { Pit }
+import ./rules/save_text { read_save }
 import ./rules/season { Move, replay, test_days }
 import ./rules/village { Village, VillageNumber, village_name }
 

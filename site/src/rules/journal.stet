@@ -1,6 +1,6 @@
 // What's saved between visits. It's only the moves, so a saved season is replayed through the same
 // rules as a live one, and can't hold anything that they forbid.
-import json { Json, RawJson }
+import json { Json }
 import ./season { Move }
 import ./village { Kind, VillageNumber, kind_of, villages_of_a_kind }
 
@@ -21,63 +21,8 @@ pub Journal is Json {
   skip is_damaged
 }
 
-spec fn lists_each_once(journal: Journal) -> Bool {
+pub spec fn lists_each_once(journal: Journal) -> Bool {
   journal.entries.all_distinct(entry => entry.village)
-}
-
-// A village's first readable record counts. It's none if the save is damaged and has no such
-// record.
-pub fn read_save(text: Str) -> Journal? {
-  claim if result is some(journal) { lists_each_once(journal) }
-
-  found = as_written(text) else try salvage(text)
-  var firsts = Map<VillageNumber, Entry>()
-  for entry in found.entries {
-    if not firsts.has(entry.village) { firsts[entry.village] = entry }
-  }
-
-  Journal { entries: firsts.values(), is_damaged: found.is_damaged }
-}
-
-// Decoding skips what it doesn't know, so it's only trusted if it accounts for every byte.
-fn as_written(text: Str) -> Journal? {
-  journal = try json.try_decode<Journal>(text)
-  if json.encode(journal) == text { journal } else { none }
-}
-
-// A save whose records haven't been read yet.
-data RawJournal is Json { entries: List<RawJson> }
-
-// Reads each record by itself, so that damage to one costs no other. Those in the save's own list
-// come first, and so count ahead of any that are found elsewhere.
-fn salvage(text: Str) -> Journal? {
-  var entries = whole_records(text)
-  if json.try_decode<RawJournal>(text) is some(raw) {
-    listed = raw.entries.filter_map(record => json.try_decode<Entry>(record.json()))
-    if listed.size == raw.entries.size and listed.size >= entries.size {
-      return Journal { entries: listed }
-    }
-
-    entries = listed + entries
-  }
-
-  if entries.is_empty() { none } else { Journal { entries, is_damaged: true } }
-}
-
-// Tries each stretch from a brace to its match, so it finds a record whatever is around it. Quotes
-// are ignored, since the damage may have unpaired them.
-fn whole_records(text: Str) -> List<Entry> {
-  var entries = List<Entry>(), opened = List<Int>()
-  for at, byte in text.bytes {
-    if byte == '{' { opened.push(at) }
-    if byte == '}'
-        and opened.pop() is some(start)
-        and json.try_decode<Entry>(text[start..at + 1]) is some(entry) {
-      entries.push(entry)
-    }
-  }
-
-  entries
 }
 
 pub fn Journal.moves_at(self, village: VillageNumber) -> List<Move> {
