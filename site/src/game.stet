@@ -1,28 +1,16 @@
 // The state of the page. The season is always worked out afresh from the moves that were made.
 import router
-import storage
 import widgets/dialog
-import ./rules/backlog { Backlog }
 import ./rules/hint { least_certain }
-import ./rules/journal { Journal }
 import ./rules/pit { Pit }
-import ./rules/save_text { read_save }
 import ./rules/season { Move, replay, test_days }
 import ./rules/village { Village, VillageNumber, village_name }
+import ./saving
 
 const first_village = 1
-const save_key = "journal"
 
-live slot = storage.slot(save_key, Journal {}, from_text: read_save)
-
-// Once a save has failed, the slot stops hearing other tabs, and can't add to what they save. So
-// until one succeeds, this tab reads the save for itself, and keeps its own moves in a backlog.
-var last_read = Journal {}
-var backlog = Backlog()
-live other_tabs = storage.watch(save_key, on.outside_change: catch_up())
-
-live saved = if @slot.has_failed { @last_read } else { @slot.value }
-pub live journal = @backlog.added_to(@saved)
+live save = saving.save(on.drop: @notices[:dropped_moves(value)] = @number)
+pub live journal = @save.journal
 
 live linked_number = VillageNumber.of(router.query("village")?.to_int() else 0)
 
@@ -53,7 +41,7 @@ task name_village_in_address {
 }
 
 task report_damage {
-  run while @slot.is_unreadable or @saved.is_damaged
+  run while @save.is_damaged
 
   @notices[:unread_save] = @number
 }
@@ -66,26 +54,7 @@ task leave_notices_behind {
 
 pub fn dismiss(notice: Notice) { _ = @notices.swap_remove(notice) }
 
-pub fn play(move: Move) {
-  // A tab that was frozen may not have heard of the latest save.
-  catch_up()
-  @backlog.add(@saved, @number, move)
-  @slot.set(@journal)
-  if not @slot.has_failed { @backlog = Backlog() }
-}
-
-fn catch_up() {
-  if not @slot.has_failed {
-    @slot.read_again()
-    @last_read = @slot.value
-  } else if Storage.get(:local, save_key) is some(text) {
-    @last_read = read_save(text) else Journal { is_damaged: true }
-  } else {
-    @last_read = Journal {}
-  }
-
-  for village in @backlog.drop_overtaken(@saved) { @notices[:dropped_moves(village)] = @number }
-}
+pub fn play(move: Move) { @save.record(@number, move) }
 
 pub action dig(pit: Pit) {
   skip if running
