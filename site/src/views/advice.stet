@@ -2,6 +2,7 @@
 import icons { Icon }
 import ../game
 import ../rules/hint { Confidence, confidence }
+import ./digging
 
 table wording(confidence: Confidence) -> Str {
   :coin_toss => "a coin toss"
@@ -24,7 +25,7 @@ pub view Advice() {
         class="small"
         aria-label="Take the hint and dig {@target.title}"
         disabled={not game.season.can_dig(@target)}
-        on.click={game.dig(@target)}
+        on.click={digging.dig(@target)}
       >
         <Icon name={icons.shovel}/>"Dig {@target.title}"
       </button>

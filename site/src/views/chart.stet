@@ -8,6 +8,7 @@ import ../rules/pit { Pit }
 import ../rules/style { Style, style_count }
 import ../rules/swell
 import ./columns { ColumnHeads, left_edge }
+import ./digging
 import ./spindle { Girth, spindle }
 import ./tally { tally }
 
@@ -127,7 +128,7 @@ view PitRow(pit: Pit, outline: [Int]) {
         class="small"
         aria-label="Dig {pit.title}"
         disabled={not game.season.can_dig(pit)}
-        on.click={game.dig(pit)}
+        on.click={digging.dig(pit)}
       >
         <Icon name={icons.shovel}/><span class="dig-word">"Dig"</span>
       </button>

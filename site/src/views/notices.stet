@@ -1,7 +1,8 @@
 // What the page couldn't read or keep. These may stay for a whole season, so they're not toasts,
 // which would cover the diary on a phone.
 import icons { Icon }
-import ../game { Notice }
+import ../game
+import ../notices { Notice }
 import ../rules/village { village_label }
 
 fn wording(notice: Notice) -> Text {
@@ -22,14 +23,14 @@ fn id_of(notice: Notice) -> HtmlName {
 
 pub view Notices() {
   <div class="notices" tabindex="-1">
-    for notice in game.notices.keys() key id_of(notice) {
+    for notice in notices.showing.keys() key id_of(notice) {
       <div class="alert warning" role="alert">
         <p id={id_of(notice)}>{wording(notice)}</p>
         <button
           class="small ghost icon"
           aria-label="Dismiss"
           aria-describedby={id_of(notice)}
-          on.click={game.dismiss(notice)}
+          on.click={notices.dismiss(notice)}
         >
           <Icon name={icons.x}/>
         </button>

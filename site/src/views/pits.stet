@@ -7,6 +7,7 @@ import ../rules/deposit { fragments_in_a_pit }
 import ../rules/history { Decade }
 import ../rules/pit { Pit }
 import ../rules/village { Village }
+import ./digging
 
 // A pit is 80 wide and 44 deep.
 const bowl = "M6 0C7 28 18 44 40 44S73 28 74 0Z"
@@ -20,7 +21,7 @@ pub view Trench(pit: Pit) {
     id="site-{pit.name}"
     aria-label="Dig {pit.title} on the site"
     disabled={not game.season.can_dig(pit)}
-    on.click={game.dig(pit)}
+    on.click={digging.dig(pit)}
   >
     <span class="spoil" style.scale={(F64(@percent_dug) / 100.0).sqrt().round_to(2)}></span>
     if game.season.last_dug == pit {
