@@ -1,6 +1,7 @@
 import test_tabs { BrowserTab, css, open_tab }
-import ./playing {
-  days_left, declined_warning, dig, drag_to_row, open_arranged, order, place, style_of, true_order,
+import ./helpers {
+  date, days_left, declined_warning, dig, drag_to_row, open_arranged, order, place, style_of,
+  true_order,
 }
 
 with test_tabs
@@ -155,9 +156,7 @@ test "a pit can't be tested against itself" {
 
 test "the test costs four days, is only offered once, and is checked against the order" {
   tab = open_tab("/")
-  tab.type("First pit", "Badger")
-  tab.type("Second pit", "Heron")
-  tab.click("Test: 4 days")
+  date(tab, "Badger", "Heron")
   expect days_left(tab) == "20 days left" and tab.count(css("#laboratory form")) == 0
   expect tab.texts(css(".report p"))
     == ["Badger is older than Heron.", "Your order has them the other way round."]

@@ -1,6 +1,8 @@
 // Setting a pit aside. These play village 100001, Sedgeholt, whose mixed pit is Heron.
-import test_tabs { BrowserTab, css, open_blank_tab, open_tab, role }
-import ./playing { aside, days_left, declined_warning, dig, order, place, set_aside, style_of }
+import test_tabs { BrowserTab, css, open_tab, role }
+import ./helpers {
+  aside, days_left, declined_warning, dig, open_saved, order, place, set_aside, style_of,
+}
 import ./rules/style { Style }
 import ./rules/village { Village }
 
@@ -16,9 +18,7 @@ test "a disturbed village says that one pit is mixed, and its guide explains" {
 }
 
 test "an ordinary village has no mixed pit, and none can be set aside, even by an edited save" {
-  tab = open_blank_tab()
-  tab.store(:local, "journal", `{"entries":[{"village":1,"moves":[{"set_aside":"elm"}]}]}`)
-  tab.visit("/?village=1")
+  tab = open_saved(`{"entries":[{"village":1,"moves":[{"set_aside":"elm"}]}]}`, "/?village=1")
   expect order(tab).size == 12 and order(tab)[4] == "Elm"
   expect not tab.screen().contains("aside") and not tab.screen().contains("mixed")
   expect not declined_warning(tab).contains("aside")

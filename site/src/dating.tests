@@ -1,18 +1,14 @@
 // The advice that comes with the dating test.
 import random
 import test_tabs { BrowserTab, css, open_tab }
-import ./playing {
-  days_left, declined_warning, open_arranged, order, place, publish, set_aside, swapped, true_order,
+import ./helpers {
+  choose_pits, date, days_left, declined_warning, open_arranged, order, place, publish, set_aside,
+  swapped, true_order,
 }
 
 with test_tabs
 
-fn choose(tab: BrowserTab, first: Str, second: Str) {
-  tab.type("First pit", first)
-  tab.type("Second pit", second)
-}
-
-fn is_warned(tab: BrowserTab) -> Bool {
+fn warns_of_close_pits(tab: BrowserTab) -> Bool {
   tab.has_text(css("#laboratory"), "can't show which way up the order goes")
 }
 
@@ -20,15 +16,17 @@ fn remedies(tab: BrowserTab) -> List<Text> { tab.texts(css("#laboratory button")
 
 test "two neighbors that are the wrong way round can be swapped, which saves a good order" {
   tab = open_arranged(swapped(true_order, "Elm", "Fox"))
-  choose(tab, "Elm", "Fox")
-  expect is_warned(tab)
+  choose_pits(tab, "Elm", "Fox")
+  expect warns_of_close_pits(tab)
   tab.click("Test: 4 days")
-  expect tab.texts(css(".verdict")) == ["Fox is older than Elm."] and is_warned(tab)
+  expect tab.texts(css(".verdict")) == ["Fox is older than Elm."] and warns_of_close_pits(tab)
   expect remedies(tab) == ["Swap the two", "Flip the whole order"]
 
   tab.click("Swap the two")
   tab.reload()
-  expect order(tab) == true_order and tab.is_visible("Your order agrees.") and is_warned(tab)
+  expect order(tab) == true_order
+    and tab.is_visible("Your order agrees.")
+    and warns_of_close_pits(tab)
   expect remedies(tab).is_empty() and days_left(tab) == "20 days left"
   publish(tab)
   expect tab.texts(css(".score strong")) == ["66"]
@@ -36,13 +34,12 @@ test "two neighbors that are the wrong way round can be swapped, which saves a g
 
 test "the warning and the swap go once two rows lie between the tested pits" {
   tab = open_arranged(swapped(true_order, "Elm", "Dock"))
-  choose(tab, "Elm", "Dock")
-  tab.click("Test: 4 days")
-  expect remedies(tab) == ["Swap the two", "Flip the whole order"] and is_warned(tab)
+  date(tab, "Elm", "Dock")
+  expect remedies(tab) == ["Swap the two", "Flip the whole order"] and warns_of_close_pits(tab)
 
   place(tab, "Elm", 4)
   expect order(tab)[1..5] == ["Dock", "Fox", "Jay", "Elm"]
-  expect remedies(tab) == ["Flip the whole order"] and not is_warned(tab)
+  expect remedies(tab) == ["Flip the whole order"] and not warns_of_close_pits(tab)
 }
 
 test "the advice goes by the rows between the pits, and a swap always raises the score" {
@@ -55,10 +52,10 @@ test "the advice goes by the rows between the pits, and a swap always raises the
   if (pairs_right([first, second]) == 0) != is_wrong { names.reverse() }
 
   tab = open_arranged(names)
-  choose(tab, first, second)
-  expect is_warned(tab) == (between <= 1)
+  choose_pits(tab, first, second)
+  expect warns_of_close_pits(tab) == (between <= 1)
   tab.click("Test: 4 days")
-  expect is_warned(tab) == (between <= 1)
+  expect warns_of_close_pits(tab) == (between <= 1)
   if not is_wrong {
     expect remedies(tab).is_empty()
   } else if between > 1 {
@@ -78,21 +75,21 @@ fn pairs_right(names: [Text]) -> Int {
 
 test "before the test, the warning follows the order, and needs two different pits" {
   tab = open_arranged(true_order)
-  choose(tab, "Heron", "Dock")
-  expect not is_warned(tab)
+  choose_pits(tab, "Heron", "Dock")
+  expect not warns_of_close_pits(tab)
   place(tab, "Elm", 3)
-  expect is_warned(tab)
-  choose(tab, "Dock", "Dock")
-  expect not is_warned(tab)
+  expect warns_of_close_pits(tab)
+  choose_pits(tab, "Dock", "Dock")
+  expect not warns_of_close_pits(tab)
 }
 
 test "closeness leaves out the pit that's aside, and only the verdict stays while a tested one is" {
   set_time_limit(120s)
   tab = open_tab("/?village=100001")
-  choose(tab, "Alder", "Dock")
-  expect not is_warned(tab) and tab.count(css("option[value=badger]")) == 2
+  choose_pits(tab, "Alder", "Dock")
+  expect not warns_of_close_pits(tab) and tab.count(css("option[value=badger]")) == 2
   set_aside(tab, "Badger")
-  expect is_warned(tab) and tab.count(css("option[value=badger]")) == 0
+  expect warns_of_close_pits(tab) and tab.count(css("option[value=badger]")) == 0
 
   tab.click("Test: 4 days")
   set_aside(tab, "Alder")
@@ -112,7 +109,7 @@ test "closeness leaves out the pit that's aside, and only the verdict stays whil
 
 test "a chosen pit that's set aside gives way to an end of the order, and a swap leaves it aside" {
   tab = open_tab("/?village=100001")
-  choose(tab, "Jay", "Lark")
+  choose_pits(tab, "Jay", "Lark")
   set_aside(tab, "Lark")
   expect (tab.value("First pit"), tab.value("Second pit")) == ("jay", "kite")
 

@@ -2,7 +2,10 @@
 import json
 import random
 import test_tabs { BrowserTab, css, open_blank_tab, open_tab }
-import ./playing { days_left, dig, order, publish }
+import ./helpers {
+  choose_from_menu, damage_notice, days_left, dig, listed_villages, notices, open_menu, order,
+  publish, store_save, stored_save,
+}
 import ./rules/journal { Entry, Journal }
 import ./rules/pit { Pit }
 import ./rules/season { Move, replay }
@@ -10,7 +13,7 @@ import ./rules/village { Village, VillageNumber, village_label }
 
 with test_tabs
 
-fn is_warning(tab: BrowserTab) -> Bool {
+fn warns_of_failed_save(tab: BrowserTab) -> Bool {
   tab.has_text(css("body"), "Your changes couldn't be saved on this device")
 }
 
@@ -21,7 +24,7 @@ test "a season is saved once there's room, though another tab saved first" {
   dig(first, "Alder")
   first.set_storage_full(true)
   dig(first, "Elm")
-  expect is_warning(first)
+  expect warns_of_failed_save(first)
   if is_dismissed { first.click("Dismiss") }
   first.set_storage_full(false)
   second = open_tab("/?village=2")
@@ -48,9 +51,9 @@ test "one move saves all that couldn't be saved before, and ends the warning" {
   first.click("Flip")
   first.set_storage_full(false)
   dig(open_tab("/?village=2"), "Fox")
-  expect is_warning(first)
+  expect warns_of_failed_save(first)
   dig(first, "Jay")
-  expect not is_warning(first)
+  expect not warns_of_failed_save(first)
 
   first.reload()
   expect days_left(first) == "21 days left" and order(first)[0] == "Lark"
@@ -66,28 +69,26 @@ test "an Undo saves the moves that wait at every village, in the order that they
   dig(first, "Alder")
   first.set_storage_full(true)
   dig(first, "Elm")
-  first.click(css(".masthead [aria-haspopup]"))
-  first.click("Ochrestead (2) 23 days left")
+  choose_from_menu(first, "Ochrestead (2) 23 days left")
   first.click("Flip")
   first.set_storage_full(false)
   dig(open_tab("/?village=4"), "Jay")
-  expect is_warning(first)
+  expect warns_of_failed_save(first)
   first.click("Undo")
-  expect not is_warning(first)
+  expect not warns_of_failed_save(first)
 
   first.reload()
   expect first.address() == "/?village=2"
   expect days_left(first) == "23 days left" and order(first)[0] == "Alder"
-  first.click(css(".masthead [aria-haspopup]"))
-  expect first.texts(css("a[role=menuitem]"))
-    == ["Reedwick (3) 22 days left", "Rushgarth (4) 23 days left"]
+  open_menu(first)
+  expect listed_villages(first) == ["Reedwick (3) 22 days left", "Rushgarth (4) 23 days left"]
 }
 
 // What one tab should have. Its lists of moves are those of villages 1, 2 and 3.
 data ModelTab {
   village: VillageNumber = 1,
   unsaved: [List<Move>; 3] = [List<Move>(); 3],
-  is_warning: Bool = false,
+  has_failed_to_save: Bool = false,
   notices: List<Text> = [],
 }
 
@@ -95,7 +96,7 @@ data Model { saved: [List<Move>; 3], tabs: [ModelTab; 2], is_full: Bool = false 
 
 fn Model.play(edit self, who: Int, move: Move) {
   @tabs[who].unsaved[@tabs[who].village - 1].push(move)
-  @tabs[who].is_warning = @is_full
+  @tabs[who].has_failed_to_save = @is_full
   if @is_full { return }
   for at in 0..3 {
     moves = replace(edit @tabs[who].unsaved[at], [])
@@ -112,7 +113,7 @@ fn dropped(village: VillageNumber) -> Text {
 }
 
 fn saved_moves(tab: BrowserTab) -> List<List<Move>> {
-  journal = json.decode<Journal>(tab.stored(:local, "journal") else "")
+  journal = json.decode<Journal>(stored_save(tab) else "")
   List.filled_by(3, at => journal.moves_at(at + 1))
 }
 
@@ -120,7 +121,7 @@ test "however two tabs take turns and storage fills, a move is saved, warned of 
   set_time_limit(300s)
   var dice = random.new(each(1, 2, 3))
   entries = List.filled_by(3, at => Entry { village: at + 1, moves: [:flip] })
-  open_blank_tab().store(:local, "journal", json.encode(Journal { entries }))
+  store_save(open_blank_tab(), json.encode(Journal { entries }))
   tabs = [open_tab("/?village=1"), open_tab("/?village=1")]
   var model = Model { saved: [List.filled(1, Move.flip); 3], tabs: [ModelTab {}; 2] }
   for _ in 0..40 {
@@ -132,8 +133,7 @@ test "however two tabs take turns and storage fills, a move is saved, warned of 
       }
       2 | 3 => {
         village = VillageNumber((model.tabs[who].village + dice.below(2)) % 3 + 1)
-        tabs[who].click(css(".masthead [aria-haspopup]"))
-        tabs[who].click(css("a[href='?village={village}']"))
+        choose_from_menu(tabs[who], css("a[href='?village={village}']"))
         model.tabs[who].village = village
         model.tabs[who].notices = []
       }
@@ -150,12 +150,12 @@ test "however two tabs take turns and storage fills, a move is saved, warned of 
 
     expect saved_moves(tabs[who]) == model.saved
     for at, tab in tabs {
-      ModelTab { village, unsaved, notices, .. } = copy model.tabs[at]
+      ModelTab { village, unsaved, .. } = copy model.tabs[at]
       season = replay(Village(village), model.saved[village - 1] + unsaved[village - 1])
       expect days_left(tab) == "{season.days_left()} days left"
       expect order(tab) == season.notebook.order.map(pit => pit.title.text())
-      expect is_warning(tab) == model.tabs[at].is_warning
-        and tab.texts(css(".notices p")) == notices
+      expect warns_of_failed_save(tab) == model.tabs[at].has_failed_to_save
+        and notices(tab) == model.tabs[at].notices
     }
   }
 }
@@ -167,12 +167,12 @@ test "where another tab has saved, its season stands, and the tab whose moves ar
   publish(first)
   first.set_storage_full(false)
   dig(second, "Fox")
-  expect days_left(first) == "23 days left" and first.texts(css(".notices p")) == [dropped(1)]
+  expect days_left(first) == "23 days left" and notices(first) == [dropped(1)]
 
   dig(first, "Jay")
-  expect not is_warning(first) and saved_moves(first)[0] == [:dig(:fox), :dig(:jay)]
+  expect not warns_of_failed_save(first) and saved_moves(first)[0] == [:dig(:fox), :dig(:jay)]
   first.click("Dismiss")
-  expect first.count(css(".notices p")) == 0 and second.count(css(".notices p")) == 0
+  expect notices(first).is_empty() and notices(second).is_empty()
 }
 
 test "a tab that missed another's save finds out at its next move" {
@@ -181,10 +181,10 @@ test "a tab that missed another's save finds out at its next move" {
   dig(tab, "Elm")
   tab.set_storage_full(false)
   save = `{"entries":[{"village":1,"moves":[{"dig":"elm"}]},{"village":2,"moves":["flip"]}]}`
-  tab.store(:local, "journal", save, is_heard: false)
+  store_save(tab, save, is_heard: false)
   dig(tab, "Jay")
   expect saved_moves(tab)[..2] == [[:dig(:elm), :dig(:jay)], [:flip]]
-  expect tab.texts(css(".notices p")) == [dropped(1)]
+  expect notices(tab) == [dropped(1)]
 }
 
 test "clearing the save to make room doesn't cost the season that couldn't be saved" {
@@ -193,10 +193,10 @@ test "clearing the save to make room doesn't cost the season that couldn't be sa
   tab.set_storage_full(true)
   dig(tab, "Elm")
   tab.set_storage_full(false)
-  tab.store(:local, "journal", none)
+  store_save(tab, none)
   dig(tab, "Jay")
   expect saved_moves(tab)[0] == [:dig(:alder), :dig(:elm), :dig(:jay)]
-  expect tab.count(css(".notices p")) == 0
+  expect notices(tab).is_empty()
 }
 
 test "a save that's damaged while moves wait is rescued and put aside like any other" {
@@ -208,9 +208,9 @@ test "a save that's damaged while moves wait is rescued and put aside like any o
   tab.set_storage_full(true)
   dig(tab, "Elm")
   tab.set_storage_full(false)
-  tab.store(:local, "journal", save)
+  store_save(tab, save)
   dig(tab, "Jay")
   expect saved_moves(tab)[..2] == [[:dig(:elm), :dig(:jay)], List.filled(rescued, Move.flip)]
-  expect tab.texts(css(".notices p")) == ["Some of your saved work couldn't be read."]
+  expect notices(tab) == [damage_notice]
   expect tab.stored(:local, key) == save
 }

@@ -1,6 +1,6 @@
 // What a sighted person can do and find out with only a keyboard.
 import test_tabs { BrowserTab, css, open_tab, wait }
-import ./playing { dig, publish }
+import ./helpers { dig, publish }
 import ./rules/pit { Pit }
 import ./rules/season { replay }
 import ./rules/style { Style }

@@ -1,14 +1,8 @@
 // When the lesson blames the samples, and when it names what the player missed.
-import test_tabs { BrowserTab }
-import ./playing { open_arranged, publish, result, set_aside, swapped, true_order }
+import test_tabs
+import ./helpers { date, open_arranged, publish, result, set_aside, swapped, true_order }
 
 with test_tabs
-
-fn date(tab: BrowserTab, first: Str, second: Str) {
-  tab.type("First pit", first)
-  tab.type("Second pit", second)
-  tab.click("Test: 4 days")
-}
 
 // At village 17, this is 96% smooth.
 const mostly_backward: List<Text> = [

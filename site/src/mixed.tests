@@ -1,6 +1,6 @@
 // The score and the reveal of a disturbed village. Most of these play village 100001.
 import test_tabs { BrowserTab, css, open_tab }
-import ./playing { declined_warning, open_arranged, publish, result, style_of, swapped }
+import ./helpers { declined_warning, marked, open_arranged, publish, result, style_of, swapped }
 
 with test_tabs
 
@@ -15,8 +15,6 @@ fn published(names: [Text]) -> BrowserTab {
   tab
 }
 
-fn marked(tab: BrowserTab) -> List<Text> { tab.texts(css("#your-order .misplaced")) }
-
 test "with the mixed pit aside, the true order of the rest is flawless" {
   tab = published(clean)
   expect result(tab) == [
@@ -30,7 +28,7 @@ test "with the mixed pit aside, the true order of the rest is flawless" {
 test "two clean neighbors that are swapped cost one, and just they are marked" {
   tab = published(swapped(clean, "Lark", "Jay"))
   expect result(tab)[0] == "Very nearly right" and tab.texts(css(".score strong")) == ["65"]
-  expect marked(tab) == ["Jay", "Lark"]
+  expect marked(tab, clean) == ["Jay", "Lark"]
 }
 
 test "the lesson compares an order with the true one of the same eleven pits" {

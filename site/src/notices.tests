@@ -1,20 +1,12 @@
 // What the page does, and says, when it can't read what it was given.
-import test_tabs { BrowserTab, css, open_blank_tab, open_tab, wait }
-import ./playing { days_left, dig, order }
+import test_tabs { css, open_tab, wait }
+import ./helpers {
+  choose_from_menu, damage_notice, days_left, dig, listed_villages, notices, open_menu, open_saved,
+  order, store_save,
+}
 import ./rules/village { village_name }
 
 with test_tabs
-
-const unread = "Some of your saved work couldn't be read."
-
-fn open_saved(save: Str, address: Str) -> BrowserTab {
-  tab = open_blank_tab()
-  tab.store(:local, "journal", save)
-  tab.visit(address)
-  tab
-}
-
-fn notices(tab: BrowserTab) -> List<Text> { tab.texts(css(".notices p")) }
 
 const damaged_save = """
   \{"entries":[
@@ -26,13 +18,13 @@ const damaged_save = """
 
 test "an unreadable move costs only its own village, and the player is told until they move" {
   tab = open_saved(damaged_save, "/?village=1")
-  expect days_left(tab) == "22 days left" and notices(tab) == [unread]
+  expect days_left(tab) == "22 days left" and notices(tab) == [damage_notice]
   dig(tab, "Elm")
   tab.reload()
   expect days_left(tab) == "21 days left" and notices(tab).is_empty()
 
   tab.visit("/?village=2")
-  tab.click(css(".masthead [aria-haspopup]"))
+  open_menu(tab)
   expect days_left(tab) == "24 days left" and tab.count(css("a[role=menuitem]")) == 1
   expect tab.attribute(css("a[role=menuitem]"), "href") == "?village=1"
 }
@@ -40,7 +32,7 @@ test "an unreadable move costs only its own village, and the player is told unti
 test "the player is told when none of the save can be read" {
   tab = open_saved(`{"entries":[`, "/")
   expect tab.address() == "/?village=1" and days_left(tab) == "24 days left"
-  expect notices(tab) == [unread]
+  expect notices(tab) == [damage_notice]
   dig(tab, "Elm")
   tab.reload()
   expect days_left(tab) == "23 days left" and notices(tab).is_empty()
@@ -56,11 +48,11 @@ test "the notice of damage stays until it's dismissed, and comes back until a mo
   dig(tab, "Elm")
   tab.set_storage_full(false)
   tab.reload()
-  expect notices(tab) == [unread]
+  expect notices(tab) == [damage_notice]
 
   dig(tab, "Elm")
   wait(1m)
-  expect notices(tab) == [unread]
+  expect notices(tab) == [damage_notice]
   tab.click("Dismiss")
   dig(tab, "Elm")
   expect notices(tab).is_empty()
@@ -68,9 +60,8 @@ test "the notice of damage stays until it's dismissed, and comes back until a mo
 
 test "the notice of damage doesn't follow the player to another village, or back" {
   tab = open_saved(damaged_save, "/?village=2")
-  expect notices(tab) == [unread]
-  tab.click(css(".masthead [aria-haspopup]"))
-  tab.click(css("a[role=menuitem]"))
+  expect notices(tab) == [damage_notice]
+  choose_from_menu(tab, css("a[role=menuitem]"))
   expect tab.address() == "/?village=1" and notices(tab).is_empty()
   tab.back()
   expect tab.address() == "/?village=2" and notices(tab).is_empty()
@@ -78,11 +69,11 @@ test "the notice of damage doesn't follow the player to another village, or back
 
 test "open tabs hear of damage, and both go on from what's left" {
   (first, second) = (open_tab("/?village=1"), open_tab("/?village=2"))
-  first.store(:local, "journal", damaged_save)
+  store_save(first, damaged_save)
   dig(second, "Elm")
   dig(first, "Elm")
   expect (days_left(first), days_left(second)) == ("21 days left", "23 days left")
-  expect notices(first) == [unread] and notices(second) == [unread]
+  expect notices(first) == [damage_notice] and notices(second) == [damage_notice]
 }
 
 test "a damaged save's text is put aside before a move writes over it" {
@@ -154,15 +145,14 @@ test "both notices can show, and each stays until it's dismissed or its village 
   tab = open_saved(`{"entries":[{"village":2,"moves":["flip"]},7]}`, "/?village=5.")
   dig(tab, "Elm")
   dig(open_tab("/?village=3"), "Elm")
-  expect notices(tab) == [not_a_village, unread]
+  expect notices(tab) == [not_a_village, damage_notice]
   tab.click(css("#notice-bad_link + button"))
-  expect notices(tab) == [unread]
+  expect notices(tab) == [damage_notice]
 
   dig(tab, "Elm")
   tab.visit("/?village=5.")
   expect notices(tab) == [not_a_village]
-  tab.click(css(".masthead [aria-haspopup]"))
-  tab.click("New ordinary village")
+  choose_from_menu(tab, "New ordinary village")
   expect notices(tab).is_empty()
   tab.back()
   expect tab.address() == "/?village=2" and notices(tab).is_empty()
@@ -171,7 +161,9 @@ test "both notices can show, and each stays until it's dismissed or its village 
 test "one wrong letter at the start of a save costs no village, and the player is told" {
   records = `{"village":2,"moves":[{"dig":"elm"}]},{"village":1,"moves":[{"dig":"elm"},"flip"]}`
   tab = open_saved(`{"entrier":[` + records + "]}", "/?village=1")
-  expect notices(tab) == [unread] and days_left(tab) == "23 days left" and order(tab)[0] == "Lark"
+  expect notices(tab) == [damage_notice]
+    and days_left(tab) == "23 days left"
+    and order(tab)[0] == "Lark"
   dig(tab, "Fox")
   tab.reload()
   expect notices(tab).is_empty() and days_left(tab) == "22 days left"
@@ -181,17 +173,17 @@ test "one wrong letter at the start of a save costs no village, and the player i
 
 test "the player is told of that letter even if no record is whole" {
   tab = open_saved(`{"entrier":[{"village":2,"moves":[{"dig":"oak"}]}]}`, "/?village=2")
-  expect notices(tab) == [unread] and days_left(tab) == "24 days left"
+  expect notices(tab) == [damage_notice] and days_left(tab) == "24 days left"
 }
 
 test "a record in the save's own list counts ahead of one that has strayed from it" {
   strayed = `{"village":1,"moves":["publish"]},{"village":2,"moves":[{"dig":"elm"}]}`
   tab = open_saved(`{"lost":[` + strayed + `],"entries":[{"village":1,"moves":["flip"]}]}`, "/")
-  expect tab.address() == "/?village=1" and notices(tab) == [unread]
+  expect tab.address() == "/?village=1" and notices(tab) == [damage_notice]
   expect tab.count(css("#result")) == 0
   expect days_left(tab) == "24 days left" and order(tab)[0] == "Lark"
-  tab.click(css(".masthead [aria-haspopup]"))
-  expect tab.texts(css("a[role=menuitem]")) == ["Ochrestead (2) 23 days left"]
+  open_menu(tab)
+  expect listed_villages(tab) == ["Ochrestead (2) 23 days left"]
 }
 
 test "an empty save isn't damaged, and nor is a missing one" {

@@ -1,5 +1,5 @@
 import test_tabs { BrowserTab, css, open_blank_tab, role, wait }
-import ./playing { aside, days_left, order, publish }
+import ./helpers { aside, days_left, menu_button, order, publish, store_save }
 
 with test_tabs
 
@@ -45,7 +45,7 @@ test "a finger sets a pit aside, digs it and brings it back, and the page never 
 test "a finger undoes a season that was saved before Undo, and all four buttons can be read" {
   tab = open_phone()
   moves = `[{"place":["lark",0]},{"set_aside":"elm"}]`
-  tab.store(:local, "journal", `{"entries":[{"village":100001,"moves":` + moves + "}]}")
+  store_save(tab, `{"entries":[{"village":100001,"moves":` + moves + "}]}")
   tab.visit("/?village=100001")
   (above, below): (List<Text>, List<Text>) =
     (["Alder", "Badger", "Crow", "Dock"], ["Fox", "Gorse", "Heron", "Ivy", "Jay", "Kite"])
@@ -85,12 +85,12 @@ test "the menu's button is whole on a phone, with the longest number or name" {
   )
   tab = open_phone()
   tab.visit("/?village={number}")
-  button = css(".masthead [aria-haspopup]")
   for width in [360, 320] {
     tab.resize(width, 740)
-    box = tab.bounding_box(button)
-    expect tab.texts(button) == [label] and 0.0 <= box.x and box.x + box.width <= F64(width)
-    expect not tab.overflows_horizontally(button) and not tab.overflows_horizontally(css("html"))
+    box = tab.bounding_box(menu_button)
+    expect tab.texts(menu_button) == [label] and 0.0 <= box.x and box.x + box.width <= F64(width)
+    expect not tab.overflows_horizontally(menu_button)
+      and not tab.overflows_horizontally(css("html"))
   }
 }
 

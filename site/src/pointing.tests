@@ -1,6 +1,6 @@
 // The counts that the mouse reads from the bars, the samples and the names.
 import test_tabs { BoundingBox, BrowserTab, css, open_tab, wait }
-import ./playing { order, publish, set_aside }
+import ./helpers { order, publish, set_aside }
 import ./rules/pit { Pit }
 import ./rules/style { Style }
 

@@ -1,6 +1,7 @@
 import test_tabs { BrowserTab, css, open_tab, wait }
-import ./playing {
-  declined_warning, dig, open_arranged, place, publish, result, style_of, swapped, true_order,
+import ./helpers {
+  declined_warning, dig, marked, open_arranged, place, publish, result, style_of, swapped,
+  true_order,
 }
 import ./rules/chronicle
 import ./rules/village { Village }
@@ -225,22 +226,10 @@ fn jars(tab: BrowserTab, styles: [Str]) -> List<Int> {
   styles.map(style => tab.count(css(".wares .ware-{style}")))
 }
 
-// The pits that are marked, in the published order. Both lists and the threads have to agree.
-fn marked(tab: BrowserTab) -> List<Text> {
-  names = tab.texts(css("#your-order .misplaced"))
-  expect tab.texts(css("#true-order .misplaced")).map(text => text.cut(' ').0[..].text())
-    == true_order.filter(name => names.has(name))
-  for name in true_order {
-    expect (tab.count(css("#thread-{name.lower_ascii()}.misplaced")) == 1) == names.has(name)
-  }
-
-  names
-}
-
 fn score_and_marks(names: [Text]) -> (Text, List<Text>) {
   tab = open_arranged(names)
   publish(tab)
-  shown = (tab.texts(css(".score strong")).join(""), marked(tab))
+  shown = (tab.texts(css(".score strong")).join(""), marked(tab, true_order))
   tab.close()
   shown
 }

@@ -1,6 +1,9 @@
 import json
 import test_tabs { css, open_blank_tab, open_tab }
-import ./playing { aside, days_left, dig, order, publish, set_aside }
+import ./helpers {
+  aside, choose_from_menu, damage_notice, days_left, dig, listed_villages, menu_button, notices,
+  open_menu, open_saved, order, publish, set_aside, store_save,
+}
 import ./rules/journal { Journal }
 import ./rules/pit { Pit }
 import ./rules/score { wrong_pairs }
@@ -54,9 +57,7 @@ test "a link with a bad number opens the first village" {
 }
 
 test "a damaged save starts a fresh season" {
-  tab = open_blank_tab()
-  tab.store(:local, "journal", `{"entries":[{"village":1,"moves":[{"place":["elm",12]}]}]}`)
-  tab.visit("/")
+  tab = open_saved(`{"entries":[{"village":1,"moves":[{"place":["elm",12]}]}]}`, "/")
   dig(tab, "Elm")
   expect days_left(tab) == "23 days left" and order(tab)[4] == "Elm"
 }
@@ -72,13 +73,11 @@ test "a new village starts afresh, and the menu leads back to the old one" {
   tab = open_tab("/")
   dig(tab, "Elm", days: 2)
   tab.type("Second pit", "Jay")
-  tab.click("Marlmere (1), and other villages")
-  tab.click("New ordinary village")
+  choose_from_menu(tab, "New ordinary village")
   expect tab.address() != "/?village=1" and days_left(tab) == "24 days left"
   expect tab.value("Second pit") == "lark"
 
-  tab.click(css(".masthead [aria-haspopup]"))
-  tab.click("Marlmere (1) 22 days left")
+  choose_from_menu(tab, "Marlmere (1) 22 days left")
   expect tab.address() == "/?village=1" and days_left(tab) == "22 days left"
 }
 
@@ -88,8 +87,8 @@ test "a published village keeps its score, and Back returns to its reveal" {
   tab.type("Year", "40")
   tab.click("Dig a new ordinary village")
   expect days_left(tab) == "24 days left"
-  tab.click(css(".masthead [aria-haspopup]"))
-  expect tab.texts(css("a[role=menuitem]")) == ["Marlmere (1) 37 of 66 right"]
+  open_menu(tab)
+  expect listed_villages(tab) == ["Marlmere (1) 37 of 66 right"]
   tab.press("escape")
   tab.back()
   expect tab.texts(css("#year")) == ["3200 BC"]
@@ -108,8 +107,7 @@ test "a friend's link opens the same pits, undug" {
 test "the menu copies a link in the middle of a season, which goes on" {
   tab = open_tab("/?village=100001")
   dig(tab, "Elm")
-  tab.click(css(".masthead [aria-haspopup]"))
-  tab.click("Copy a link to Sedgeholt")
+  choose_from_menu(tab, "Copy a link to Sedgeholt")
   expect (tab.copied() else "").ends_with("/?village=100001")
   expect tab.is_visible("Link copied. It opens the same twelve pits, undug.")
   expect days_left(tab) == "23 days left"
@@ -121,8 +119,7 @@ test "going from one reveal to another starts its story from the founding" {
   tab.visit("/?village=1")
   publish(tab)
   tab.type("Year", "40")
-  tab.click("Marlmere (1), and other villages")
-  tab.click(css("a[role=menuitem]"))
+  choose_from_menu(tab, css("a[role=menuitem]"))
   expect tab.value("Year") == "0" and tab.is_visible("Pause")
 }
 
@@ -135,9 +132,7 @@ const first_release_save = """
   """
 
 test "a save from the first release opens the same season in a browser" {
-  tab = open_blank_tab()
-  tab.store(:local, "journal", first_release_save)
-  tab.visit("/")
+  tab = open_saved(first_release_save, "/")
   expect tab.address() == "/?village=99999" and days_left(tab) == "17 days left"
   expect order(tab)[..4] == ["Kite", "Lark", "Jay", "Ivy"]
   expect tab.texts(css(".verdict")) == ["Elm is older than Kite."]
@@ -149,14 +144,13 @@ test "a save from the first release opens the same season in a browser" {
   publish(tab)
   expect tab.texts(css(".score")) == ["25 of 66 pairs of pits in the right order"]
   expect tab.texts(css("#true-order li"))[..3] == ["Kite 2030", "Crow 2070", "Alder 2120"]
-  tab.click("Reedcombe (99999), and other villages")
-  expect tab.texts(css("a[role=menuitem]")) == ["Marlmere (1) 37 of 66 right"]
+  open_menu(tab)
+  expect listed_villages(tab) == ["Marlmere (1) 37 of 66 right"]
 }
 
 test "going Back from the question publishes neither village" {
   tab = open_tab("/")
-  tab.click("Marlmere (1), and other villages")
-  tab.click("New ordinary village")
+  choose_from_menu(tab, "New ordinary village")
   tab.click("Publish and see the truth")
   expect tab.count(css("dialog")) == 1
   tab.back()
@@ -180,13 +174,11 @@ test "the menu still leads back to a season after nine more villages" {
   tab = open_tab("/")
   dig(tab, "Elm", days: 2)
   for _ in 0..9 {
-    tab.click(css(".masthead [aria-haspopup]"))
-    tab.click("New ordinary village")
+    choose_from_menu(tab, "New ordinary village")
     tab.click("Flip")
   }
 
-  tab.click(css(".masthead [aria-haspopup]"))
-  tab.click("Marlmere (1) 22 days left")
+  choose_from_menu(tab, "Marlmere (1) 22 days left")
   expect tab.address() == "/?village=1" and days_left(tab) == "22 days left"
 }
 
@@ -198,10 +190,10 @@ test "every village that's kept can be opened from the menu" {
 
   tab = open_blank_tab()
   tab.resize(360, 640)
-  tab.store(:local, "journal", json.encode(journal))
+  store_save(tab, json.encode(journal))
   tab.visit("/?village=777")
-  tab.click(css(".masthead [aria-haspopup]"))
-  expect tab.texts(css("a[role=menuitem]"))
+  open_menu(tab)
+  expect listed_villages(tab)
     == journal.entries.map(entry => "{village_name(entry.village)} ({entry.village}) 23 days left")
   for village in 1..=worked_on {
     expect tab.count(css("a[role=menuitem][href='?village={village}']")) == 1
@@ -226,8 +218,8 @@ test "an unfinished season outlasts any number of published ones" {
 
   tab.visit("/?village=1")
   expect days_left(tab) == "22 days left"
-  tab.click(css(".masthead [aria-haspopup]"))
-  listed = tab.texts(css("a[role=menuitem]"))
+  open_menu(tab)
+  listed = listed_villages(tab)
   expect listed.size == 50
   for number in 3..=52 {
     expect listed[52 - number].ends_with(
@@ -245,10 +237,9 @@ test "the menu tells two villages of the same name apart" {
   tab.visit("/?village=144")
   dig(tab, "Elm")
   tab.visit("/?village=2")
-  tab.click(css(".masthead [aria-haspopup]"))
-  expect tab.texts(css("a[role=menuitem]"))
-    == ["Marlmere (144) 23 days left", "Marlmere (1) 23 days left"]
-  expect tab.texts(css(".masthead [aria-haspopup]")) == ["Ochrestead (2)"]
+  open_menu(tab)
+  expect listed_villages(tab) == ["Marlmere (144) 23 days left", "Marlmere (1) 23 days left"]
+  expect tab.texts(menu_button) == ["Ochrestead (2)"]
 }
 
 test "no two rows of the menu look alike, even with more villages than names" {
@@ -256,11 +247,9 @@ test "no two rows of the menu look alike, even with more villages than names" {
   var journal = Journal {}
   for index in 0..150 { journal.record(1 + 671 * index, [:flip]) }
 
-  tab = open_blank_tab()
-  tab.store(:local, "journal", json.encode(journal))
-  tab.visit("/?village=2")
-  tab.click(css(".masthead [aria-haspopup]"))
-  expect Set.of(tab.texts(css("a[role=menuitem]"))).size == 150
+  tab = open_saved(json.encode(journal), "/?village=2")
+  open_menu(tab)
+  expect Set.of(listed_villages(tab)).size == 150
 }
 
 test "the menu and the reveal of either kind of village lead to a new one of either kind" {
@@ -271,7 +260,7 @@ test "the menu and the reveal of either kind of village lead to a new one of eit
   for (kind, first, last) in [("ordinary", 1, 99_999), ("disturbed", 100_001, 199_999)] {
     for is_by_menu in [false, true] {
       tab.visit("/?village={here}")
-      if is_by_menu { tab.click(css(".masthead [aria-haspopup]")) }
+      if is_by_menu { open_menu(tab) }
       tab.click(if is_by_menu { "New {kind} village" } else { "Dig a new {kind} village" })
       number = tab.address().strip_prefix("/?village=")?.to_int() else 0
       expect first <= number <= last and number != here and days_left(tab) == "24 days left"
@@ -298,15 +287,25 @@ test "the fifty published villages that are kept are of both kinds together" {
   expect days_left(tab) == "22 days left" and aside(tab) == ["Elm"]
   tab.visit("/?village=1")
   expect days_left(tab) == "24 days left"
-  tab.click(css(".masthead [aria-haspopup]"))
-  expect tab.texts(css("a[role=menuitem]")) == rows[..50] + ["Sedgeholt (100001) 22 days left"]
+  open_menu(tab)
+  expect listed_villages(tab) == rows[..50] + ["Sedgeholt (100001) 22 days left"]
 }
 
 test "a disturbed village is rescued from a damaged save, with its pit aside" {
-  tab = open_blank_tab()
   record = `{"village":100001,"moves":[{"set_aside":"fox"},"bring_back",{"set_aside":"elm"}]}`
-  tab.store(:local, "journal", `{"entries":[` + record + `,{"village":100000,"moves":["fl`)
-  tab.visit("/")
+  tab = open_saved(`{"entries":[` + record + `,{"village":100000,"moves":["fl`, "/")
   expect tab.address() == "/?village=100001" and aside(tab) == ["Elm"] and order(tab)[10] == "Fox"
-  expect tab.is_visible("Some of your saved work couldn't be read.")
+  expect notices(tab) == [damage_notice]
+}
+
+test "a screen reader is told the village, and that its menu has others" {
+  for (number, name) in [
+    (1, "Marlmere"),
+    (2, "Ochrestead"),
+    (99_999, "Reedcombe"),
+    (100_001, "Sedgeholt"),
+  ] {
+    expect open_tab("/?village={number}").name_of(menu_button)
+      == "{name} ({number}), and other villages"
+  }
 }

@@ -1,6 +1,9 @@
 // Taking back a step, in both kinds of village.
-import test_tabs { BrowserTab, css, open_blank_tab, open_tab }
-import ./playing { aside, days_left, dig, drag_to_row, order, place, publish, set_aside, style_of }
+import test_tabs { BrowserTab, css, open_tab }
+import ./helpers {
+  aside, choose_from_menu, date, days_left, dig, drag_to_row, menu_button, open_saved, order, place,
+  publish, set_aside, stored_save, style_of,
+}
 import ./rules/style { Style }
 
 with test_tabs
@@ -39,9 +42,9 @@ test "Undo takes back a flip and then a drag, and is disabled at the start" {
   expect tab.texts(css("#hint strong")) == ["Elm and Fox."] and days_left(tab) == "24 days left"
   expect tab.is_disabled("Undo")
 
-  saved = tab.stored(:local, "journal")
+  saved = stored_save(tab)
   tab.press("ctrl+z")
-  expect order(tab) == alder_to_lark and tab.stored(:local, "journal") == saved
+  expect order(tab) == alder_to_lark and stored_save(tab) == saved
 }
 
 test "a move by the keys is one step, a drop in place is none, and the guide keeps Ctrl+Z out" {
@@ -88,8 +91,7 @@ test "Ctrl+Z goes on working when it takes away the button that has the focus" {
 }
 
 test "Ctrl+Z waits until a menu or a question is closed" {
-  opener =
-    each("Set a pit aside", "Sedgeholt (100001), and other villages", "Publish and see the truth")
+  opener = each("Set a pit aside", menu_button, "Publish and see the truth")
   tab = open_tab("/?village=100001")
   tab.click("Flip")
   tab.click(opener)
@@ -130,9 +132,9 @@ test "Ctrl+Z does nothing after publishing" {
   tab = open_tab("/?village=1")
   tab.click("Flip")
   publish(tab)
-  saved = tab.stored(:local, "journal")
+  saved = stored_save(tab)
   tab.press("ctrl+z")
-  expect tab.texts(css(".score strong")) == ["29"] and tab.stored(:local, "journal") == saved
+  expect tab.texts(css(".score strong")) == ["29"] and stored_save(tab) == saved
 }
 
 test "lining up the styles twice is one step" {
@@ -163,9 +165,7 @@ test "Undo puts each pit that was tried aside back where it was" {
 
 test "a swap is one step, even after a reload, and the test before it is none" {
   tab = open_tab("/?village=1")
-  tab.type("First pit", "Crow")
-  tab.type("Second pit", "Elm")
-  tab.click("Test: 4 days")
+  date(tab, "Crow", "Elm")
   tab.click("Swap the two")
   expect order(tab)[..5] == ["Alder", "Badger", "Elm", "Dock", "Crow"]
   expect tab.is_visible("Your order agrees.")
@@ -190,8 +190,7 @@ test "each village has its own steps, and one that's taken back stays so" {
   tab.click("Flip")
   tab.visit("/?village=2")
   drag_lark_to_top(tab)
-  tab.click("Ochrestead (2), and other villages")
-  tab.click("Marlmere (1) 24 days left")
+  choose_from_menu(tab, "Marlmere (1) 24 days left")
   tab.click("Undo")
   tab.reload()
   expect order(tab) == alder_to_lark and tab.is_disabled("Undo")
@@ -213,10 +212,8 @@ test "two tabs at one village take back the same steps" {
 }
 
 test "a swap that was saved as two placings opens as it did, and takes two presses" {
-  tab = open_blank_tab()
   moves = `[{"date":["crow","elm"]},{"place":["crow",4]},{"place":["elm",2]}]`
-  tab.store(:local, "journal", `{"entries":[{"village":1,"moves":` + moves + "}]}")
-  tab.visit("/")
+  tab = open_saved(`{"entries":[{"village":1,"moves":` + moves + "}]}", "/")
   expect order(tab)[..5] == ["Alder", "Badger", "Elm", "Dock", "Crow"]
   tab.click("Undo")
   tab.click("Undo")
