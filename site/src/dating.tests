@@ -1,4 +1,4 @@
-// The advice that comes with the dating test.
+// The dating test, and the advice that comes with it.
 import random
 import test_tabs { BrowserTab, css, open_tab }
 import ./helpers {
@@ -13,6 +13,34 @@ fn warns_of_close_pits(tab: BrowserTab) -> Bool {
 }
 
 fn remedies(tab: BrowserTab) -> List<Text> { tab.texts(css("#laboratory button")) }
+
+test "the test offers the two ends of the order, until a pit is chosen" {
+  tab = open_tab("/")
+  expect (tab.value("First pit"), tab.value("Second pit")) == ("alder", "lark")
+  tab.type("Second pit", "Jay")
+  place(tab, "Crow", 0)
+  place(tab, "Elm", 11)
+  expect (tab.value("First pit"), tab.value("Second pit")) == ("crow", "jay")
+}
+
+test "a pit can't be tested against itself" {
+  tab = open_tab("/")
+  tab.type("Second pit", "Alder")
+  expect tab.is_disabled("Test: 4 days") and tab.has_text(css("#laboratory"), "two different")
+}
+
+test "the test costs four days, is only offered once, and is checked against the order" {
+  tab = open_tab("/")
+  date(tab, "Badger", "Heron")
+  expect days_left(tab) == "20 days left" and tab.count(css("#laboratory form")) == 0
+  expect tab.texts(css(".report p"))
+    == ["Badger is older than Heron.", "Your order has them the other way round."]
+  expect tab.count(css(".day.free")) == 20 and tab.count(css(".day.tested")) == 4
+  expect tab.texts(css("#row-badger .dated")) == ["older"]
+
+  tab.click("Flip the whole order")
+  expect tab.is_visible("Your order agrees.") and order(tab)[0] == "Lark"
+}
 
 test "two neighbors that are the wrong way round can be swapped, which saves a good order" {
   tab = open_arranged(swapped(true_order, "Elm", "Fox"))
@@ -117,4 +145,13 @@ test "a chosen pit that's set aside gives way to an end of the order, and a swap
   tab.click("Swap the two")
   expect order(tab)[8..] == ["Ivy", "Kite", "Jay"] and tab.is_visible("Your order agrees.")
   expect tab.is_visible("Bring Lark back")
+}
+
+test "a double click on the test neither flips the order nor publishes it" {
+  for second in ["Heron", "Lark"] {
+    tab = open_tab("/", browser: second)
+    tab.type("Second pit", second)
+    tab.double_click("Test: 4 days")
+    expect tab.count(css(".verdict")) == 1 and tab.texts(css(".pit-name"))[0] == "Alder"
+  }
 }

@@ -1,3 +1,4 @@
+// The page on a small touch screen.
 import test_tabs { BrowserTab, css, open_blank_tab, role, wait }
 import ./helpers { aside, days_left, menu_button, order, publish, store_save }
 

@@ -1,7 +1,8 @@
+// Publishing, and the score, the marks and the story that follow it.
 import test_tabs { BrowserTab, css, open_tab, wait }
 import ./helpers {
-  declined_warning, dig, marked, open_arranged, place, publish, result, style_of, swapped,
-  true_order,
+  choose_from_menu, days_left, declined_warning, dig, marked, open_arranged, place, publish, result,
+  style_of, swapped, true_order,
 }
 import ./rules/chronicle
 import ./rules/village { Village }
@@ -103,13 +104,15 @@ test "publishing always asks first, and names any loose end" {
   expect declined_warning(tab).contains("You won't be able to change it afterward.")
 }
 
-test "a double click on the test neither flips the order nor publishes it" {
-  for second in ["Heron", "Lark"] {
-    tab = open_tab("/", browser: second)
-    tab.type("Second pit", second)
-    tab.double_click("Test: 4 days")
-    expect tab.count(css(".verdict")) == 1 and tab.texts(css(".pit-name"))[0] == "Alder"
-  }
+test "going Back from the question publishes neither village" {
+  tab = open_tab("/")
+  choose_from_menu(tab, "New ordinary village")
+  tab.click("Publish and see the truth")
+  expect tab.count(css("dialog")) == 1
+  tab.back()
+  expect tab.count(css("dialog")) == 0 and days_left(tab) == "24 days left"
+  tab.forward()
+  expect days_left(tab) == "24 days left"
 }
 
 fn year(tab: BrowserTab) -> Text { tab.texts(css("#year")).join("") }
@@ -197,6 +200,16 @@ test "in every decade, the reveal draws just the trends that the rules give" {
   }
 
   expect rarest == 1
+}
+
+test "going from one reveal to another starts its story from the founding" {
+  tab = open_tab("/?village=2")
+  publish(tab)
+  tab.visit("/?village=1")
+  publish(tab)
+  tab.type("Year", "40")
+  choose_from_menu(tab, css("a[role=menuitem]"))
+  expect tab.value("Year") == "0" and tab.is_visible("Pause")
 }
 
 test "with reduced motion, the reveal opens at its end and stays still" {

@@ -17,6 +17,13 @@ fn warns_of_failed_save(tab: BrowserTab) -> Bool {
   tab.has_text(css("body"), "Your changes couldn't be saved on this device")
 }
 
+test "the game goes on when nothing can be saved" {
+  tab = open_tab("/")
+  tab.set_storage_full(true)
+  dig(tab, "Elm", days: 2)
+  expect days_left(tab) == "22 days left"
+}
+
 test "a season is saved once there's room, though another tab saved first" {
   set_time_limit(120s)
   is_dismissed = each(false, true)

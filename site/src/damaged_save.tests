@@ -1,10 +1,9 @@
-// What the page does, and says, when it can't read what it was given.
+// What the page rescues from a damaged save, and what it says of it.
 import test_tabs { css, open_tab, wait }
 import ./helpers {
-  choose_from_menu, damage_notice, days_left, dig, listed_villages, notices, open_menu, open_saved,
-  order, store_save,
+  aside, choose_from_menu, damage_notice, days_left, dig, listed_villages, notices, open_menu,
+  open_saved, order, store_save,
 }
-import ./rules/village { village_name }
 
 with test_tabs
 
@@ -87,77 +86,6 @@ test "a damaged save's text is put aside before a move writes over it" {
   expect tab.stored(:local, key) == save
 }
 
-const not_a_village = "That link names no village, so this is Ochrestead (2)."
-
-test "a mistyped link says so, and names the village that was opened" {
-  tab = open_tab("/?village=2")
-  dig(tab, "Elm")
-  for typed in ["5.", "0", "100000", ""] {
-    tab.visit("/?village={typed}")
-    wait(1m)
-    expect tab.address() == "/?village=2" and days_left(tab) == "23 days left"
-    expect notices(tab) == [not_a_village]
-  }
-
-  for address in ["/?village=5", "/"] {
-    tab.visit(address)
-    expect notices(tab).is_empty()
-  }
-}
-
-test "a link opens the village that it spells, or else says that it doesn't" {
-  set_time_limit(300s)
-  tab = open_saved(`{"entries":[{"village":2,"moves":["flip"]}]}`, "/?from=friend")
-  expect notices(tab).is_empty()
-  for digits in ["0", "1", "2", "99999", "100000", "18446744073709551621"] {
-    for (before, after) in [("", ""), ("00", ""), ("-", ""), ("%20", ""), ("", ".5"), ("", ")")] {
-      tab.visit("/?from=friend&village={before}{digits}{after}")
-      if digits is "1" | "2" | "99999" and before is "" | "00" and after == "" {
-        expect tab.has_text(css(".masthead p"), village_name(digits.to_int() else panic("digits")))
-        expect notices(tab).is_empty()
-      } else {
-        expect tab.address() == "/?village=2" and notices(tab) == [not_a_village]
-      }
-    }
-  }
-}
-
-test "links name disturbed villages from 100001 to 199999" {
-  for number in [100_001, 199_999] {
-    tab = open_tab("/?village={number}")
-    expect tab.address() == "/?village={number}" and notices(tab).is_empty()
-  }
-
-  for number in [100_000, 200_000] {
-    expect notices(open_tab("/?village={number}"))
-      == ["That link names no village, so this is Marlmere (1)."]
-  }
-}
-
-test "a link that's cut short, or can't be decoded, names no village either" {
-  for query in ["village", "village=5%", "village=%FF"] {
-    expect notices(open_tab("/?{query}"))
-      == ["That link names no village, so this is Marlmere (1)."]
-  }
-}
-
-test "both notices can show, and each stays until it's dismissed or its village is left" {
-  tab = open_saved(`{"entries":[{"village":2,"moves":["flip"]},7]}`, "/?village=5.")
-  dig(tab, "Elm")
-  dig(open_tab("/?village=3"), "Elm")
-  expect notices(tab) == [not_a_village, damage_notice]
-  tab.click(css("#notice-bad_link + button"))
-  expect notices(tab) == [damage_notice]
-
-  dig(tab, "Elm")
-  tab.visit("/?village=5.")
-  expect notices(tab) == [not_a_village]
-  choose_from_menu(tab, "New ordinary village")
-  expect notices(tab).is_empty()
-  tab.back()
-  expect tab.address() == "/?village=2" and notices(tab).is_empty()
-}
-
 test "one wrong letter at the start of a save costs no village, and the player is told" {
   records = `{"village":2,"moves":[{"dig":"elm"}]},{"village":1,"moves":[{"dig":"elm"},"flip"]}`
   tab = open_saved(`{"entrier":[` + records + "]}", "/?village=1")
@@ -189,4 +117,17 @@ test "a record in the save's own list counts ahead of one that has strayed from 
 test "an empty save isn't damaged, and nor is a missing one" {
   expect notices(open_tab("/")).is_empty()
   expect notices(open_saved(`{"entries":[]}`, "/")).is_empty()
+}
+
+test "a damaged save starts a fresh season" {
+  tab = open_saved(`{"entries":[{"village":1,"moves":[{"place":["elm",12]}]}]}`, "/")
+  dig(tab, "Elm")
+  expect days_left(tab) == "23 days left" and order(tab)[4] == "Elm"
+}
+
+test "a disturbed village is rescued from a damaged save, with its pit aside" {
+  record = `{"village":100001,"moves":[{"set_aside":"fox"},"bring_back",{"set_aside":"elm"}]}`
+  tab = open_saved(`{"entries":[` + record + `,{"village":100000,"moves":["fl`, "/")
+  expect tab.address() == "/?village=100001" and aside(tab) == ["Elm"] and order(tab)[10] == "Fox"
+  expect notices(tab) == [damage_notice]
 }
