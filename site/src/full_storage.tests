@@ -160,7 +160,7 @@ test "however two tabs take turns and storage fills, a move is saved, warned of 
       ModelTab { village, unsaved, .. } = copy model.tabs[at]
       season = replay(Village(village), model.saved[village - 1] + unsaved[village - 1])
       expect days_left(tab) == "{season.days_left()} days left"
-      expect order(tab) == season.notebook.order.map(pit => pit.title.text())
+      expect order(tab) == season.notebook.arrangement.order.map(pit => pit.title.text())
       expect warns_of_failed_save(tab) == model.tabs[at].has_failed_to_save
         and notices(tab) == model.tabs[at].notices
     }

@@ -22,6 +22,7 @@ fn hidden_village(of: VillageNumber) -> Village { Village(of) }
 live village = hidden_village(@number)
 pub live season = replay(@village, @journal.moves_at(@number))
 pub live notebook = @season.notebook
+pub live arrangement = @notebook.arrangement
 pub live hint = least_certain(@notebook)
 
 pub fn play(move: Move) { @save.record(@number, move) }

@@ -1,6 +1,7 @@
 // Advice on where to dig. It's worked out from a notebook, which has only collected fragments.
+import ./arrangement { all_but }
 import ./gradient { Estimate }
-import ./notebook { Notebook, all_but }
+import ./notebook { Notebook }
 import ./pit { Pit }
 import ./style { Style }
 
@@ -8,18 +9,19 @@ import ./style { Style }
 pub data Hint { row: Int, upper: Pit, lower: Pit, certainty: Int }
 
 pub fn least_certain(notebook: Notebook) -> Hint {
+  spec rows = notebook.arrangement.order
   spec estimates = estimates_by_row(notebook)
-  claim 0 <= result.row < notebook.order.size - 1
-  claim result.upper == notebook.order[result.row]
-    and result.lower == notebook.order[result.row + 1]
+  claim 0 <= result.row < rows.size - 1
+  claim result.upper == rows[result.row] and result.lower == rows[result.row + 1]
   claim result.certainty == certainty(estimates[result.row], estimates[result.row + 1])
-  claim every row in 1..notebook.order.size {
+  claim every row in 1..rows.size {
     result.certainty <= certainty(estimates[row - 1], estimates[row])
   }
 
   placed = estimates_by_row(notebook)
-  neighbors = List.filled_by(notebook.order.size - 1, row => {
-    (upper, lower) = (notebook.order[row], notebook.order[row + 1])
+  order = notebook.arrangement.order
+  neighbors = List.filled_by(order.size - 1, row => {
+    (upper, lower) = (order[row], order[row + 1])
     Hint { row, upper, lower, certainty: certainty(placed[row], placed[row + 1]) }
   })
 
@@ -27,21 +29,21 @@ pub fn least_certain(notebook: Notebook) -> Hint {
 }
 
 spec fn samples_of(notebook: Notebook) -> [List<Style>] {
-  all_but(notebook.aside).map(pit => notebook.finds[Int(pit)])
+  all_but(notebook.arrangement.aside).map(pit => notebook.finds[Int(pit)])
 }
 
 // The pit that's aside is left out of the analysis, since its finds would pull on all the others.
 fn estimates_by_row(notebook: Notebook) -> List<Estimate> {
-  claim result.size == notebook.order.size
-  claim every row, pit in notebook.order {
-    any at, same in all_but(notebook.aside) {
+  claim result.size == notebook.arrangement.order.size
+  claim every row, pit in notebook.arrangement.order {
+    any at, same in all_but(notebook.arrangement.aside) {
       same == pit and identical(result[row], gradient.estimates(samples_of(notebook))[at])
     }
   }
 
-  pits = all_but(notebook.aside)
+  pits = all_but(notebook.arrangement.aside)
   placed = gradient.estimates(pits.map(pit => notebook.finds[Int(pit)]))
-  notebook.order.map(pit => placed[pits.find(pit) else panic("this pit isn't aside")])
+  notebook.arrangement.order.map(pit => placed[pits.find(pit) else panic("this pit isn't aside")])
 }
 
 // How far apart two pits seem to be, in hundredths of a standard error. At 0 their order is a coin
@@ -79,20 +81,25 @@ pub fn Hint.pit_to_dig(self, notebook: Notebook) -> Pit {
 // Two digs that have turned up the same fragments get the same advice, whatever is still buried,
 // and whatever has come from a pit that's aside.
 pub proof fn rests_on_the_finds(first: Notebook, second: Notebook) {
-  require identical(first.order, second.order)
-  require every pit in first.order { identical(first.finds[Int(pit)], second.finds[Int(pit)]) }
+  require identical(first.arrangement.order, second.arrangement.order)
+  require every pit in first.arrangement.order {
+    identical(first.finds[Int(pit)], second.finds[Int(pit)])
+  }
+
   claim least_certain(first) == least_certain(second)
 
-  prove every pit: Pit { first.order.has(pit) == (pit != first.aside) }
-  prove every pit: Pit { second.order.has(pit) == (pit != second.aside) }
-  prove first.aside == second.aside
+  (one, other) = (first.arrangement, second.arrangement)
+  prove every pit: Pit { one.order.has(pit) == (pit != one.aside) }
+  prove every pit: Pit { other.order.has(pit) == (pit != other.aside) }
+  prove one.aside == other.aside
   prove identical(samples_of(first), samples_of(second))
   prove identical(estimates_by_row(first), estimates_by_row(second))
 }
 
 // The hint never calls an order settled while two neighbors have given the very same fragments.
 pub proof fn twins_are_a_coin_toss(notebook: Notebook, row: Int) {
-  require 1 <= row < notebook.order.size
-  require notebook.finds[Int(notebook.order[row - 1])] == notebook.finds[Int(notebook.order[row])]
+  require 1 <= row < notebook.arrangement.order.size
+  require notebook.finds[Int(notebook.arrangement.order[row - 1])]
+    == notebook.finds[Int(notebook.arrangement.order[row])]
   claim confidence(least_certain(notebook).certainty) == :coin_toss
 }

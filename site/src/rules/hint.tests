@@ -16,7 +16,7 @@ test "the hint is for the neighbors that are most alike" {
 
 test "pits that are alike don't count unless they're neighbors" {
   var notebook = cord_counts(60, [0, 5, 10, 13, 20, 25, 30, 31, 40, 45, 50, 55])
-  notebook.place(:heron, 11)
+  notebook.arrangement.place(:heron, 11)
   expect (least_certain(notebook).upper, least_certain(notebook).lower) == (:crow, :dock)
 }
 
@@ -89,13 +89,13 @@ test "when all the neighbors are equally certain, the hint is for the top two" {
 
 test "a real season's certainties are those of an exact analysis" {
   var notebook = notebook_of(index => marlmere_finds[index])
-  for row, pit in Village(1).true_order() { notebook.place(pit, row) }
+  for row, pit in Village(1).true_order() { notebook.arrangement.place(pit, row) }
 
   // These come from the same eigenvector as the values in gradient.tests. They're given to two
   // places, and a certainty is rounded down.
   exact = [125.27, 73.55, 228.0, 14.07, 482.76, 44.9, 120.2, 181.03, 240.19, 117.47, 85.94]
   placed = gradient.estimates(notebook.finds)
-  line = notebook.order.map(pit => placed[Int(pit)])
+  line = notebook.arrangement.order.map(pit => placed[Int(pit)])
   for row, value in exact {
     found = F64(certainty(line[row], line[row + 1]))
     expect (value - 0.005).floor() <= found <= (value + 0.005).floor()
@@ -109,7 +109,7 @@ test "the finds of a pit that's aside make no difference to the hint" (
   finds: List<Style>,
 ) {
   var notebook = notebook_of(index => marlmere_finds[index])
-  notebook.set_aside(aside)
+  notebook.arrangement.set_aside(aside)
   before = least_certain(notebook)
   notebook.record(aside, finds)
   expect least_certain(notebook) == before and before.upper != aside and before.lower != aside
@@ -117,7 +117,7 @@ test "the finds of a pit that's aside make no difference to the hint" (
 
 test "the pits on either side of one that's set aside become neighbors" {
   var notebook = cord_counts(60, [0, 5, 10, 15, 20, 25, 30, 60, 31, 40, 45, 50])
-  notebook.set_aside(:heron)
+  notebook.arrangement.set_aside(:heron)
   found = least_certain(notebook)
   expect (found.row, found.upper, found.lower) == (6, :gorse, :ivy)
 }
@@ -152,7 +152,7 @@ fn mistakes(number: VillageNumber, follows_hint: Bool) -> Int {
   }
 
   tidy(edit season)
-  dates = season.notebook.order.map(pit => village.date(pit))
+  dates = season.notebook.arrangement.order.map(pit => village.date(pit))
   var wrong = 0
   for row, date in dates { wrong += dates[..row].count(above => above < date) }
 

@@ -1,6 +1,7 @@
 // Works out whether a mistake came from the direction, the mixed pit, the arranging, an ignored
 // test or the luck of the samples.
-import ./notebook { Notebook, all_but }
+import ./arrangement { all_but }
+import ./notebook { Notebook }
 import ./pit { Pit }
 import ./score { counted, outcome, points, points_if_flipped }
 import ./season { Season, Verdict }
@@ -23,10 +24,11 @@ pub fn true_smoothness(notebook: Notebook, village: Village) -> Int {
 }
 
 pub fn lessons(season: Season, village: Village) -> List<Lesson> {
-  spec chart = season.notebook
-  spec has_ignored = is_ignored(season.verdict, chart.order)
-  spec is_better_flipped = points_if_flipped(chart, village) > points(chart, village)
-  spec is_smooth_enough = smoothness(chart, chart.order) >= true_smoothness(chart, village)
+  spec published = season.notebook.arrangement
+  spec has_ignored = is_ignored(season.verdict, published.order)
+  spec is_better_flipped = points_if_flipped(published, village) > points(published, village)
+  spec is_smooth_enough =
+    smoothness(season.notebook, published.order) >= true_smoothness(season.notebook, village)
 
   // The samples are never blamed for what the player could have put right.
   claim if result.has(:small_samples) {
@@ -34,7 +36,7 @@ pub fn lessons(season: Season, village: Village) -> List<Lesson> {
   }
 
   // Where no other lesson applies, the player is told just what they missed, if anything.
-  claim if outcome(chart, village) is :close | :fair | :muddled and is_smooth_enough {
+  claim if outcome(published, village) is :close | :fair | :muddled and is_smooth_enough {
     match season.verdict {
       some(verdict) if has_ignored => result
         == (if is_better_flipped {
@@ -47,32 +49,33 @@ pub fn lessons(season: Season, village: Village) -> List<Lesson> {
   }
 
   notebook = season.notebook
-  match outcome(notebook, village) {
+  arrangement = notebook.arrangement
+  match outcome(arrangement, village) {
     :flawless => return [:flawless]
     :upside_down => return [:flip]
     :slipped_past => return [:mixed_pit]
     :close | :fair | :muddled => {}
   }
 
-  if true_smoothness(notebook, village) > smoothness(notebook, notebook.order) {
+  if true_smoothness(notebook, village) > smoothness(notebook, arrangement.order) {
     return [:missed_clues]
   }
 
   proof disagreeing_is_ignoring(season)
   var missed = List<Lesson>()
-  if season.verdict is some(verdict) and verdict.agreement(notebook) == :disagrees {
+  if season.verdict is some(verdict) and verdict.agreement(arrangement) == :disagrees {
     missed.push(:ignored_test(verdict))
   }
 
-  if points_if_flipped(notebook, village) > points(notebook, village) { missed.push(:flip) }
+  if points_if_flipped(arrangement, village) > points(arrangement, village) { missed.push(:flip) }
   if missed.is_empty() { [:small_samples] } else { missed }
 }
 
 proof fn disagreeing_is_ignoring(season: Season) {
-  spec notebook = season.notebook
-  claim is_ignored(season.verdict, notebook.order)
-    == (season.verdict is some(verdict) and verdict.agreement(notebook) == :disagrees)
+  spec arrangement = season.notebook.arrangement
+  claim is_ignored(season.verdict, arrangement.order)
+    == (season.verdict is some(verdict) and verdict.agreement(arrangement) == :disagrees)
 
-  permutation_distinct(notebook.order, all_but(notebook.aside), pit => pit)
-  prove every pit: Pit { notebook.order.has(pit) == (pit != notebook.aside) }
+  permutation_distinct(arrangement.order, all_but(arrangement.aside), pit => pit)
+  prove every pit: Pit { arrangement.order.has(pit) == (pit != arrangement.aside) }
 }

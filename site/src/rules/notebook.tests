@@ -1,12 +1,5 @@
 import ./helpers { notebook_of, steady_change }
 
-test "a pit that's placed leaves the others in order" (pit: Pit, row: Row) {
-  var notebook = notebook_of(steady_change)
-  notebook.place(pit, row)
-  expect notebook.row_of(pit) == row
-  expect notebook.order.filter(it => it != pit) == Pit.all.filter(it => it != pit)
-}
-
 test "a share is out of that pit's own sample" {
   notebook = notebook_of(index => [index, 1, 0, 0, 0, 0, 0])
   expect notebook.share(:alder, :cord) == 1000 and notebook.share(:dock, :cord) == 250
@@ -16,20 +9,10 @@ test "a share is out of that pit's own sample" {
 test "the style that's lowest in the chart lines up on the left" {
   var notebook = notebook_of(steady_change)
   notebook.line_up_columns()
-  expect notebook.columns[..2] == [:cord, :zigzag]
-  notebook.flip()
+  expect notebook.arrangement.columns[..2] == [:cord, :zigzag]
+  notebook.arrangement.flip()
   notebook.line_up_columns()
-  expect notebook.columns[..2] == [:zigzag, :cord]
-}
-
-test "a pit that's aside is close to no other, and doesn't lie between two" {
-  var notebook = notebook_of(steady_change)
-  expect not notebook.are_close(:alder, :dock)
-  notebook.set_aside(:badger)
-  expect notebook.are_close(:alder, :dock)
-  expect Pit.all.all(
-    pit => not notebook.are_close(pit, :badger) and not notebook.are_close(:badger, pit)
-  )
+  expect notebook.arrangement.columns[..2] == [:zigzag, :cord]
 }
 
 test "the styles line up without the pit that's aside" {
@@ -37,8 +20,8 @@ test "the styles line up without the pit that's aside" {
   var notebook =
     notebook_of(index => if index == 11 { [0, 0, 0, 0, 0, 0, 9] } else { steady_change(index) })
   notebook.line_up_columns()
-  expect notebook.columns[0] == :comb
-  notebook.set_aside(:lark)
+  expect notebook.arrangement.columns[0] == :comb
+  notebook.arrangement.set_aside(:lark)
   notebook.line_up_columns()
-  expect notebook.columns == [:cord, :zigzag, :dotted, :wave, :lattice, :ringed, :comb]
+  expect notebook.arrangement.columns == [:cord, :zigzag, :dotted, :wave, :lattice, :ringed, :comb]
 }

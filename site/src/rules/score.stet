@@ -1,6 +1,6 @@
 // Marks an order against the true dates. Counting pairs means that one stray pit costs only as much
 // as it has strayed, though it shifts every pit that it passes.
-import ./notebook { Notebook, all_but }
+import ./arrangement { Arrangement, all_but }
 import ./pit { Pit, pit_count }
 import ./village { Village }
 
@@ -9,17 +9,17 @@ import ./village { Village }
 pub const top_score = pit_count * (pit_count - 1) / 2
 pub const catch_points = pit_count - 1
 
-// The order without the mixed pit. The pit that's aside isn't in a notebook's order to begin with.
+// The order without the mixed pit. The pit that's aside isn't in the order to begin with.
 pub fn counted(order: [Pit], village: Village) -> List<Pit> {
   claim result == order.filter(pit => village.mixing?.pit != pit)
 
   order.filter(pit => not village.is_mixed(pit))
 }
 
-pub fn is_caught(notebook: Notebook, village: Village) -> Bool {
-  claim result == (village.mixing is some(mixing) and notebook.aside == mixing.pit)
+pub fn is_caught(arrangement: Arrangement, village: Village) -> Bool {
+  claim result == (village.mixing is some(mixing) and arrangement.aside == mixing.pit)
 
-  notebook.aside is some(pit) and village.is_mixed(pit)
+  arrangement.aside is some(pit) and village.is_mixed(pit)
 }
 
 // How many pairs of pits have the younger one above the older.
@@ -53,28 +53,30 @@ pub fn wrong_pairs(order: [Pit], village: Village) -> Int {
   wrong
 }
 
-pub fn counted_pairs(notebook: Notebook, village: Village) -> Int {
+pub fn counted_pairs(arrangement: Arrangement, village: Village) -> Int {
   claim result
-    == if village.mixing is none and notebook.aside is none {
+    == if village.mixing is none and arrangement.aside is none {
       66
-    } else if village.mixing is none or notebook.aside is none or is_caught(notebook, village) {
-      55
-    } else {
-      45
-    }
+    } else if village.mixing is none
+        or arrangement.aside is none
+        or is_caught(arrangement, village) {
+          55
+        } else {
+          45
+        }
 
-  proof one_pit_goes_uncounted(notebook, village)
-  pits = counted(notebook.order, village).size
+  proof one_pit_goes_uncounted(arrangement, village)
+  pits = counted(arrangement.order, village).size
   pits * (pits - 1) / 2
 }
 
-pub fn right_pairs(notebook: Notebook, village: Village) -> Int {
-  spec pits = counted(notebook.order, village)
+pub fn right_pairs(arrangement: Arrangement, village: Village) -> Int {
+  spec pits = counted(arrangement.order, village)
   claim result == in_order(pits, village)
-  claim 0 <= result <= counted_pairs(notebook, village)
+  claim 0 <= result <= counted_pairs(arrangement, village)
 
   proof every_pair_is_right_or_wrong(pits, village)
-  counted_pairs(notebook, village) - wrong_pairs(counted(notebook.order, village), village)
+  counted_pairs(arrangement, village) - wrong_pairs(counted(arrangement.order, village), village)
 }
 
 spec fn points_for(order: [Pit], is_mixed_pit_aside: Bool, village: Village) -> Int {
@@ -82,30 +84,30 @@ spec fn points_for(order: [Pit], is_mixed_pit_aside: Bool, village: Village) -> 
 }
 
 // The score, as the result and the menu of villages show it.
-pub fn points(notebook: Notebook, village: Village) -> Int {
-  claim result == points_for(notebook.order, is_caught(notebook, village), village)
+pub fn points(arrangement: Arrangement, village: Village) -> Int {
+  claim result == points_for(arrangement.order, is_caught(arrangement, village), village)
   claim 0 <= result <= 66
-  claim (result == 66) == (notebook.order == counted(village.true_order(), village))
+  claim (result == 66) == (arrangement.order == counted(village.true_order(), village))
 
   // An ordinary village is scored as it always was, and nothing makes up for missing a mixed pit.
-  claim if village.mixing is none { result == in_order(notebook.order, village) }
-  claim if village.mixing is not none and not is_caught(notebook, village) { result <= 55 }
+  claim if village.mixing is none { result == in_order(arrangement.order, village) }
+  claim if village.mixing is not none and not is_caught(arrangement, village) { result <= 55 }
 
-  proof only_one_order_is_right(notebook, village)
-  right_pairs(notebook, village) + bonus(notebook, village)
+  proof only_one_order_is_right(arrangement, village)
+  right_pairs(arrangement, village) + bonus(arrangement, village)
 }
 
 // The result tells a player whose order is upside down what it would have scored if flipped.
-pub fn points_if_flipped(notebook: Notebook, village: Village) -> Int {
-  claim result == points_for(notebook.order.reversed(), is_caught(notebook, village), village)
+pub fn points_if_flipped(arrangement: Arrangement, village: Village) -> Int {
+  claim result == points_for(arrangement.order.reversed(), is_caught(arrangement, village), village)
 
-  proof counting_either_way_up(notebook.order, village)
-  proof flipping_rights_the_wrong_pairs(counted(notebook.order, village), village)
-  wrong_pairs(counted(notebook.order, village), village) + bonus(notebook, village)
+  proof counting_either_way_up(arrangement.order, village)
+  proof flipping_rights_the_wrong_pairs(counted(arrangement.order, village), village)
+  wrong_pairs(counted(arrangement.order, village), village) + bonus(arrangement, village)
 }
 
-pub fn bonus(notebook: Notebook, village: Village) -> Int {
-  if is_caught(notebook, village) { catch_points } else { 0 }
+pub fn bonus(arrangement: Arrangement, village: Village) -> Int {
+  if is_caught(arrangement, village) { catch_points } else { 0 }
 }
 
 // Every pit that's in a smallest set that could be moved to put the order right. A pit is in one
@@ -143,19 +145,19 @@ pub table grade(wrong: Int) -> Grade {
   else    => :upside_down
 }
 
-pub fn outcome(notebook: Notebook, village: Village) -> Grade {
-  spec right = right_pairs(notebook, village)
-  spec has_slipped = village.mixing is not none and not is_caught(notebook, village)
+pub fn outcome(arrangement: Arrangement, village: Village) -> Grade {
+  spec right = right_pairs(arrangement, village)
+  spec has_slipped = village.mixing is not none and not is_caught(arrangement, village)
   claim (result == :upside_down) == (right <= 12)
   claim (result == :slipped_past) == (right > 12 and has_slipped)
   claim if village.mixing is none or (right > 12 and not has_slipped) {
-    result == grade(66 - points(notebook, village))
+    result == grade(66 - points(arrangement, village))
   }
 
   // Which way up the order is goes by its pairs alone.
-  if grade(top_score - right_pairs(notebook, village)) == :upside_down { return :upside_down }
-  if village.mixing is not none and not is_caught(notebook, village) { return :slipped_past }
-  grade(top_score - points(notebook, village))
+  if grade(top_score - right_pairs(arrangement, village)) == :upside_down { return :upside_down }
+  if village.mixing is not none and not is_caught(arrangement, village) { return :slipped_past }
+  grade(top_score - points(arrangement, village))
 }
 
 pub proof fn flipping_rights_the_wrong_pairs(order: [Pit], village: Village) {
@@ -168,16 +170,16 @@ pub proof fn flipping_rights_the_wrong_pairs(order: [Pit], village: Village) {
   }
 }
 
-proof fn one_pit_goes_uncounted(notebook: Notebook, village: Village) {
-  spec is_in_order = village.mixing is some(mixing) and mixing.pit != notebook.aside
-  claim counted(notebook.order, village).size
-    == notebook.order.size - (if is_in_order { 1 } else { 0 })
+proof fn one_pit_goes_uncounted(arrangement: Arrangement, village: Village) {
+  spec is_in_order = village.mixing is some(mixing) and mixing.pit != arrangement.aside
+  claim counted(arrangement.order, village).size
+    == arrangement.order.size - (if is_in_order { 1 } else { 0 })
 
   if village.mixing is some(mixing) {
-    permutation_count_of(notebook.order, all_but(notebook.aside), mixing.pit)
-    prove all_but(notebook.aside).count_of(mixing.pit) == (if is_in_order { 1 } else { 0 })
-    prove counted(notebook.order, village).size
-      == notebook.order.size - notebook.order.count_of(mixing.pit)
+    permutation_count_of(arrangement.order, all_but(arrangement.aside), mixing.pit)
+    prove all_but(arrangement.aside).count_of(mixing.pit) == (if is_in_order { 1 } else { 0 })
+    prove counted(arrangement.order, village).size
+      == arrangement.order.size - arrangement.order.count_of(mixing.pit)
   }
 }
 
@@ -209,23 +211,23 @@ proof fn every_pair_is_right_or_wrong(order: [Pit], village: Village) {
   }
 }
 
-proof fn only_one_order_is_right(notebook: Notebook, village: Village) {
-  spec order = notebook.order
+proof fn only_one_order_is_right(arrangement: Arrangement, village: Village) {
+  spec order = arrangement.order
   spec truth = counted(village.true_order(), village)
-  spec has_the_right_pits = notebook.aside == village.mixing?.pit
+  spec has_the_right_pits = arrangement.aside == village.mixing?.pit
   claim if has_the_right_pits { counted(order, village) == order }
   claim (order == truth) == (has_the_right_pits and is_youngest_first(order, village))
 
-  prove every pit: Pit { order.has(pit) == (pit != notebook.aside) }
+  prove every pit: Pit { order.has(pit) == (pit != arrangement.aside) }
   prove every pit: Pit { truth.has(pit) == (pit != village.mixing?.pit) }
   counting_keeps_the_order(village.true_order(), village)
   if has_the_right_pits {
     filter_all(order, pit => village.mixing?.pit != pit)
     permutation_filter(village.true_order(), Pit.all, pit => village.mixing?.pit != pit)
-    filter_same(Pit.all, pit => village.mixing?.pit != pit, pit => pit != notebook.aside)
-    prove is_permutation(truth, all_but(notebook.aside))
+    filter_same(Pit.all, pit => village.mixing?.pit != pit, pit => pit != arrangement.aside)
+    prove is_permutation(truth, all_but(arrangement.aside))
     prove is_permutation(order, truth)
-    permutation_distinct(truth, all_but(notebook.aside), pit => village.date(pit))
+    permutation_distinct(truth, all_but(arrangement.aside), pit => village.date(pit))
     if is_youngest_first(order, village) {
       permutation_sorted(order, truth, (upper, lower) => village.date(upper) > village.date(lower))
     }

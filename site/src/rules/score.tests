@@ -1,5 +1,4 @@
-import ./helpers { notebook_of, steady_change }
-import ./notebook { Row }
+import ./arrangement { Row }
 import ./season
 
 test "a pit costs one pair for each row that it has strayed" (number: village.VillageNumber) {
@@ -56,18 +55,18 @@ test "the marks are every smallest set of pits that would mend the order" (
 }
 
 // Village 100001 with its clean pits upside down, but for this many pairs.
-fn nearly_upside_down(right: Int, aside: Pit?) -> Notebook {
+fn nearly_upside_down(right: Int, aside: Pit?) -> Arrangement {
   village = Village(100_001)
-  var notebook = notebook_of(steady_change)
-  if aside is some(pit) { notebook.set_aside(pit) }
+  var arranged = Arrangement()
+  if aside is some(pit) { arranged.set_aside(pit) }
   for pit in counted(village.true_order(), village).filter(pit => pit != aside) {
-    notebook.place(pit, 0)
+    arranged.place(pit, 0)
   }
 
-  notebook.place(:kite, notebook.row_of(:kite) - 8)
-  notebook.place(:alder, notebook.row_of(:alder) - (right - 8))
-  expect right_pairs(notebook, village) == right
-  notebook
+  arranged.place(:kite, arranged.row_of(:kite) - 8)
+  arranged.place(:alder, arranged.row_of(:alder) - (right - 8))
+  expect right_pairs(arranged, village) == right
+  arranged
 }
 
 test "twelve right pairs are upside down, and thirteen aren't, whichever pit is aside" {
@@ -84,20 +83,20 @@ test "the score is what the rule gives for each pair in turn" (
   moves: List<season.Move>,
 ) {
   truth = Village(number)
-  notebook = season.replay(truth, moves).notebook
+  arranged = season.replay(truth, moves).notebook.arrangement
   mixed = truth.mixing?.pit
-  var expected = if mixed is not none and mixed == notebook.aside { 11 } else { 0 }
+  var expected = if mixed is not none and mixed == arranged.aside { 11 } else { 0 }
   for young in Pit.all {
     for elder in Pit.all {
-      if [young, elder].any(pit => pit == mixed or pit == notebook.aside) { continue }
-      if truth.date(young) > truth.date(elder) and notebook.row_of(young) < notebook.row_of(elder) {
+      if [young, elder].any(pit => pit == mixed or pit == arranged.aside) { continue }
+      if truth.date(young) > truth.date(elder) and arranged.row_of(young) < arranged.row_of(elder) {
         expected += 1
       }
     }
   }
 
-  expect points(notebook, truth) == expected
-  var flipped = copy notebook
+  expect points(arranged, truth) == expected
+  var flipped = copy arranged
   flipped.flip()
-  expect points_if_flipped(notebook, truth) == points(flipped, truth)
+  expect points_if_flipped(arranged, truth) == points(flipped, truth)
 }

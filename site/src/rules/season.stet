@@ -1,7 +1,8 @@
 // One season at the dig. Everything that a player can do is a Move, and goes through `play`.
 import random
+import ./arrangement { Arrangement, Row, is_placed, is_swapped, with_bottom_row }
 import ./deposit { Deposit, fragments_in_a_pit }
-import ./notebook { Arrangement, Notebook, Row, is_placed, is_swapped, with_bottom_row }
+import ./notebook { Notebook }
 import ./pit { Pit, pit_count }
 import ./style { Style }
 import ./village { Village, kind_of }
@@ -31,7 +32,7 @@ pub type Season {
   village: Village,
   deposits: List<Deposit>,
   pub readonly notebook: Notebook,
-  // The chart as it was before each step that hasn't been taken back. The latest is last.
+  // The arrangement as it was before each step that hasn't been taken back. The latest is last.
   before_steps: List<Arrangement> = [],
   pub readonly days_dug: Size = 0,
   pub readonly last_dug: Pit? = none,
@@ -51,13 +52,13 @@ pub type Season {
     @village.date(verdict.older) < @village.date(verdict.younger)
   }
   // Nothing is ever aside in an ordinary village, whatever a save says.
-  claim @notebook.aside is none or @village.number >= 100_001
+  claim @notebook.arrangement.aside is none or @village.number >= 100_001
   claim every earlier in @before_steps { earlier.aside is none or @village.number >= 100_001 }
-  // Taking back every step leads to the chart that the season began with.
-  claim is_unarranged(@before_steps.first() else @notebook.arrangement())
+  // Taking back every step leads to the arrangement that the season began with.
+  claim is_unarranged(@before_steps.first() else @notebook.arrangement)
 
-spec fn is_unarranged(chart: Arrangement) -> Bool {
-  chart.order == Pit.all and chart.columns == Style.all and chart.aside is none
+spec fn is_unarranged(arrangement: Arrangement) -> Bool {
+  arrangement.order == Pit.all and arrangement.columns == Style.all and arrangement.aside is none
 }
 
 // A season begins with a few fragments from the surface of each pit.
@@ -66,9 +67,8 @@ pub fn Season.new(take village: Village) -> Season {
   claim result.days_left() == 24 and result.verdict is none and not result.is_published
   claim every pit: Pit { result.notebook.sample_size(pit) == 4 }
 
-  // The chart starts the same at every village, so it gives nothing away.
-  claim result.notebook.order == Pit.all and result.notebook.columns == Style.all
-  claim result.notebook.aside is none and result.before_steps.is_empty()
+  // The arrangement starts the same at every village, so it gives nothing away.
+  claim is_unarranged(result.notebook.arrangement) and result.before_steps.is_empty()
 
   deposits = Pit.all.map(pit => surveyed(village, pit))
   var notebook = Notebook([List<Style>(); pit_count])
@@ -101,7 +101,8 @@ pub fn Season.can_dig(self, pit: Pit) -> Bool {
 pub fn Season.can_date(self) -> Bool {
   claim every first: Pit {
     every second: Pit {
-      not are_two_in_order(@notebook, first, second) or result == allows(self, :date(first, second))
+      not are_two_in_order(@notebook.arrangement, first, second)
+        or result == allows(self, :date(first, second))
     }
   }
 
@@ -147,24 +148,24 @@ spec fn days_for(move: Move) -> Int {
 
 spec fn allows(season: Season, move: Move) -> Bool {
   if season.is_published or season.days_left() < days_for(move) { return false }
+  arranged = season.notebook.arrangement
   match move {
     :dig(pit) => season.notebook.sample_size(pit) < 100
-    :date(first, second) =>
-      are_two_in_order(season.notebook, first, second) and season.verdict is none
-    :place(pit, row) => season.notebook.aside != pit and row < season.notebook.order.size
+    :date(first, second) => are_two_in_order(arranged, first, second) and season.verdict is none
+    :place(pit, row) => arranged.aside != pit and row < arranged.order.size
     :set_aside(_) => season.village.number >= 100_001
-    :swap(first, second) => season.notebook.aside != first and season.notebook.aside != second
+    :swap(first, second) => arranged.aside != first and arranged.aside != second
     :undo => season.before_steps.size > 0
     else => true
   }
 }
 
-spec fn are_two_in_order(notebook: Notebook, first: Pit, second: Pit) -> Bool {
-  first != second and notebook.aside != first and notebook.aside != second
+spec fn are_two_in_order(arrangement: Arrangement, first: Pit, second: Pit) -> Bool {
+  first != second and arrangement.aside != first and arrangement.aside != second
 }
 
 // Whether a move leaves the pits in the order that it should.
-spec fn is_rearranged(before: Notebook, move: Move, after: [Pit]) -> Bool {
+spec fn is_rearranged(before: Arrangement, move: Move, after: [Pit]) -> Bool {
   match move {
     :place(pit, row) => is_placed(before.order, pit, row, after)
     :flip => after == before.order.reversed()
@@ -187,22 +188,23 @@ spec fn aside_after(before: Pit?, move: Move) -> Pit? {
 // A move that isn't allowed does nothing. Any other does what it names, and no more.
 pub fn Season.play(edit self, move: Move) {
   spec is_allowed = allows(old self, move)
+  spec was = old @notebook.arrangement
   claim if not is_allowed { identical(self, old self) }
   claim if is_allowed { @days_left() == old @days_left() - days_for(move) }
   claim if is_allowed and move != :undo {
-    is_rearranged(old @notebook, move, @notebook.order)
-      and @notebook.aside == aside_after(old @notebook.aside, move)
+    is_rearranged(was, move, @notebook.arrangement.order)
+      and @notebook.arrangement.aside == aside_after(was.aside, move)
   }
 
-  claim move is :line_up_columns | :undo or @notebook.columns == old @notebook.columns
+  claim move is :line_up_columns | :undo or @notebook.arrangement.columns == was.columns
 
-  // Any other move is one step if it changes the chart, and an undo takes back the latest.
+  // Any other move is one step if it changes the arrangement, and an undo takes back the latest.
   claim if is_allowed and move == :undo {
-    old @before_steps == @before_steps + [@notebook.arrangement()]
-  } else if @notebook.arrangement() == old @notebook.arrangement() {
+    old @before_steps == @before_steps + [@notebook.arrangement]
+  } else if @notebook.arrangement == was {
     @before_steps == old @before_steps
   } else {
-    @before_steps == old @before_steps + [old @notebook.arrangement()]
+    @before_steps == old @before_steps + [was]
   }
 
   // A dig adds six fragments from its own pit. Nothing else touches a pit, or what it'll give next.
@@ -231,26 +233,28 @@ pub fn Season.play(edit self, move: Move) {
   claim if old @is_published { identical(self, old self) }
 
   if @is_published { return }
-  before = @notebook.arrangement()
+  before = @notebook.arrangement
   match move {
     :dig(pit) => @dig(pit)
     :date(first, second) => @date(first, second)
-    :place(pit, row) => if @notebook.aside != pit and row < @notebook.order.size {
-      @notebook.place(pit, row)
+    :place(pit, row) => if @notebook.arrangement.aside != pit
+        and row < @notebook.arrangement.order.size {
+      @notebook.arrangement.place(pit, row)
     }
-    :flip => @notebook.flip()
+    :flip => @notebook.arrangement.flip()
     :line_up_columns => @notebook.line_up_columns()
     :publish => @is_published = true
-    :set_aside(pit) => if @is_disturbed() { @notebook.set_aside(pit) }
-    :bring_back => @notebook.bring_back()
-    :swap(first, second) => if @notebook.aside != first and @notebook.aside != second {
-      @notebook.swap(first, second)
+    :set_aside(pit) => if @is_disturbed() { @notebook.arrangement.set_aside(pit) }
+    :bring_back => @notebook.arrangement.bring_back()
+    :swap(first, second) => if @notebook.arrangement.aside != first
+        and @notebook.arrangement.aside != second {
+      @notebook.arrangement.swap(first, second)
     }
     // Dropping the step and replaying the rest could refuse a later test, and give back its days.
-    :undo => if @before_steps.pop() is some(earlier) { @notebook.restore(earlier) }
+    :undo => if @before_steps.pop() is some(earlier) { @notebook.arrangement = earlier }
   }
 
-  if move != :undo and @notebook.arrangement() != before { @before_steps.push(before) }
+  if move != :undo and @notebook.arrangement != before { @before_steps.push(before) }
 }
 
 fn Season.dig(edit self, pit: Pit) {
@@ -263,7 +267,7 @@ fn Season.dig(edit self, pit: Pit) {
 
 fn Season.date(edit self, first: Pit, second: Pit) {
   if not @can_date() or first == second { return }
-  if @notebook.aside == first or @notebook.aside == second { return }
+  if @notebook.arrangement.aside == first or @notebook.arrangement.aside == second { return }
   @verdict = if @village.date(first) < @village.date(second) {
     Verdict { older: first, younger: second }
   } else {
@@ -308,23 +312,23 @@ pub fn replay(take village: Village, moves: [Move]) -> Season {
 pub type Agreement = agrees | disagrees | one_is_aside
 
 // Whether the order has the older pit below the younger one.
-pub fn Verdict.agreement(self, notebook: Notebook) -> Agreement {
-  if notebook.aside == @older or notebook.aside == @younger { return :one_is_aside }
-  if notebook.row_of(@older) > notebook.row_of(@younger) { :agrees } else { :disagrees }
+pub fn Verdict.agreement(self, arrangement: Arrangement) -> Agreement {
+  if arrangement.aside == @older or arrangement.aside == @younger { return :one_is_aside }
+  if arrangement.row_of(@older) > arrangement.row_of(@younger) { :agrees } else { :disagrees }
 }
 
-spec fn have_same_chart(first: Season, second: Season) -> Bool {
-  (one, other) = (first.notebook, second.notebook)
+spec fn have_same_arrangement(first: Season, second: Season) -> Bool {
+  (one, other) = (first.notebook.arrangement, second.notebook.arrangement)
   one.order == other.order and one.columns == other.columns and one.aside == other.aside
 }
 
 // One undo leaves no trace of a slip, however much later it comes, if no step stands after it.
 pub proof fn undo_mends_a_slip(season: Season, slip: Move, later: Season) {
-  require slip != :undo and not have_same_chart(after(season, slip), season)
+  require slip != :undo and not have_same_arrangement(after(season, slip), season)
   require later.before_steps == after(season, slip).before_steps and not later.is_published
 
   spec mended = after(later, :undo)
-  claim have_same_chart(mended, season) and mended.before_steps == season.before_steps
+  claim have_same_arrangement(mended, season) and mended.before_steps == season.before_steps
 }
 
 pub proof fn only_arranging_is_a_step(season: Season, move: Move) {

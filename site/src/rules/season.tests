@@ -44,17 +44,19 @@ test "a save can't add a second test, or anything after publishing" {
   fair: List<Move> = [:dig(:elm), :date(:elm, :fox), :flip]
   season = replay(Village(1), fair + [:date(:ivy, :jay), :publish, :dig(:fox), :place(:ivy, 11)])
   expect season.verdict == Verdict { older: :fox, younger: :elm } and season.days_left() == 19
-  expect season.notebook.order == Pit.all.reversed() and season.notebook.sample_size(:fox) == 4
+  expect season.notebook.arrangement.order == Pit.all.reversed()
+    and season.notebook.sample_size(:fox) == 4
 }
 
 test "a pit that comes back takes the bottom row, and it's all free" {
   moves: List<Move> = [:set_aside(:crow), :set_aside(:alder), :set_aside(:alder)]
   notebook = replay(Village(100_001), moves).notebook
-  expect notebook.aside == :alder and notebook.order == [Pit.badger] + Pit.all[3..] + [Pit.crow]
+  expect notebook.arrangement.aside == :alder
+    and notebook.arrangement.order == [Pit.badger] + Pit.all[3..] + [Pit.crow]
 
   season = replay(Village(100_001), moves + [:flip, :bring_back, :bring_back])
-  expect season.notebook.aside is none and season.days_left() == 24
-  expect season.notebook.order == notebook.order.reversed() + [Pit.alder]
+  expect season.notebook.arrangement.aside is none and season.days_left() == 24
+  expect season.notebook.arrangement.order == notebook.arrangement.order.reversed() + [Pit.alder]
 }
 
 test "a pit that's aside can be dug, but not tested or placed, and leaves no twelfth row" {
@@ -62,17 +64,18 @@ test "a pit that's aside can be dug, but not tested or placed, and leaves no twe
   season = replay(Village(100_001), [Move.set_aside(:elm), Move.dig(:elm)] + refused)
   expect season.verdict is none and season.days_left() == 23
   expect season.notebook.sample_size(:elm) == 10
-  expect season.notebook.order == Pit.all.filter(pit => pit != :elm)
+  expect season.notebook.arrangement.order == Pit.all.filter(pit => pit != :elm)
 }
 
 test "a swap moves just its two pits, for free, unless one of them is aside" {
   season = replay(Village(1), [:swap(:elm, :crow), :swap(:fox, :fox)])
-  expect season.notebook.order
+  expect season.notebook.arrangement.order
     == [Pit.alder, Pit.badger, Pit.elm, Pit.dock, Pit.crow] + Pit.all[5..]
   expect season.days_left() == 24
 
   refused: List<Move> = [:set_aside(:elm), :swap(:elm, :crow), :swap(:fox, :elm)]
-  expect replay(Village(100_001), refused).notebook.order == Pit.all.filter(pit => pit != :elm)
+  expect replay(Village(100_001), refused).notebook.arrangement.order
+    == Pit.all.filter(pit => pit != :elm)
 }
 
 test "the test goes by the mixed pit's own date" {
@@ -100,15 +103,15 @@ test "undo goes past digs and the test, and gives back neither" {
 
 test "undo can put a tested pit aside again, and the verdict stays" {
   season = replay(Village(100_001), [:set_aside(:elm), :bring_back, :date(:heron, :elm), :undo])
-  expect season.notebook.aside == :elm and season.days_left() == 20
+  expect season.notebook.arrangement.aside == :elm and season.days_left() == 20
   expect season.verdict == Verdict { older: :heron, younger: :elm }
 }
 
 test "undo gives the columns that there were, though lining up would now give others" {
-  lined_up = replay(Village(1), [:line_up_columns]).notebook.columns
+  lined_up = replay(Village(1), [:line_up_columns]).notebook.arrangement.columns
   moves = [Move.line_up_columns] + digs(:alder, 8) + digs(:lark, 8) + [Move.line_up_columns]
-  expect replay(Village(1), moves).notebook.columns != lined_up
-  expect replay(Village(1), moves + [Move.undo]).notebook.columns == lined_up
+  expect replay(Village(1), moves).notebook.arrangement.columns != lined_up
+  expect replay(Village(1), moves + [Move.undo]).notebook.arrangement.columns == lined_up
 }
 
 test "a move that changes nothing isn't a step" {
@@ -121,28 +124,29 @@ test "a move that changes nothing isn't a step" {
 test "nothing is undone after publishing" {
   expect not replay(Village(1), [:flip, :publish]).can_undo()
   season = replay(Village(1), [:flip, :publish, :undo])
-  expect season.is_published and season.notebook.order == Pit.all.reversed()
+  expect season.is_published and season.notebook.arrangement.order == Pit.all.reversed()
 }
 
-test "after any moves, undo retraces each chart that was shown, back to the first" (
+test "after any moves, undo retraces each arrangement that was shown, back to the first" (
   moves: List<Move>,
 ) {
   var season = Season(Village(each(1, 100_001)))
-  var shown = [chart_of(season)].list()
+  var shown = [arrangement_of(season)].list()
   for move in moves.filter(it => it != :publish) + List.filled(moves.size, Move.undo) {
     season.play(move)
     if move == :undo {
       if shown.size > 1 { _ = shown.pop() }
-    } else if shown.last() != chart_of(season) {
-      shown.push(chart_of(season))
+    } else if shown.last() != arrangement_of(season) {
+      shown.push(arrangement_of(season))
     }
 
-    expect shown.last() == chart_of(season) and season.can_undo() == (shown.size > 1)
+    expect shown.last() == arrangement_of(season) and season.can_undo() == (shown.size > 1)
   }
 
-  expect chart_of(season) == (Pit.all.list(), Style.all.list(), none)
+  expect arrangement_of(season) == (Pit.all.list(), Style.all.list(), none)
 }
 
-fn chart_of(season: Season) -> (List<Pit>, List<Style>, Pit?) {
-  (season.notebook.order, season.notebook.columns, season.notebook.aside)
+fn arrangement_of(season: Season) -> (List<Pit>, List<Style>, Pit?) {
+  arranged = season.notebook.arrangement
+  (arranged.order, arranged.columns, arranged.aside)
 }

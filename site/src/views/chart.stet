@@ -14,7 +14,7 @@ import ./tally { tally }
 
 pub view Chart() {
   live board = sortable.board(
-    [game.notebook.order],
+    [game.arrangement.order],
     pit => Int(pit),
     pit => pit.title,
     on.move: game.play(:place(Pit.all[value.id], value.to.index)),
@@ -27,7 +27,7 @@ pub view Chart() {
   <section class="sheet chart" aria-label="Your order">
     <div class="chart-row chart-head">
       <p class="end-label"><Icon name={icons.arrow_up}/>"Youngest"</p>
-      <ColumnHeads columns={game.notebook.columns}/>
+      <ColumnHeads columns={game.arrangement.columns}/>
       <p class="end-label finds-label">"Finds"</p>
     </div>
     <div class="rows" class.is-moving-row={@board.holding is not none}>
@@ -49,12 +49,12 @@ pub view Chart() {
       <Smoothness percent={swell.smoothness(game.notebook, @order)}/>
       <Tools/>
     </div>
-    if game.notebook.aside is some(pit) { <Aside pit={pit}/> }
+    if game.arrangement.aside is some(pit) { <Aside pit={pit}/> }
   </section>
 }
 
 fn order_after(move: sortable.Move<Int>?) -> List<Pit> {
-  var order = game.notebook.order
+  var order = game.arrangement.order
   if move is some(planned) { planned.apply(edit order, pit => Int(pit)) }
   order
 }
@@ -68,7 +68,7 @@ view Swell(style: Style, outline: [Int]) {
     })
     + [Girth { y: 100.0 * F64(outline.size), width: F64(outline[outline.size - 1]) }]
 
-  <div class="column ware-{style.name}" style.left="{left_edge(game.notebook.columns, style)}%">
+  <div class="column ware-{style.name}" style.left="{left_edge(game.arrangement.columns, style)}%">
     <svg
       class="swell"
       viewBox="-500 0 1000 {100 * outline.size}"
@@ -82,7 +82,7 @@ view Swell(style: Style, outline: [Int]) {
 
 // Frames the two rows that the hint is about.
 view Doubt() {
-  live top = 100.0 * F64(game.hint.row) / F64(game.notebook.order.size)
+  live top = 100.0 * F64(game.hint.row) / F64(game.arrangement.order.size)
 
   <div class="doubt" style.top="{@top}%" aria-hidden="true">
     <span class="doubt-mark">"?"</span>
@@ -156,7 +156,7 @@ view Bar(pit: Pit, style: Style, swell_width: Int) {
 
   <div
     class="column cell ware-{style.name}"
-    style.left="{left_edge(game.notebook.columns, style)}%"
+    style.left="{left_edge(game.arrangement.columns, style)}%"
   >
     if swell_width > @share {
       <span class="dent" style.width="{F64(swell_width) / 10.0}%"></span>
@@ -209,7 +209,7 @@ view Tools() {
     if game.season.is_disturbed() {
       <menus.Menu id="set-aside" class="small">
         view label() { <Icon name={icons.archive}/>"Set a pit aside" }
-        for pit in game.notebook.order {
+        for pit in game.arrangement.order {
           <menus.MenuItem on.click={game.play(:set_aside(pit))}>{pit.title}</menus.MenuItem>
         }
       </menus.Menu>

@@ -1,7 +1,7 @@
 // The season's one dating test.
 import icons { Icon }
 import ../game
-import ../rules/notebook { all_but }
+import ../rules/arrangement { all_but }
 import ../rules/pit { Pit }
 import ../rules/season { Verdict, test_days }
 
@@ -25,7 +25,7 @@ view Request() {
   // order.
   var chosen_first: Pit? = none
   var chosen_second: Pit? = none
-  live order = game.notebook.order
+  live order = game.arrangement.order
   live first = @order.first_where(pit => pit == @chosen_first) else @order[0]
   live second = @order.first_where(pit => pit == @chosen_second) else @order[@order.size - 1]
 
@@ -45,7 +45,7 @@ view Request() {
 }
 
 view Caution(first: Pit, second: Pit) {
-  if game.notebook.are_close(first, second) {
+  if game.arrangement.are_close(first, second) {
     <p class="warning" role="alert">
       "Two pits this close can't show which way up the order goes."
     </p>
@@ -54,14 +54,14 @@ view Caution(first: Pit, second: Pit) {
 
 view PitField(label: Str, pit: Pit, on.pick: Pit) {
   <select aria-label={label} value={pit} on.change={on.pick(value)}>
-    for choice in all_but(game.notebook.aside) {
+    for choice in all_but(game.arrangement.aside) {
       <option value={choice.name}>{choice.title}</option>
     }
   </select>
 }
 
 view Report(verdict: Verdict) {
-  live agreement = verdict.agreement(game.notebook)
+  live agreement = verdict.agreement(game.arrangement)
 
   <div class="report" role="status">
     <p class="verdict">"{verdict.older.title} is older than {verdict.younger.title}."</p>
@@ -73,7 +73,7 @@ view Report(verdict: Verdict) {
   <Caution first={verdict.older} second={verdict.younger}/>
   if @agreement == :disagrees {
     <div class="row remedies">
-      if game.notebook.are_close(verdict.older, verdict.younger) {
+      if game.arrangement.are_close(verdict.older, verdict.younger) {
         <button class="small" on.click={game.play(:swap(verdict.older, verdict.younger))}>
           <Icon name={icons.shuffle}/>"Swap the two"
         </button>

@@ -8,7 +8,7 @@ import ./tally { counts }
 pub view MixedPit(village: Village, mixing: Mixing) {
   <section class="sheet" id="mixed-pit" aria-label="The mixed pit">
     <h2>"{mixing.pit.title} was the mixed pit"</h2>
-    <p>"You set {game.notebook.aside?.title else "no pit"} aside."</p>
+    <p>"You set {game.arrangement.aside?.title else "no pit"} aside."</p>
     <Fifty village={village} decade={mixing.date} note="its own date"/>
     <Fifty
       village={village}

@@ -13,7 +13,7 @@ action publish() {
   skip if running
 
   var detail = loose_end() else "You won't be able to change it afterward."
-  if game.season.is_disturbed() and game.notebook.aside is none {
+  if game.season.is_disturbed() and game.arrangement.aside is none {
     detail = "One pit is mixed, but no pit is aside. {detail}"
   }
 
@@ -33,7 +33,7 @@ action publish() {
 // Anything that the player would be sorry to have overlooked.
 fn loose_end() -> Text? {
   season = game.season
-  if season.verdict is some(verdict) and verdict.agreement(season.notebook) == :disagrees {
+  if season.verdict is some(verdict) and verdict.agreement(game.arrangement) == :disagrees {
     return "Your test found that {verdict.older.title} is older than {verdict.younger.title}, but your order has it above."
   }
 

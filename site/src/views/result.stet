@@ -15,8 +15,8 @@ table headline(grade: Grade) -> Str {
 }
 
 pub view Result(village: Village) {
-  live points = score.points(game.notebook, village)
-  live grade = score.outcome(game.notebook, village)
+  live points = score.points(game.arrangement, village)
+  live grade = score.outcome(game.arrangement, village)
   live learned = lessons(game.season, village)
 
   <section class="sheet result" id="result" aria-label="Result" tabindex="-1">
@@ -34,19 +34,19 @@ pub view Result(village: Village) {
 }
 
 fn breakdown(village: Village) -> Text {
-  notebook = game.notebook
-  pairs = "{score.right_pairs(notebook, village)} of {score.counted_pairs(notebook, village)}"
-  "{pairs} clean pairs in the right order, and {score.bonus(notebook, village)} for the mixed pit"
+  arrangement = game.arrangement
+  pairs = "{score.right_pairs(arrangement, village)} of {score.counted_pairs(arrangement, village)}"
+  "{pairs} clean pairs in the right order, and {score.bonus(arrangement, village)} for the mixed pit"
 }
 
 fn wording(lesson: Lesson, village: Village) -> Text {
   notebook = game.notebook
-  yours = swell.smoothness(notebook, notebook.order)
+  yours = swell.smoothness(notebook, game.arrangement.order)
   truth = true_smoothness(notebook, village)
   match lesson {
     :flawless => "You read it all from {notebook.finds.sum(found => found.size)} of the 1,200 fragments in the ground."
     :flip => {
-      flipped = score.points_if_flipped(notebook, village)
+      flipped = score.points_if_flipped(game.arrangement, village)
       earned = if village.mixing is none { "had {flipped} right" } else { "scored {flipped}" }
       "Flipped, it would have {earned}. Pottery can't say which way time runs."
     }

@@ -16,7 +16,7 @@ import ./tally { percentages, tally }
 fn depth(decade: Decade) -> F64 { 100.0 * F64(last_decade - decade) / F64(last_decade) }
 
 // The same for the middle of a row of the player's order.
-fn row_depth(row: Int) -> F64 { 100.0 * (F64(row) + 0.5) / F64(game.notebook.order.size) }
+fn row_depth(row: Int) -> F64 { 100.0 * (F64(row) + 0.5) / F64(game.arrangement.order.size) }
 
 pub view Truth(village: Village) {
   live succession = village.history.succession()
@@ -68,10 +68,10 @@ pub view Truth(village: Village) {
 // A thread joins each pit's published row to its true date, so that mistakes cross.
 view Comparison(village: Village) {
   live truth = labels(village)
-  live misplaced = score.misplaced(score.counted(game.notebook.order, village), village)
+  live misplaced = score.misplaced(score.counted(game.arrangement.order, village), village)
 
   <ol class="plot names" id="your-order" aria-label="Your order">
-    for row, pit in game.notebook.order key pit {
+    for row, pit in game.arrangement.order key pit {
       <li
         class.misplaced={@misplaced.has(pit)}
         class.mixed={village.is_mixed(pit)}
@@ -83,7 +83,7 @@ view Comparison(village: Village) {
   </ol>
   <div class="plot">
     <svg viewBox="0 0 10 100" preserveAspectRatio="none" aria-hidden="true">
-      for row, pit in game.notebook.order key pit {
+      for row, pit in game.arrangement.order key pit {
         for label in @truth.filter(it => it.pit == pit) key label.date {
           (from, to) = (row_depth(row).to_fixed(1), depth(label.level).to_fixed(1))
           <path

@@ -49,7 +49,7 @@ pub view Onward() {
 fn progress(entry: Entry) -> Text {
   season = replay(Village(entry.village), entry.moves)
   village = season.revealed() else return "{season.days_left().with_noun("day", "days")} left"
-  "{score.points(season.notebook, village)} of {top_score} right"
+  "{score.points(season.notebook.arrangement, village)} of {top_score} right"
 }
 
 fn go_to_new_village(kind: Kind) {
