@@ -35,9 +35,14 @@ pub fn Arrangement.row_of(self, pit: Pit) -> Row {
   @order.find(pit) else panic("every other pit is in the order")
 }
 
+// Whether neither pit is aside.
+pub fn Arrangement.has_rows_for(self, first: Pit, second: Pit) -> Bool {
+  @aside != first and @aside != second
+}
+
 // Whether at most one row lies between two pits. A small slip is enough to reverse such a pair.
 pub fn Arrangement.are_close(self, first: Pit, second: Pit) -> Bool {
-  if @aside == first or @aside == second { return false }
+  if not @has_rows_for(first, second) { return false }
   first != second and (@row_of(first) - @row_of(second)).abs() <= 2
 }
 
@@ -63,7 +68,7 @@ pub spec fn is_swapped(before: [Pit], first: Pit, second: Pit, after: [Pit]) -> 
 }
 
 pub fn Arrangement.swap(edit self, first: Pit, second: Pit) {
-  require first != @aside and second != @aside
+  require @has_rows_for(first, second)
   claim is_swapped(old @order, first, second, @order)
 
   @order.swap(@row_of(first), @row_of(second))

@@ -4,8 +4,9 @@ import ./arrangement { all_but }
 import ./notebook { Notebook }
 import ./pit { Pit }
 import ./score { counted, outcome, points, points_if_flipped }
-import ./season { Season, Verdict }
+import ./season { Season }
 import ./swell { smoothness }
+import ./verdict { Verdict }
 import ./village { Village }
 
 pub type Lesson = flawless | flip | mixed_pit | missed_clues | ignored_test(Verdict) | small_samples

@@ -5,6 +5,7 @@ import ./deposit { Deposit, fragments_in_a_pit }
 import ./notebook { Notebook }
 import ./pit { Pit, pit_count }
 import ./style { Style }
+import ./verdict { Verdict }
 import ./village { Village, kind_of }
 
 pub const season_days = 24
@@ -23,9 +24,6 @@ pub type Move =
   | bring_back
   | swap(Pit, Pit)
   | undo
-
-// What the laboratory reported.
-pub data Verdict { older: Pit, younger: Pit }
 
 // The village and its deposits are private, so a season only gives out what the player has earned.
 pub type Season {
@@ -113,6 +111,22 @@ pub fn Season.can_undo(self) -> Bool {
   claim result == allows(self, :undo)
 
   not @is_published and not @before_steps.is_empty()
+}
+
+fn Season.can_play(self, move: Move) -> Bool {
+  claim result == allows(self, move)
+
+  if @is_published { return false }
+  arranged = @notebook.arrangement
+  match move {
+    :dig(pit) => @can_dig(pit)
+    :date(first, second) => @can_date() and first != second and arranged.has_rows_for(first, second)
+    :place(pit, row) => arranged.aside != pit and row < arranged.order.size
+    :set_aside(_) => @is_disturbed()
+    :swap(first, second) => arranged.has_rows_for(first, second)
+    :undo => @can_undo()
+    :flip | :line_up_columns | :publish | :bring_back => true
+  }
 }
 
 pub fn Season.is_disturbed(self) -> Bool { kind_of(@village.number) == :disturbed }
@@ -232,33 +246,27 @@ pub fn Season.play(edit self, move: Move) {
   claim @is_published == (old @is_published or move == :publish)
   claim if old @is_published { identical(self, old self) }
 
-  if @is_published { return }
+  if not @can_play(move) { return }
   before = @notebook.arrangement
   match move {
     :dig(pit) => @dig(pit)
     :date(first, second) => @date(first, second)
-    :place(pit, row) => if @notebook.arrangement.aside != pit
-        and row < @notebook.arrangement.order.size {
-      @notebook.arrangement.place(pit, row)
-    }
+    :place(pit, row) => @notebook.arrangement.place(pit, row)
     :flip => @notebook.arrangement.flip()
     :line_up_columns => @notebook.line_up_columns()
     :publish => @is_published = true
-    :set_aside(pit) => if @is_disturbed() { @notebook.arrangement.set_aside(pit) }
+    :set_aside(pit) => @notebook.arrangement.set_aside(pit)
     :bring_back => @notebook.arrangement.bring_back()
-    :swap(first, second) => if @notebook.arrangement.aside != first
-        and @notebook.arrangement.aside != second {
-      @notebook.arrangement.swap(first, second)
-    }
-    // Dropping the step and replaying the rest could refuse a later test, and give back its days.
-    :undo => if @before_steps.pop() is some(earlier) { @notebook.arrangement = earlier }
+    :swap(first, second) => @notebook.arrangement.swap(first, second)
+    :undo => @undo()
   }
 
   if move != :undo and @notebook.arrangement != before { @before_steps.push(before) }
 }
 
 fn Season.dig(edit self, pit: Pit) {
-  if not @can_dig(pit) { return }
+  proved require @can_dig(pit)
+
   @deposits[Int(pit)].dig(finds_a_day)
   @notebook.record(pit, @deposits[Int(pit)].found)
   @days_dug += 1
@@ -266,13 +274,20 @@ fn Season.dig(edit self, pit: Pit) {
 }
 
 fn Season.date(edit self, first: Pit, second: Pit) {
-  if not @can_date() or first == second { return }
-  if @notebook.arrangement.aside == first or @notebook.arrangement.aside == second { return }
+  proved require @can_date() and first != second
+
   @verdict = if @village.date(first) < @village.date(second) {
     Verdict { older: first, younger: second }
   } else {
     Verdict { older: second, younger: first }
   }
+}
+
+// Only the arrangement goes back, since the player can't unsee what a dig or the test showed.
+fn Season.undo(edit self) {
+  proved require @can_undo()
+
+  @notebook.arrangement = @before_steps.pop() else panic("there's a step to take back")
 }
 
 // A claim can't call a method that edits, so claims play a move through this.
@@ -307,14 +322,6 @@ pub fn replay(take village: Village, moves: [Move]) -> Season {
   }
 
   season
-}
-
-pub type Agreement = agrees | disagrees | one_is_aside
-
-// Whether the order has the older pit below the younger one.
-pub fn Verdict.agreement(self, arrangement: Arrangement) -> Agreement {
-  if arrangement.aside == @older or arrangement.aside == @younger { return :one_is_aside }
-  if arrangement.row_of(@older) > arrangement.row_of(@younger) { :agrees } else { :disagrees }
 }
 
 spec fn have_same_arrangement(first: Season, second: Season) -> Bool {

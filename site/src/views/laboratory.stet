@@ -3,7 +3,8 @@ import icons { Icon }
 import ../game
 import ../rules/arrangement { all_but }
 import ../rules/pit { Pit }
-import ../rules/season { Verdict, test_days }
+import ../rules/season { test_days }
+import ../rules/verdict { Verdict }
 
 pub view Laboratory() {
   <section class="sheet laboratory" id="laboratory" aria-label="Dating test" tabindex="-1">
