@@ -1,9 +1,10 @@
 // Works out whether a mistake came from the direction, the mixed pit, the arranging, an ignored
 // test or the luck of the samples.
 import ./arrangement { all_but }
+import ./grade { outcome }
 import ./notebook { Notebook }
 import ./pit { Pit }
-import ./score { counted, outcome, points, points_if_flipped }
+import ./score { clean_pits, points, points_if_flipped }
 import ./season { Season }
 import ./swell { smoothness }
 import ./verdict { Verdict }
@@ -21,7 +22,7 @@ spec fn is_ignored(verdict: Verdict?, order: [Pit]) -> Bool {
 
 // What the true order of the clean pits would have shown, on the same finds.
 pub fn true_smoothness(notebook: Notebook, village: Village) -> Int {
-  smoothness(notebook, counted(village.true_order(), village))
+  smoothness(notebook, clean_pits(village.true_order(), village))
 }
 
 pub fn lessons(season: Season, village: Village) -> List<Lesson> {

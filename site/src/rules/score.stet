@@ -1,5 +1,5 @@
-// Marks an order against the true dates. Counting pairs means that one stray pit costs only as much
-// as it has strayed, though it shifts every pit that it passes.
+// Scores an order against the true dates. Counting pairs means that one stray pit costs only as
+// much as it has strayed, though it shifts every pit that it passes.
 import ./arrangement { Arrangement, all_but }
 import ./pit { Pit, pit_count }
 import ./village { Village }
@@ -9,8 +9,8 @@ import ./village { Village }
 pub const top_score = pit_count * (pit_count - 1) / 2
 pub const catch_points = pit_count - 1
 
-// The order without the mixed pit. The pit that's aside isn't in the order to begin with.
-pub fn counted(order: [Pit], village: Village) -> List<Pit> {
+// The order without the mixed pit, which is in no pair that scores.
+pub fn clean_pits(order: [Pit], village: Village) -> List<Pit> {
   claim result == order.filter(pit => village.mixing?.pit != pit)
 
   order.filter(pit => not village.is_mixed(pit))
@@ -53,41 +53,40 @@ pub fn wrong_pairs(order: [Pit], village: Village) -> Int {
   wrong
 }
 
-pub fn counted_pairs(arrangement: Arrangement, village: Village) -> Int {
+pub fn clean_pairs(arrangement: Arrangement, village: Village) -> Int {
+  spec aside = arrangement.aside
   claim result
-    == if village.mixing is none and arrangement.aside is none {
+    == if village.mixing is none and aside is none {
       66
-    } else if village.mixing is none
-        or arrangement.aside is none
-        or is_caught(arrangement, village) {
-          55
-        } else {
-          45
-        }
+    } else if village.mixing is none or aside is none or is_caught(arrangement, village) {
+      55
+    } else {
+      45
+    }
 
-  proof one_pit_goes_uncounted(arrangement, village)
-  pits = counted(arrangement.order, village).size
+  proof cleaning_drops_the_mixed_pit(arrangement, village)
+  pits = clean_pits(arrangement.order, village).size
   pits * (pits - 1) / 2
 }
 
 pub fn right_pairs(arrangement: Arrangement, village: Village) -> Int {
-  spec pits = counted(arrangement.order, village)
+  spec pits = clean_pits(arrangement.order, village)
   claim result == in_order(pits, village)
-  claim 0 <= result <= counted_pairs(arrangement, village)
+  claim 0 <= result <= clean_pairs(arrangement, village)
 
   proof every_pair_is_right_or_wrong(pits, village)
-  counted_pairs(arrangement, village) - wrong_pairs(counted(arrangement.order, village), village)
+  clean_pairs(arrangement, village) - wrong_pairs(clean_pits(arrangement.order, village), village)
 }
 
 spec fn points_for(order: [Pit], is_mixed_pit_aside: Bool, village: Village) -> Int {
-  in_order(counted(order, village), village) + (if is_mixed_pit_aside { 11 } else { 0 })
+  in_order(clean_pits(order, village), village) + (if is_mixed_pit_aside { 11 } else { 0 })
 }
 
 // The score, as the result and the menu of villages show it.
 pub fn points(arrangement: Arrangement, village: Village) -> Int {
   claim result == points_for(arrangement.order, is_caught(arrangement, village), village)
   claim 0 <= result <= 66
-  claim (result == 66) == (arrangement.order == counted(village.true_order(), village))
+  claim (result == 66) == (arrangement.order == clean_pits(village.true_order(), village))
 
   // An ordinary village is scored as it always was, and nothing makes up for missing a mixed pit.
   claim if village.mixing is none { result == in_order(arrangement.order, village) }
@@ -97,67 +96,17 @@ pub fn points(arrangement: Arrangement, village: Village) -> Int {
   right_pairs(arrangement, village) + bonus(arrangement, village)
 }
 
-// The result tells a player whose order is upside down what it would have scored if flipped.
+// What the same order would have scored the other way up, with the same pit aside.
 pub fn points_if_flipped(arrangement: Arrangement, village: Village) -> Int {
   claim result == points_for(arrangement.order.reversed(), is_caught(arrangement, village), village)
 
-  proof counting_either_way_up(arrangement.order, village)
-  proof flipping_rights_the_wrong_pairs(counted(arrangement.order, village), village)
-  wrong_pairs(counted(arrangement.order, village), village) + bonus(arrangement, village)
+  proof cleaning_either_way_up(arrangement.order, village)
+  proof flipping_rights_the_wrong_pairs(clean_pits(arrangement.order, village), village)
+  wrong_pairs(clean_pits(arrangement.order, village), village) + bonus(arrangement, village)
 }
 
 pub fn bonus(arrangement: Arrangement, village: Village) -> Int {
   if is_caught(arrangement, village) { catch_points } else { 0 }
-}
-
-// Every pit that's in a smallest set that could be moved to put the order right. A pit is in one
-// just when as many pits can stay put without it.
-pub fn misplaced(order: [Pit], village: Village) -> List<Pit> {
-  most = most_that_can_stay(order, village)
-  order.filter(pit => most_that_can_stay(order.filter(other => other != pit), village) == most)
-}
-
-// The size of the largest set of pits that are already in order among themselves.
-fn most_that_can_stay(order: [Pit], village: Village) -> Int {
-  var most = 0, most_ending_at = List<Int>()
-  for row, pit in order {
-    var staying = 1
-    for above in 0..row {
-      if village.date(order[above]) > village.date(pit) {
-        staying = max(staying, most_ending_at[above] + 1)
-      }
-    }
-
-    most_ending_at.push(staying)
-    most = max(most, staying)
-  }
-
-  most
-}
-
-pub type Grade = flawless | close | fair | muddled | upside_down | slipped_past
-
-pub table grade(wrong: Int) -> Grade {
-  0       => :flawless
-  1..=3   => :close
-  4..=12  => :fair
-  13..=53 => :muddled
-  else    => :upside_down
-}
-
-pub fn outcome(arrangement: Arrangement, village: Village) -> Grade {
-  spec right = right_pairs(arrangement, village)
-  spec has_slipped = village.mixing is not none and not is_caught(arrangement, village)
-  claim (result == :upside_down) == (right <= 12)
-  claim (result == :slipped_past) == (right > 12 and has_slipped)
-  claim if village.mixing is none or (right > 12 and not has_slipped) {
-    result == grade(66 - points(arrangement, village))
-  }
-
-  // Which way up the order is goes by its pairs alone.
-  if grade(top_score - right_pairs(arrangement, village)) == :upside_down { return :upside_down }
-  if village.mixing is not none and not is_caught(arrangement, village) { return :slipped_past }
-  grade(top_score - points(arrangement, village))
 }
 
 pub proof fn flipping_rights_the_wrong_pairs(order: [Pit], village: Village) {
@@ -170,25 +119,25 @@ pub proof fn flipping_rights_the_wrong_pairs(order: [Pit], village: Village) {
   }
 }
 
-proof fn one_pit_goes_uncounted(arrangement: Arrangement, village: Village) {
+proof fn cleaning_drops_the_mixed_pit(arrangement: Arrangement, village: Village) {
   spec is_in_order = village.mixing is some(mixing) and mixing.pit != arrangement.aside
-  claim counted(arrangement.order, village).size
+  claim clean_pits(arrangement.order, village).size
     == arrangement.order.size - (if is_in_order { 1 } else { 0 })
 
   if village.mixing is some(mixing) {
     permutation_count_of(arrangement.order, all_but(arrangement.aside), mixing.pit)
     prove all_but(arrangement.aside).count_of(mixing.pit) == (if is_in_order { 1 } else { 0 })
-    prove counted(arrangement.order, village).size
+    prove clean_pits(arrangement.order, village).size
       == arrangement.order.size - arrangement.order.count_of(mixing.pit)
   }
 }
 
-proof fn counting_either_way_up(order: [Pit], village: Village) {
-  claim counted(order.reversed(), village) == counted(order, village).reversed()
+proof fn cleaning_either_way_up(order: [Pit], village: Village) {
+  claim clean_pits(order.reversed(), village) == clean_pits(order, village).reversed()
 
   if order.last() is some(bottom) {
     above = order[..order.size - 1]
-    counting_either_way_up(above, village)
+    cleaning_either_way_up(above, village)
     filter_join([bottom], above.reversed(), pit => village.mixing?.pit != pit)
   }
 }
@@ -213,14 +162,14 @@ proof fn every_pair_is_right_or_wrong(order: [Pit], village: Village) {
 
 proof fn only_one_order_is_right(arrangement: Arrangement, village: Village) {
   spec order = arrangement.order
-  spec truth = counted(village.true_order(), village)
+  spec truth = clean_pits(village.true_order(), village)
   spec has_the_right_pits = arrangement.aside == village.mixing?.pit
-  claim if has_the_right_pits { counted(order, village) == order }
+  claim if has_the_right_pits { clean_pits(order, village) == order }
   claim (order == truth) == (has_the_right_pits and is_youngest_first(order, village))
 
   prove every pit: Pit { order.has(pit) == (pit != arrangement.aside) }
   prove every pit: Pit { truth.has(pit) == (pit != village.mixing?.pit) }
-  counting_keeps_the_order(village.true_order(), village)
+  cleaning_keeps_the_order(village.true_order(), village)
   if has_the_right_pits {
     filter_all(order, pit => village.mixing?.pit != pit)
     permutation_filter(village.true_order(), Pit.all, pit => village.mixing?.pit != pit)
@@ -240,9 +189,9 @@ spec fn is_youngest_first(order: [Pit], village: Village) -> Bool {
   }
 }
 
-proof fn counting_keeps_the_order(order: [Pit], village: Village) {
+proof fn cleaning_keeps_the_order(order: [Pit], village: Village) {
   require is_youngest_first(order, village)
-  claim is_youngest_first(counted(order, village), village)
+  claim is_youngest_first(clean_pits(order, village), village)
 
-  if order.size > 0 { counting_keeps_the_order(order[..order.size - 1], village) }
+  if order.size > 0 { cleaning_keeps_the_order(order[..order.size - 1], village) }
 }

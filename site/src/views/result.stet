@@ -1,7 +1,8 @@
 // How well the published order did.
 import ../game
+import ../rules/grade { Grade, outcome }
 import ../rules/lesson { Lesson, lessons, true_smoothness }
-import ../rules/score { Grade, catch_points, top_score }
+import ../rules/score { catch_points, top_score }
 import ../rules/swell
 import ../rules/village { Village }
 
@@ -16,7 +17,7 @@ table headline(grade: Grade) -> Str {
 
 pub view Result(village: Village) {
   live points = score.points(game.arrangement, village)
-  live grade = score.outcome(game.arrangement, village)
+  live grade = outcome(game.arrangement, village)
   live learned = lessons(game.season, village)
 
   <section class="sheet result" id="result" aria-label="Result" tabindex="-1">
@@ -35,7 +36,7 @@ pub view Result(village: Village) {
 
 fn breakdown(village: Village) -> Text {
   arrangement = game.arrangement
-  pairs = "{score.right_pairs(arrangement, village)} of {score.counted_pairs(arrangement, village)}"
+  pairs = "{score.right_pairs(arrangement, village)} of {score.clean_pairs(arrangement, village)}"
   "{pairs} clean pairs in the right order, and {score.bonus(arrangement, village)} for the mixed pit"
 }
 

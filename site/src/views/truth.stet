@@ -3,6 +3,7 @@ import ../game
 import ../playback
 import ../rules/history { Decade, last_decade }
 import ../rules/labels { labels }
+import ../rules/marks
 import ../rules/pit { Pit }
 import ../rules/score
 import ../rules/style { Style }
@@ -68,7 +69,7 @@ pub view Truth(village: Village) {
 // A thread joins each pit's published row to its true date, so that mistakes cross.
 view Comparison(village: Village) {
   live truth = labels(village)
-  live misplaced = score.misplaced(score.counted(game.arrangement.order, village), village)
+  live misplaced = marks.misplaced(score.clean_pits(game.arrangement.order, village), village)
 
   <ol class="plot names" id="your-order" aria-label="Your order">
     for row, pit in game.arrangement.order key pit {
