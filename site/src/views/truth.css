@@ -37,19 +37,6 @@ li.misplaced { color: var(--dent); }
 
 .thread.misplaced { stroke: var(--dent); stroke-width: 2; }
 
-/* A disturbed village has room beside its names for the lines that lead to their dates. */
-.disturbed { --leaders: 1.5rem; }
-.disturbed .truth-row { grid-template-columns: 3.9rem 2.75rem 7.25rem 1fr 3.75rem; }
-.disturbed .centuries { height: 30rem; }
-.centuries svg.leaders { left: calc(-1 * var(--leaders)); width: var(--leaders); }
-.leader { stroke: var(--muted-foreground); stroke-width: 1; }
-
-li.mixed { color: var(--doubt); font-style: italic; }
-path.mixed { stroke: var(--doubt); }
-.thread.mixed { stroke-dasharray: 4 3; }
-.mixed-date { border-top: 1.5px dashed var(--doubt); }
-.plot > .mixed-date { position: absolute; inset-inline: 0; translate: 0 -50%; pointer-events: none; }
-
 .popularity { fill: var(--ware); }
 .future {
   position: absolute;
@@ -80,9 +67,6 @@ path.mixed { stroke: var(--doubt); }
 
 .column .sample { position: absolute; left: 50%; translate: -50% -50%; }
 
-/* The mixed pit may be one decade from another, which is 0.5rem. Their boxes mustn't share a pixel. */
-.disturbed .column .sample { clip-path: inset(calc(50% - (0.5rem - 1px) / 2) -1px); }
-
 .legend {
   display: flex;
   flex-wrap: wrap;
@@ -105,13 +89,6 @@ path.mixed { stroke: var(--doubt); }
   .names li { inset-inline: 0.15rem; }
   .names small { display: none; }
 
-  /* Uneven dates have to be given, so each goes under its name, in a taller chart. */
-  .disturbed { --leaders: 0.5rem; }
-  .disturbed .truth-row { grid-template-columns: 2.7rem 0.8rem 3.1rem 1fr 1.5rem; }
-  .disturbed .centuries { height: 34rem; }
-  .disturbed .names small { display: table; font: 0.62rem/1 var(--font-sans); background: var(--sheet); }
-  .disturbed .year { width: 1.5rem; }
-
   .year {
     width: 2rem;
     padding: 0;
@@ -120,6 +97,31 @@ path.mixed { stroke: var(--doubt); }
     text-align: right;
     white-space: normal;
   }
+}
+
+/* A disturbed village has room beside its names for the lines that lead to their dates. */
+.disturbed { --leaders: 1.5rem; }
+.disturbed .truth-row { grid-template-columns: 3.9rem 2.75rem 7.25rem 1fr 3.75rem; }
+.disturbed .centuries { height: 30rem; }
+.centuries svg.leaders { left: calc(-1 * var(--leaders)); width: var(--leaders); }
+.leader { stroke: var(--muted-foreground); stroke-width: 1; }
+
+li.mixed { color: var(--doubt); font-style: italic; }
+path.mixed { stroke: var(--doubt); }
+.thread.mixed { stroke-dasharray: 4 3; }
+.mixed-date { border-top: 1.5px dashed var(--doubt); }
+.plot > .mixed-date { position: absolute; inset-inline: 0; translate: 0 -50%; pointer-events: none; }
+
+/* The mixed pit may be one decade from another, which is 0.5rem. Their boxes mustn't share a pixel. */
+.disturbed .column .sample { clip-path: inset(calc(50% - (0.5rem - 1px) / 2) -1px); }
+
+@media (max-width: 40rem) {
+  /* Uneven dates have to be given, so each goes under its name, in a taller chart. */
+  .disturbed { --leaders: 0.5rem; }
+  .disturbed .truth-row { grid-template-columns: 2.7rem 0.8rem 3.1rem 1fr 1.5rem; }
+  .disturbed .centuries { height: 34rem; }
+  .disturbed .names small { display: table; font: 0.62rem/1 var(--font-sans); background: var(--sheet); }
+  .disturbed .year { width: 1.5rem; }
 }
 
 @media (forced-colors: active) {

@@ -1,11 +1,11 @@
 // The true chart: each style's popularity through the centuries, with the pits at their real dates.
 import ../game
 import ../playback
+import ../rules/disturbance { Mixing }
 import ../rules/history { Decade, last_decade }
-import ../rules/labels { labels }
-import ../rules/marks
+import ../rules/labels { Label, labels }
+import ../rules/marks { Mark, marks }
 import ../rules/pit { Pit }
-import ../rules/score
 import ../rules/style { Style }
 import ../rules/village { Village }
 import ./columns { ColumnHeads, left_edge }
@@ -20,13 +20,23 @@ fn depth(decade: Decade) -> F64 { 100.0 * F64(last_decade - decade) / F64(last_d
 fn row_depth(row: Int) -> F64 { 100.0 * (F64(row) + 0.5) / F64(game.arrangement.order.size) }
 
 pub view Truth(village: Village) {
+  if village.mixing is some(mixing) {
+    <TrueChart village={village} class="disturbed">
+      view overlay() { <UnevenDates village={village} mixing={mixing}/> }
+      view more_legend() {
+        <span><i class="mixed-date"></i>"The mixed pit's two dates"</span>
+      }
+    </TrueChart>
+  } else {
+    <TrueChart village={village}/>
+  }
+}
+
+// `overlay` is drawn over the styles' swells.
+view TrueChart(village: Village, overlay: view(), more_legend: view(), ...section) {
   live succession = village.history.succession()
 
-  <section
-    class="sheet truth"
-    class.disturbed={village.mixing is not none}
-    aria-label="The true history"
-  >
+  <section class="sheet truth" aria-label="The true history" ...>
     <Timeline village={village}/>
     <div class="truth-row heads">
       <p>"Your order"</p>
@@ -42,12 +52,7 @@ pub view Truth(village: Village) {
             <Popularity village={village} style={style}/>
           </div>
         }
-        if village.mixing is some(mixing) {
-          <Leaders village={village}/>
-          for date in [mixing.date, mixing.earlier] {
-            <i class="mixed-date" style.top="{depth(date)}%"></i>
-          }
-        }
+        overlay()
         <div class="future" style.height="{depth(playback.decade)}%"></div>
       </div>
       <div class="plot" aria-hidden="true">
@@ -59,51 +64,53 @@ pub view Truth(village: Village) {
     <p class="legend">
       <span><i class="swatch"></i>"How popular each style really was"</span>
       <span><i class="sample"></i>"Its share of your sample"</span>
-      if village.mixing is not none {
-        <span><i class="mixed-date"></i>"The mixed pit's two dates"</span>
-      }
+      more_legend()
     </p>
   </section>
 }
 
-// A thread joins each pit's published row to its true date, so that mistakes cross.
+// The published order beside the true one.
 view Comparison(village: Village) {
-  live truth = labels(village)
-  live misplaced = marks.misplaced(score.clean_pits(game.arrangement.order, village), village)
+  live names = labels(village)
+  live marked = marks(game.arrangement.order, village)
 
+  <YourOrder marked={@marked}/>
+  <Threads village={village} names={@names} marked={@marked}/>
+  <TrueOrder village={village} names={@names} marked={@marked}/>
+}
+
+view YourOrder(marked: Map<Pit, Mark>) {
   <ol class="plot names" id="your-order" aria-label="Your order">
     for row, pit in game.arrangement.order key pit {
-      <li
-        class.misplaced={@misplaced.has(pit)}
-        class.mixed={village.is_mixed(pit)}
-        style.top="{row_depth(row)}%"
-      >
-        {pit.title}
-      </li>
+      <li class={marked.get(pit)} style.top="{row_depth(row)}%">{pit.title}</li>
     }
   </ol>
+}
+
+// A thread joins each pit's published row to its name in the true order, so that mistakes cross.
+view Threads(village: Village, names: [Label], marked: Map<Pit, Mark>) {
   <div class="plot">
     <svg viewBox="0 0 10 100" preserveAspectRatio="none" aria-hidden="true">
       for row, pit in game.arrangement.order key pit {
-        for label in @truth.filter(it => it.pit == pit) key label.date {
+        for label in names.filter(it => it.pit == pit) key label.date {
           (from, to) = (row_depth(row).to_fixed(1), depth(label.level).to_fixed(1))
           <path
-            class="thread"
-            class.misplaced={@misplaced.has(pit)}
-            class.mixed={village.is_mixed(pit)}
-            id="thread-{pit.name}{if label.date == village.date(pit) { "" } else { "-earlier" }}"
+            class="thread {if marked.get(pit) is some(mark) { mark.name }}"
+            id="thread-{pit.name}{if label.date != village.date(pit) { "-earlier" }}"
             d="M0 {from}C5 {from} 5 {to} 10 {to}"
           />
         }
       }
     </svg>
   </div>
+}
+
+view TrueOrder(village: Village, names: [Label], marked: Map<Pit, Mark>) {
   <ol class="plot names" id="true-order" aria-label="True order">
-    for label in @truth key label.level {
+    for label in names key label.level {
       pit = label.pit
       <li
-        class.misplaced={@misplaced.has(pit)}
-        class.mixed={village.is_mixed(pit)}
+        class={marked.get(pit)}
         style.top="{depth(label.level)}%"
         tabindex="0"
         data-tip="{pit.title} was {percentages(village.inventory(pit))}. You found {tally(game.notebook.finds[Int(pit)])}."
@@ -112,16 +119,6 @@ view Comparison(village: Village) {
       </li>
     }
   </ol>
-}
-
-// A name may have been moved to make room, so a line leads from each to its date.
-view Leaders(village: Village) {
-  <svg class="leaders" viewBox="0 0 10 100" preserveAspectRatio="none" aria-hidden="true">
-    for label in labels(village) key label.level {
-      (from, to) = (depth(label.level).to_fixed(1), depth(label.date).to_fixed(1))
-      <path class="leader" class.mixed={village.is_mixed(label.pit)} d="M0 {from}L7 {to}H10"/>
-    }
-  </svg>
 }
 
 view Popularity(village: Village, style: Style) {
@@ -150,5 +147,19 @@ view Popularity(village: Village, style: Style) {
       style.width="{F64(share) / 10.0}%"
       data-tip="{pit.title} was {village.inventory(pit)[Int(style)]}% {style.title}. You found {game.notebook.count(pit, style)} of {game.notebook.sample_size(pit)}."
     ></i>
+  }
+}
+
+// What a disturbed village adds to the chart. Its names may have been moved to make room, so a line
+// leads from each to its date, and the mixed pit's two dates are ruled across.
+view UnevenDates(village: Village, mixing: Mixing) {
+  <svg class="leaders" viewBox="0 0 10 100" preserveAspectRatio="none" aria-hidden="true">
+    for label in labels(village) key label.level {
+      (from, to) = (depth(label.level).to_fixed(1), depth(label.date).to_fixed(1))
+      <path class="leader" class.mixed={label.pit == mixing.pit} d="M0 {from}L7 {to}H10"/>
+    }
+  </svg>
+  for date in [mixing.date, mixing.earlier] {
+    <i class="mixed-date" style.top="{depth(date)}%"></i>
   }
 }
