@@ -70,6 +70,8 @@ html, body { background: var(--paper); }
   font: 700 1.15rem/1.2 var(--font-heading);
 }
 
+/* The chart and the help's examples both have bars and dents. */
+.bar { background: var(--ware); border-radius: 2px; }
 .dent { background: repeating-linear-gradient(135deg, var(--dent) 0 1px, transparent 1px 5px); }
 
 /* A tip lies over its neighbors, so the mouse has to go through it to them. */
@@ -118,6 +120,8 @@ html, body { background: var(--paper); }
 @media (forced-colors: active) {
   /* Unlike a stroke, this draws nothing where a swell has no width. */
   :root { --outlined: drop-shadow(1px 0 CanvasText) drop-shadow(-1px 0 CanvasText); }
+
+  .bar { forced-color-adjust: none; background: CanvasText; }
 
   .dent {
     forced-color-adjust: none;

@@ -89,7 +89,7 @@
   transition: width 0.3s;
 }
 
-.bar { background: var(--ware); border-radius: 2px; min-width: 2px; }
+.bar { min-width: 2px; }
 .dent { opacity: 0.55; }
 
 .end-label {
@@ -156,7 +156,6 @@
 @media (forced-colors: active) {
   .swell { filter: var(--outlined); }
   .swell path { fill: color-mix(in srgb, var(--ware) 30%, Canvas); opacity: 1; }
-  .bar { forced-color-adjust: none; background: CanvasText; }
   .dent, .key .dent { opacity: 1; }
   .smoothness progress { forced-color-adjust: none; border: 1px solid CanvasText; background: none; }
   .smoothness progress::-webkit-progress-bar { background: none; }

@@ -14,8 +14,4 @@ li { margin: 0; }
 
 figure { display: grid; align-content: start; justify-items: center; gap: 3px; margin: 0; }
 figcaption { margin-top: 0.25rem; font-size: 0.8rem; text-align: center; }
-.bar { height: 0.75rem; margin-inline: auto; border-radius: 2px; background: var(--ware); }
-
-@media (forced-colors: active) {
-  .bar { forced-color-adjust: none; background: CanvasText; }
-}
+.bar { height: 0.75rem; margin-inline: auto; }

@@ -79,7 +79,7 @@ li.misplaced { color: var(--dent); }
 
 .legend span { display: flex; align-items: center; gap: 0.4rem; }
 .legend i { width: 1.2rem; }
-.swatch { height: 0.8rem; border-radius: 50%; background: #cb6232; }
+.swatch { height: 0.8rem; border-radius: 50%; background: var(--ware); }
 
 @media (max-width: 40rem) {
   .truth-row { grid-template-columns: 2.7rem 1.1rem 2.8rem 1fr 2rem; }
@@ -131,7 +131,7 @@ path.mixed { stroke: var(--doubt); }
   .swatch {
     forced-color-adjust: none;
     border: 1px solid CanvasText;
-    background: color-mix(in srgb, #cb6232 30%, Canvas);
+    background: color-mix(in srgb, var(--ware) 30%, Canvas);
   }
 
   .sample { forced-color-adjust: none; --foreground: CanvasText; opacity: 1; }

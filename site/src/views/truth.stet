@@ -62,7 +62,7 @@ view TrueChart(village: Village, overlay: view(), more_legend: view(), ...sectio
       </div>
     </div>
     <p class="legend">
-      <span><i class="swatch"></i>"How popular each style really was"</span>
+      <span><i class="swatch ware-zigzag"></i>"How popular each style really was"</span>
       <span><i class="sample"></i>"Its share of your sample"</span>
       more_legend()
     </p>
