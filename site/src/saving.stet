@@ -30,7 +30,7 @@ pub helper save(on.drop: VillageNumber) {
     @backlog.add(@stored, village, move)
     @slot.set(@journal)
     if @slot.has_failed { return }
-    @stored = @slot.value
+    @stored = @journal
     @backlog = Backlog()
   }
 
